@@ -1,0 +1,31 @@
+// The lines of a feed. Each is a JSON object that adds, edits or deletes one post.
+import json
+
+pub data NewPost { id: Text, parent: Text?, author: Text, text: Text }
+
+pub type Event = post(NewPost) | edited(id: Text, text: Text) | deleted(id: Text)
+
+// An id is a string or a number, and 7 is the same id as "7". A number is kept as it was written,
+// since some sites' ids don't fit in an Int.
+fn read_id(node: json.Node) -> Text {
+  if node.as_float() is not none { node.json() } else { node.text(min: 1) }
+}
+
+pub fn parse(line: [u8]) -> Event {
+  fields = json.parse(line)
+  id = read_id(fields.at("id"))
+  match fields.at("type").opt_text() else "post" {
+    "post" => {
+      parent = fields.at("parent")
+      :post(NewPost {
+        id,
+        parent: if parent.has_value() { read_id(parent) } else { none },
+        author: fields.at("author").opt_text() else "anonymous",
+        text: fields.at("text").text(),
+      })
+    }
+    "edit" => :edited(id, fields.at("text").text())
+    "delete" => :deleted(id)
+    else => fail fields.at("type").error("must be post, edit or delete")
+  }
+}
