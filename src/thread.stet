@@ -1,0 +1,149 @@
+// The conversation, rebuilt from a feed's events, and what the reader has seen of it.
+import ./ancestry { Ancestry }
+import ./event { Event, NewPost }
+
+// A post is `absent` if it's been mentioned, as a parent for example, but not received.
+pub type Status = absent | waiting | shown | skipped | deleted
+
+pub type Parent =
+  // The post opens the conversation, or hasn't been received.
+  | nothing
+  | post(Size)
+  // The parent that it named is the post itself, or one of the replies below it.
+  | circular
+
+// `number` is how many posts were received before this one.
+pub data Arrival { number: Size, time: Duration }
+
+// What the reader has done with a post.
+pub type Mark = unread | shown | skipped
+
+pub data Post {
+  id: Text,
+  arrival: Arrival? = none,
+  parent: Parent = :nothing,
+  author: Text = "",
+  text: Text = "",
+  is_edited: Bool = false,
+  is_deleted: Bool = false,
+  mark: Mark = :unread,
+}
+
+pub fn Post.status(self) -> Status {
+  if @arrival is none { return :absent }
+  if @is_deleted { return :deleted }
+  match @mark {
+    :unread => :waiting
+    :shown => :shown
+    :skipped => :skipped
+  }
+}
+
+pub data Counts { shown: Int = 0, waiting: Int = 0, skipped: Int = 0, deleted: Int = 0 }
+
+fn Counts.add(edit self, status: Status, change: Int) {
+  match status {
+    :absent => {}
+    :waiting => @waiting += change
+    :shown => @shown += change
+    :skipped => @skipped += change
+    :deleted => @deleted += change
+  }
+}
+
+fn Counts.transfer(edit self, from: Status, to: Status) {
+  @add(from, -1)
+  @add(to, 1)
+}
+
+// A post is known by its index in `posts`, which never changes.
+pub type Thread {
+  pub readonly posts: List<Post> = [],
+  pub readonly received: Size = 0,
+  pub readonly counts: Counts = Counts {},
+  indexes: Map<Text, Size> = Map(),
+  ancestry: Ancestry = Ancestry.new(),
+}
+  // Every post that was received is counted once.
+  claim @counts.shown + @counts.waiting + @counts.skipped + @counts.deleted == @received
+  claim @received == @posts.count(post => post.arrival is not none)
+  claim @counts.shown == @posts.count(post => post.status() is :shown)
+  claim @counts.waiting == @posts.count(post => post.status() is :waiting)
+  claim @counts.skipped == @posts.count(post => post.status() is :skipped)
+  claim @counts.deleted == @posts.count(post => post.status() is :deleted)
+  // No two posts have the same id.
+  claim every at, post in @posts { @indexes.get(post.id) == at }
+  claim every id, at in @indexes { at < @posts.size and @posts[at].id == id }
+
+pub fn Thread.new() -> Thread { Thread {} }
+
+pub fn Thread.find(self, id: Str) -> Size? { @indexes.get(id) }
+
+// Returns the index of the post with this id, which is added as absent if it's new.
+fn Thread.mention(edit self, id: Str) -> Size {
+  claim result < @posts.size and @posts[result].id == id
+
+  if @indexes.get(id) is some(known) { return known }
+  at = @posts.size
+  @indexes[id] = at
+  @posts.push(Post { id })
+  at
+}
+
+// An edit or a deletion may come before its post, and is then kept until the post arrives.
+pub fn Thread.receive(edit self, event: Event, now: Duration) {
+  match event {
+    :post(new) => @add(new, now)
+    :edited(id, text) => @change_text(id, text)
+    :deleted(id) => @delete(id)
+  }
+}
+
+fn Thread.add(edit self, new: NewPost, now: Duration) {
+  // The post is counted, unless its id has been counted already.
+  claim @find(new.id) is some(at) and @posts[at].arrival is not none
+  claim @received == old @received + if (old self).has_received(new.id) { 0 } else { 1 }
+
+  at = @mention(new.id)
+  if @posts[at].arrival is not none { return }
+
+  var parent = Parent.nothing
+  if new.parent is some(parent_id) {
+    parent_at = @mention(parent_id)
+    parent = if @ancestry.link(at, parent_at) { :post(parent_at) } else { :circular }
+  }
+
+  edit post = @posts[at]
+  post.arrival = Arrival { number: @received, time: now }
+  post.parent = parent
+  if not post.is_deleted {
+    post.author = new.author
+    if not post.is_edited { post.text = new.text }
+  }
+
+  @counts.add(post.status(), 1)
+  @received += 1
+}
+
+spec fn Thread.has_received(self, id: Str) -> Bool {
+  @indexes.get(id) is some(at) and @posts.get(at) is some(post) and post.arrival is not none
+}
+
+fn Thread.change_text(edit self, id: Str, text: Str) {
+  at = @mention(id)
+  edit post = @posts[at]
+  if post.is_deleted { return }
+  post.text = text
+  post.is_edited = true
+}
+
+// A deleted post keeps its place in the conversation, but nothing of what it said.
+fn Thread.delete(edit self, id: Str) {
+  at = @mention(id)
+  edit post = @posts[at]
+  before = post.status()
+  post.is_deleted = true
+  post.author = ""
+  post.text = ""
+  @counts.transfer(before, post.status())
+}
