@@ -2,6 +2,9 @@
 import ./ancestry { Ancestry }
 import ./event { Event, NewPost }
 
+// How long a reply waits for a parent that hasn't arrived, before it may be shown without it.
+pub const patience = 5s
+
 // A post is `absent` if it's been mentioned, as a parent for example, but not received.
 pub type Status = absent | waiting | shown | skipped | deleted
 
@@ -12,8 +15,8 @@ pub type Parent =
   // The parent that it named is the post itself, or one of the replies below it.
   | circular
 
-// `number` is how many posts were received before this one.
-pub data Arrival { number: Size, time: Duration }
+// `number` is how many posts were received before this one, and `turn` is how many had been shown.
+pub data Arrival { number: Size, turn: Size, time: Duration }
 
 // What the reader has done with a post.
 pub type Mark = unread | shown | skipped
@@ -59,6 +62,8 @@ fn Counts.transfer(edit self, from: Status, to: Status) {
 // A post is known by its index in `posts`, which never changes.
 pub type Thread {
   pub readonly posts: List<Post> = [],
+  // The posts that have been shown, in order. One that's deleted later keeps its place here.
+  pub readonly history: List<Size> = [],
   pub readonly received: Size = 0,
   pub readonly counts: Counts = Counts {},
   indexes: Map<Text, Size> = Map(),
@@ -74,6 +79,17 @@ pub type Thread {
   // No two posts have the same id.
   claim every at, post in @posts { @indexes.get(post.id) == at }
   claim every id, at in @indexes { at < @posts.size and @posts[at].id == id }
+  claim every post in @posts {
+    if post.parent is :post(parent) { parent < @posts.size }
+  }
+  // The history has just the posts that have been shown, and has none twice.
+  claim every at in @history { at < @posts.size and @posts[at].mark is :shown }
+  claim every at, post in @posts {
+    if post.mark is :shown { @history.has(at) }
+  }
+  claim every later in 0..@history.size {
+    every earlier in 0..later { @history[earlier] != @history[later] }
+  }
 
 pub fn Thread.new() -> Thread { Thread {} }
 
@@ -92,6 +108,10 @@ fn Thread.mention(edit self, id: Str) -> Size {
 
 // An edit or a deletion may come before its post, and is then kept until the post arrives.
 pub fn Thread.receive(edit self, event: Event, now: Duration) {
+  claim @history == old @history
+  claim @posts.size >= old @posts.size
+  claim every at, post in old @posts { @posts[at].id == post.id and @posts[at].mark == post.mark }
+
   match event {
     :post(new) => @add(new, now)
     :edited(id, text) => @change_text(id, text)
@@ -114,7 +134,7 @@ fn Thread.add(edit self, new: NewPost, now: Duration) {
   }
 
   edit post = @posts[at]
-  post.arrival = Arrival { number: @received, time: now }
+  post.arrival = Arrival { number: @received, turn: @history.size, time: now }
   post.parent = parent
   if not post.is_deleted {
     post.author = new.author
@@ -146,4 +166,54 @@ fn Thread.delete(edit self, id: Str) {
   post.author = ""
   post.text = ""
   @counts.transfer(before, post.status())
+}
+
+// Returns whether it's all right to show this post now. A parent that was skipped or deleted will
+// never have a turn, so there's nothing to wait for.
+pub fn Thread.is_ready(self, at: Size, now: Duration) -> Bool {
+  post = @posts[at]
+  if post.status() is not :waiting { return false }
+  :post(parent) = post.parent else return true
+  match @posts[parent].status() {
+    :shown | :skipped | :deleted => true
+    :waiting => false
+    :absent => post.arrival is some(arrival) and now - arrival.time >= patience
+  }
+}
+
+pub fn Thread.show(edit self, at: Size, now: Duration) {
+  proved require at < @posts.size and @is_ready(at, now)
+  claim @history == old @history + [at]
+  claim @posts[at].status() is :shown
+
+  // A reply never gets ahead of a parent that's there to be read.
+  claim if @posts[at].parent is :post(parent) and @posts[parent].arrival is not none {
+    (old @history).has(parent) or @posts[parent].mark is :skipped or @posts[parent].is_deleted
+  }
+
+  @posts[at].mark = :shown
+  @counts.transfer(:waiting, :shown)
+  @history.push(at)
+}
+
+// Returns false, and changes nothing, unless the post was waiting.
+pub fn Thread.skip(edit self, at: Size) -> Bool {
+  claim result == ((old @posts)[at].status() is :waiting)
+  claim @history == old @history
+
+  if @posts[at].status() is not :waiting { return false }
+  @posts[at].mark = :skipped
+  @counts.transfer(:waiting, :skipped)
+  true
+}
+
+// Returns false, and changes nothing, unless the post was skipped.
+pub fn Thread.unskip(edit self, at: Size) -> Bool {
+  claim result == ((old @posts)[at].status() is :skipped)
+  claim @history == old @history
+
+  if @posts[at].status() is not :skipped { return false }
+  @posts[at].mark = :unread
+  @counts.transfer(:skipped, :waiting)
+  true
 }

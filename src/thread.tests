@@ -1,4 +1,4 @@
-import ./samples { index_of, thread_of }
+import ./samples { add_to, index_of, thread_of }
 
 fn post_in(script: Str, id: Str) -> Post {
   thread = thread_of(script)
@@ -38,4 +38,35 @@ test "a loop of replies is cut at the post that closes it" {
   expect post_in("a>a", "a").parent is :circular
   expect post_in("a>c b>a c>b", "c").parent is :circular
   expect post_in("a>c b>a c>b", "a").parent is :post(_)
+}
+
+test "a reply is ready once its parent has been shown, skipped or deleted" {
+  var thread = thread_of("a b>a")
+  expect thread.is_ready(0, 0s) and not thread.is_ready(1, 1h)
+  match each("show", "skip", "delete") {
+    "show" => thread.show(0, 0s)
+    "skip" => { expect thread.skip(0) }
+    else => thread.receive(:deleted("a"), 0s)
+  }
+
+  expect not thread.is_ready(0, 0s) and thread.is_ready(1, 0s)
+}
+
+test "a reply waits a while for a parent that's missing, and longer if it then arrives" {
+  var thread = Thread.new()
+  add_to(edit thread, "b>a", 10s)
+  expect not thread.is_ready(0, 14999ms) and thread.is_ready(0, 15s)
+  add_to(edit thread, "a", 20s)
+  expect not thread.is_ready(0, 20s)
+}
+
+test "a post moves from one count to another" {
+  var thread = thread_of("a b>a c>a d>a")
+  thread.show(0, 0s)
+  expect thread.skip(1) and thread.skip(2) and not thread.skip(0) and not thread.unskip(3)
+  expect thread.counts == Counts { shown: 1, waiting: 1, skipped: 2 }
+
+  add_to(edit thread, "-a -b")
+  expect thread.unskip(2) and not thread.unskip(1)
+  expect thread.counts == Counts { waiting: 2, deleted: 2 } and thread.history == [0]
 }
