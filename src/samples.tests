@@ -23,3 +23,16 @@ pub fn thread_of(script: Str) -> Thread {
 }
 
 pub fn index_of(thread: Thread, id: Str) -> Size { thread.find(id) else panic("no post {id}") }
+
+// There are few ids, so that generated events often name the same post.
+pub type Id = Int where 0 <= it <= 11
+pub type Change = opening(Id) | reply(Id, Id) | edited(Id) | deleted(Id)
+
+pub fn Change.script(self) -> Text {
+  match self {
+    :opening(id) => "p{id}"
+    :reply(id, parent) => "p{id}>p{parent}"
+    :edited(id) => "~p{id}"
+    :deleted(id) => "-p{id}"
+  }
+}

@@ -1,0 +1,50 @@
+import ./samples { Change, add_to, index_of, thread_of }
+
+// Returns the id of the head of each of these posts' branches.
+fn heads_of(script: Str, ids: Str) -> Text {
+  thread = thread_of(script)
+  branches = Branches.of(thread)
+  ids.words().map(id => thread.posts[branches.heads[index_of(thread, id)]].id).join(" ")
+}
+
+test "each direct reply starts a branch, in whatever order the posts arrive" {
+  script = each("r a>r b>r c>a d>c", "d>c c>a b>r a>r r", "d>c a>r b>r c>a r")
+  expect heads_of(script, "r a b c d") == "r a b a a"
+}
+
+test "a file that lacks the opening post has the same branches" {
+  expect heads_of("a>r b>r c>a d>c", "a b c d") == "a b a a"
+}
+
+test "a late parent joins its replies to its own branch" {
+  expect heads_of("r a>r x>m y>m", "x y") == "x y"
+  expect heads_of("r a>r x>m y>m m>a", "x y") == "a a"
+}
+
+test "a deletion doesn't split a branch" { expect heads_of("r a>r b>a c>b -b -a", "c") == "a" }
+
+test "a loop is one branch" { expect heads_of("a>c b>a c>b", "a b c") == "c c c" }
+
+test "the longest backlog is listed first" {
+  var thread = thread_of("r a>r b>r c>b d>b e>a")
+  thread.show(0, 0s)
+  expect thread.skip(index_of(thread, "e"))
+  expect Branches.of(thread).backlogs
+    == [Backlog { head: 2, waiting: 3 }, Backlog { head: 1, waiting: 1, skipped: 1 }]
+}
+
+test "a post's head is found by climbing to the last reply" (changes: List<Change>) {
+  var thread = Thread.new()
+  for change in changes { add_to(edit thread, change.script()) }
+  branches = Branches.of(thread)
+  for start, _ in thread.posts {
+    var at: Size = start
+    while thread.posts[at].parent is :post(up) and thread.posts[up].parent is not :nothing {
+      at = up
+    }
+
+    expect branches.heads[start] == at
+  }
+
+  expect branches.backlogs.sum(backlog => backlog.waiting) == thread.counts.waiting
+}
