@@ -1,0 +1,125 @@
+// Lays out one post as rows of text, under the context that it needs.
+import extra/tui { Run, Style }
+import ./thread { Post, Thread }
+
+pub type Row = List<Run>
+
+// The most rows that a card needs above its body to show its parent: a quote and a notice.
+pub const parent_rows = unread_quote_rows + 1
+
+const unread_quote_rows = 3
+const reminder_rows = 2
+
+const quiet = Style { dim: true }
+const notice_style = Style { color: :yellow }
+
+pub data Card {
+  context: List<Row>,
+  // A heading, and then the post's text.
+  body: List<Row>,
+  // Whether the context quotes a post that the reader hasn't seen.
+  has_unread_context: Bool,
+}
+
+// Lays out the post at this place in the thread's history. `heads` has each post's branch.
+pub fn Card.of(thread: Thread, heads: [Size], entry: Size, columns: Size) -> Card {
+  at = thread.history[entry]
+  post = thread.posts[at]
+  var context = List<Row>(), has_unread_context = false
+  match post.parent {
+    :nothing => {}
+    :circular => context.push(missing_parent("these replies form a loop"))
+    :post(parent) => if not is_just_above(thread, entry, parent) {
+      head = heads[at]
+      if head != at and head != parent and thread.posts[head].status() is :shown {
+        context.append(quote(thread.posts[head], "⋮", columns, 1))
+      }
+
+      context.append(parent_context(thread, parent, columns))
+      has_unread_context = thread.posts[parent].status() is :skipped
+    }
+  }
+
+  Card { context, body: body_of(post, columns), has_unread_context }
+}
+
+fn is_just_above(thread: Thread, entry: Size, parent: Size) -> Bool {
+  entry > 0 and thread.history[entry - 1] == parent and thread.posts[parent].status() is :shown
+}
+
+fn parent_context(thread: Thread, at: Size, columns: Size) -> List<Row> {
+  parent = thread.posts[at]
+  if parent.is_deleted { return [missing_parent("it was deleted")] }
+  match parent.status() {
+    :absent | :deleted => [missing_parent("it hasn't arrived")]
+    // It arrived after its reply was shown, or was skipped then and has been brought back.
+    :waiting => [missing_parent("it's waiting its turn")]
+    // An opening post is quoted above every direct reply, so that quote is the shortest.
+    :shown => quote(parent, "↱", columns, if parent.parent is :nothing { 1 } else { reminder_rows })
+    :skipped => {
+      var rows = quote(parent, "↱ (skipped)", columns, unread_quote_rows)
+      if has_unseen_parent(thread, parent) {
+        rows.insert(0, notice("Earlier posts are missing from view"))
+      }
+
+      rows
+    }
+  }
+}
+
+fn has_unseen_parent(thread: Thread, post: Post) -> Bool {
+  match post.parent {
+    :nothing => false
+    :post(parent) => thread.posts[parent].status() is not :shown
+    :circular => true
+  }
+}
+
+fn notice(text: Str) -> Row { [Run { text: "[{text}]", style: notice_style }] }
+
+fn missing_parent(reason: Str) -> Row { notice("Parent missing: {reason}") }
+
+// Returns the start of a text on one line, with single spaces between its words.
+pub fn one_line(text: Str, max_columns: Size) -> Text {
+  var line = ""
+  for word in text.words() {
+    if not line.is_empty() { line.add(" ") }
+    line.add(word)
+    if tui.display_width(line) > max_columns { break }
+  }
+
+  tui.truncate(line, max_columns)
+}
+
+fn quote(post: Post, mark: Str, columns: Size, max_rows: Size) -> List<Row> {
+  room = columns * max_rows
+  text = "{mark} {one_line(post.author, columns / 3)}: {one_line(post.text, room)}"
+  var rows = tui.wrap([Run { text, style: quiet }], columns)
+  if rows.size > max_rows {
+    rest = rows.split_off(max_rows - 1).flat_map(row => row.map(run => run.text)).join("")
+    rows.push([Run { text: tui.truncate(rest, columns), style: quiet }])
+  }
+
+  rows
+}
+
+fn body_of(post: Post, columns: Size) -> List<Row> {
+  if post.is_deleted { return [notice("This post was deleted")] }
+  if post.status() is :absent { return [notice("This post is no longer in the file")] }
+
+  var heading: Row = [Run { text: one_line(post.author, columns / 2), style: Style { bold: true } }]
+  if post.is_edited { heading.push(Run { text: " (edited)", style: quiet }) }
+  var rows = tui.wrap([Run { text: post.text.trim_end() }], columns)
+  rows.insert(0, heading)
+  rows
+}
+
+// Returns how many columns of text there are to read in these rows of the body. At the top, that
+// includes a context that's new to the reader.
+pub fn Card.length(self, first_row: Size, row_count: Size) -> Size {
+  shown = @body[min(first_row, @body.size)..].first_items(row_count)
+  context = if first_row == 0 and @has_unread_context { width_of(@context) } else { 0 }
+  width_of(shown) + context
+}
+
+fn width_of(rows: [Row]) -> Size { rows.sum(row => tui.row_width(row)) }

@@ -1,0 +1,76 @@
+import ./branches { Branches }
+import ./event { NewPost }
+import ./samples { add_to, index_of, thread_of }
+
+fn show(edit thread: Thread, ids: Str) {
+  for id in ids.words() { thread.show(index_of(thread, id), 1m) }
+}
+
+fn last_card(thread: Thread) -> Card {
+  Card.of(thread, Branches.of(thread).heads, thread.history.size - 1, 44)
+}
+
+fn lines(rows: [Row]) -> List<Text> {
+  rows.map(row => copy row.map(run => run.text).join("").trim_end())
+}
+
+fn context_after(script: Str, shown: Str) -> List<Text> {
+  var thread = thread_of(script)
+  show(edit thread, shown)
+  lines(last_card(thread).context)
+}
+
+test "a reply quotes its parent, unless that's just above it" {
+  expect context_after("r a>r b>r", "r a b") == ["↱ @r: Text of r"]
+  expect context_after("r a>r", "r a").is_empty()
+}
+
+test "a deep reply also quotes the start of its branch" {
+  expect context_after("r a>r b>a c>b x>r", "r a b x c") == ["⋮ @a: Text of a", "↱ @b: Text of b"]
+}
+
+test "a notice says why a parent is missing" {
+  expect context_after("a>m", "a") == ["[Parent missing: it hasn't arrived]"]
+  expect context_after("a>m -m", "a") == ["[Parent missing: it was deleted]"]
+  expect context_after("m a>m -m", "a") == ["[Parent missing: it was deleted]"]
+  expect context_after("a>a", "a") == ["[Parent missing: these replies form a loop]"]
+}
+
+test "a late parent isn't quoted until it has had its own turn" {
+  var thread = thread_of("a>m")
+  show(edit thread, "a")
+  add_to(edit thread, "m")
+  expect lines(last_card(thread).context) == ["[Parent missing: it's waiting its turn]"]
+}
+
+test "a skipped parent is brought along, and counts as something to read" {
+  var thread = thread_of("r a>r b>a c>b")
+  show(edit thread, "r")
+  expect thread.skip(1) and thread.skip(2)
+  show(edit thread, "c")
+  card = last_card(thread)
+  expect lines(card.context)
+    == ["[Earlier posts are missing from view]", "↱ (skipped) @b: Text of b"]
+  expect card.length(0, 9) == 37 + 25 + 2 + 9 and card.length(1, 9) == 9
+}
+
+test "a long post is wrapped whole, and a quote of it is cut short" {
+  var thread = thread_of("r")
+  text = "word\n".repeat(3) + "word ".repeat(30)
+  thread.receive(:post(NewPost { id: "a", parent: "r", author: "al", text }), 0s)
+  show(edit thread, "r a")
+  expect lines(last_card(thread).body).join(" ") == "al" + " word".repeat(33)
+
+  add_to(edit thread, "x>r b>a")
+  show(edit thread, "x b")
+  context = lines(last_card(thread).context)
+  expect context.size == 2 and context[1].ends_with("…")
+}
+
+test "an edit is marked, and a deletion leaves only a notice" {
+  var thread = thread_of("r ~r")
+  show(edit thread, "r")
+  expect lines(last_card(thread).body) == ["@r (edited)", "New text of r"]
+  add_to(edit thread, "-r")
+  expect lines(last_card(thread).body) == ["[This post was deleted]"]
+}
