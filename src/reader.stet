@@ -1,0 +1,129 @@
+// One person's reading of a thread: where they are, and when they move on. The time and the size of
+// the page are passed in, so this module knows nothing about the terminal or the file.
+import ./branches { Branches }
+import ./card { Card }
+import ./event { Event }
+import ./pace { Speed }
+import ./thread { Thread }
+import ./turns
+
+// A place in the thread's history, and the row of that post's body that's at the top of the page.
+pub data Position { entry: Size, row: Size = 0 }
+
+// The room for the post that's being read. A longer post is read a page at a time.
+pub data Page { columns: Size, rows: Size } where columns > 0 and rows > 0
+
+pub type Reader {
+  pub readonly thread: Thread,
+  pub readonly branches: Branches,
+  // This is none until a post has been shown.
+  pub readonly position: Position? = none,
+  pub readonly is_paused: Bool = false,
+  pub readonly speed: Speed = pace.usual_speed,
+  // This is none while there's no room to read, and then nothing is released.
+  page: Page? = none,
+  // How much there was to read when the page appeared. An edit or a deletion leaves this alone,
+  // or a shorter text would turn the page early.
+  page_length: Size = 0,
+  time_on_page: Duration = 0s,
+  now: Duration = 0s,
+}
+
+pub fn Reader.new() -> Reader {
+  thread = Thread.new()
+  Reader { branches: Branches.of(thread), thread }
+}
+
+pub fn Reader.receive(edit self, events: [Event]) {
+  // Nothing that arrives moves the reader, changes which post is there or hurries them on.
+  claim @position == old @position and @thread.history == old @thread.history
+  claim every at, post in old @thread.posts { @thread.posts[at].id == post.id }
+  claim @page_length == old @page_length and @time_on_page == old @time_on_page
+
+  if events.is_empty() { return }
+  for event in events { @thread.receive(event, @now) }
+  @branches = Branches.of(@thread)
+}
+
+// Rows differ at another size, so the post is started again, and none of it is passed over.
+pub fn Reader.resize(edit self, page: Page?) {
+  if page == @page { return }
+  @page = page
+  if @position is some(position) { @go_to(Position { entry: position.entry }) }
+}
+
+// Lets time pass. However much that is, it moves on by one page at most.
+pub fn Reader.tick(edit self, elapsed: Duration) {
+  claim if old @is_paused
+      or (old @position is not none and old @time_on_page + elapsed < (old self).page_time()) {
+    @position == old @position and @thread.history == old @thread.history
+  }
+
+  @now += elapsed
+  if @is_paused { return }
+  @time_on_page += elapsed
+  if @position is none or @time_on_page >= @page_time() { @forward() }
+}
+
+fn Reader.page_time(self) -> Duration { pace.reading_time(@page_length, @speed) }
+
+pub fn Reader.card(self, entry: Size, columns: Size) -> Card {
+  Card.of(@thread, @branches.heads, entry, columns)
+}
+
+fn Reader.go_to(edit self, position: Position) {
+  @position = position
+  @time_on_page = 0s
+  if @page is some(page) {
+    @page_length = @card(position.entry, page.columns).length(position.row, page.rows)
+  }
+}
+
+// Moves to the rest of this post, or to the next that's been shown, or else releases a new one.
+pub fn Reader.forward(edit self) {
+  page = @page else return
+  position = @position else return @release()
+  next_row = position.row + page.rows
+  if next_row < @card(position.entry, page.columns).body.size {
+    @go_to(Position { ..position, row: next_row })
+  } else if @posts_ahead() > 0 {
+    @go_to(Position { entry: position.entry + 1 })
+  } else {
+    @release()
+  }
+}
+
+fn Reader.release(edit self) {
+  if @thread.counts.waiting == 0 { return }
+  at = turns.next_post(@thread, @branches.heads, none, @now) else return
+  @thread.show(at, @now)
+  @branches = Branches.of(@thread)
+  @go_to(Position { entry: @thread.history.size - 1 })
+}
+
+// Looking back pauses, so that the page isn't taken away again.
+pub fn Reader.back(edit self) {
+  (some(page), some(position)) = (@page, @position) else return
+  @is_paused = true
+  if position.row > 0 {
+    @go_to(Position { ..position, row: max(position.row - page.rows, 0) })
+  } else if position.entry > 0 {
+    @go_to(Position { entry: position.entry - 1 })
+  }
+}
+
+pub fn Reader.go_to_newest(edit self) {
+  if @posts_ahead() > 0 { @go_to(Position { entry: @thread.history.size - 1 }) }
+}
+
+// Returns how many posts have been shown after the one that's being read.
+pub fn Reader.posts_ahead(self) -> Int {
+  if @position is some(position) { @thread.history.size - 1 - position.entry } else { 0 }
+}
+
+pub fn Reader.toggle_pause(edit self) { @is_paused = not @is_paused }
+
+// Does nothing at either end of the range of speeds.
+pub fn Reader.change_speed(edit self, steps: i8) {
+  if Speed.of(@speed + Int(steps) * pace.speed_step) is some(speed) { @speed = speed }
+}
