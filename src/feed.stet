@@ -1,0 +1,123 @@
+// Follows a file that another program is adding lines to.
+import codec
+import io
+import sha256
+import ./event { Event }
+
+// The most that one poll reads, so that a burst doesn't hold up the keyboard.
+const batch_bytes = 4 << 20
+
+// How much of what was last read is compared with the file, to notice that it's been rewritten.
+const overlap_bytes = 256
+
+const byte_order_mark = "\u{feff}"
+
+// The file doesn't begin as it did, so its ids may mean other posts.
+pub data OtherConversation {}
+
+pub data BadLines { count: Size, last_number: Size, last_reason: Text }
+
+// How far one reading of the file has got.
+data Progress {
+  offset: Size = 0,
+  overlap: List<u8> = [],
+  unfinished_line: List<u8> = [],
+  finished_lines: Size = 0,
+  has_event: Bool = false,
+  bad_lines: BadLines? = none,
+}
+
+pub type Feed {
+  path: Path,
+  // A hash of the file's first event, which tells one conversation from another.
+  pub readonly identity: Text?,
+  // Whether the last poll left more to read.
+  pub readonly is_behind: Bool = false,
+  progress: Progress = Progress {},
+}
+
+pub fn Feed.new(take path: Path, take identity: Text? = none) -> Feed { Feed { path, identity } }
+
+pub fn Feed.bad_lines(self) -> BadLines? { @progress.bad_lines }
+
+// Returns the events that have been added since the last poll. If the file has been rewritten, it
+// starts again from the top, since a thread ignores a post that it already has. No event is lost by
+// a poll that fails.
+pub fn Feed.poll(edit self) -> List<Event> {
+  @is_behind = false
+  added = @read_more()
+  var events = List<Event>()
+  @take_bytes(added, edit events) catch e {
+    @progress = Progress {}
+    fail e
+  }
+
+  events
+}
+
+fn Feed.read_more(edit self) -> List<u8> {
+  // It's opened each time, because the name may have been given to a new file.
+  file = io.open(@path)
+  stat = file.stat()
+  if stat.kind is not :file { fail file.error(:not_file) }
+
+  last_read = file.read_exact(@progress.offset - @progress.overlap.size, @progress.overlap.size)
+  if last_read != @progress.overlap { @progress = Progress {} }
+
+  unread = max(stat.size - @progress.offset, 0)
+  var added = List.filled(min(unread, batch_bytes), u8(0))
+  added.truncate(file.read_at(@progress.offset, edit added))
+  @is_behind = unread > batch_bytes
+  @progress.offset += added.size
+  @progress.overlap.extend(added.last_items(overlap_bytes))
+  @progress.overlap = copy @progress.overlap.last_items(overlap_bytes)
+  added
+}
+
+fn Feed.take_bytes(edit self, added: [u8], edit events: List<Event>) {
+  var rest = added
+  while rest.cut('\n') is (end_of_line, some(after)) {
+    line = replace(edit @progress.unfinished_line, []) + end_of_line
+    @progress.finished_lines += 1
+    @take_line(line, edit events)
+    rest = after
+  }
+
+  @progress.unfinished_line.extend(rest)
+
+  // The last line needn't wait for its newline, since only a whole object can be parsed.
+  if not @is_behind and rest.trim_end().ends_with("}") {
+    line = copy without_padding(@progress.unfinished_line)
+    parsed = event.parse(line) catch _ { return }
+    @progress.unfinished_line.clear()
+    @check_identity(line)
+    events.push(parsed)
+  }
+}
+
+fn without_padding(line: [u8]) -> [u8] { (line.strip_prefix(byte_order_mark) else line).trim() }
+
+fn Feed.take_line(edit self, padded: [u8], edit events: List<Event>) {
+  line = without_padding(padded)
+  if line.is_empty() { return }
+  parsed = event.parse(line) catch e {
+    @progress.bad_lines = BadLines {
+      count: (@progress.bad_lines?.count else 0) + 1,
+      last_number: @progress.finished_lines,
+      last_reason: "{e}",
+    }
+
+    return
+  }
+
+  @check_identity(line)
+  events.push(parsed)
+}
+
+fn Feed.check_identity(edit self, line: [u8]) {
+  if @progress.has_event { return }
+  identity = codec.hex(sha256.sha256(line))
+  if @identity is some(known) and known != identity { fail OtherConversation {} }
+  @identity = identity
+  @progress.has_event = true
+}

@@ -1,0 +1,67 @@
+import system { FakeDisk }
+
+with Fs, Disk, FileInfo, FileControl = FakeDisk.new()
+
+fn line(id: Str) -> Text { `{"id":"ID","text":"é {}"}`.replace("ID", id) + "\n" }
+
+fn write(text: Str) { Fs.files["feed"] = copy text.bytes }
+
+fn Feed.new_ids(edit self) -> Text {
+  @poll().map(event => if event is :post(post) { copy post.id } else { "?" }).join(" ")
+}
+
+test "each event is read once, wherever the writer stops" {
+  whole = "{byte_order_mark}{line("a")}\n{line("b").trim()}\r\n{line("c").trim()}"
+  cut = each(0..90)
+  var feed = Feed.new("feed")
+  Fs.files["feed"] = copy whole.bytes.first_items(cut)
+  first = feed.new_ids()
+  write(whole)
+  expect "{first} {feed.new_ids()}".trim() == "a b c"
+  write("{whole}\n{line("d")}")
+  expect feed.new_ids() == "d" and feed.new_ids() == "" and feed.bad_lines() is none
+}
+
+test "a bad line is reported, and the rest are read" {
+  write("{line("a")}oops\n{line("b")}\{\"id\":\"c\"}\n{line("d")}")
+  var feed = Feed.new("feed")
+  expect feed.new_ids() == "a b d"
+  expect feed.bad_lines() is some(bad) and bad.count == 2 and bad.last_number == 4
+}
+
+test "a file that's rewritten is read again, whether it's shorter or longer" {
+  write(line("a") + line("b") + line("c"))
+  var feed = Feed.new("feed")
+  expect feed.new_ids() == "a b c"
+  write(line("a") + line("d"))
+  expect feed.new_ids() == "a d"
+  write(line("a") + line("e") + line("f"))
+  expect feed.new_ids() == "a e f"
+}
+
+test "another conversation isn't mixed in" {
+  write(line("a"))
+  var feed = Feed.new("feed")
+  expect feed.new_ids() == "a"
+  write(line("x") + line("y"))
+  for _ in 0..2 { expect feed.poll() fails OtherConversation {} }
+  write(line("a") + line("b"))
+  expect feed.new_ids() == "a b"
+}
+
+test "it carries on when a missing file comes back" {
+  write(line("a"))
+  var feed = Feed.new("feed")
+  expect feed.new_ids() == "a"
+  io.remove("feed")
+  expect feed.poll() fails io.Error { reason: :missing, .. }
+  write(line("a") + line("b"))
+  expect feed.new_ids() == "b"
+}
+
+test "a line can be longer than one poll reads" {
+  write(line("a") + " ".repeat(batch_bytes) + line("b"))
+  var feed = Feed.new("feed")
+  expect feed.new_ids() == "a" and feed.is_behind
+  expect feed.new_ids() == "b" and not feed.is_behind
+}
