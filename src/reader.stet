@@ -20,6 +20,10 @@ pub type Reader {
   pub readonly position: Position? = none,
   pub readonly is_paused: Bool = false,
   pub readonly speed: Speed = pace.usual_speed,
+  // These three name a branch by one of its posts, since a late parent can give it a new head.
+  favorite: Size? = none,
+  picked: Size? = none,
+  last_skipped: Size? = none,
   // This is none while there's no room to read, and then nothing is released.
   page: Page? = none,
   // How much there was to read when the page appeared. An edit or a deletion leaves this alone,
@@ -95,7 +99,7 @@ pub fn Reader.forward(edit self) {
 
 fn Reader.release(edit self) {
   if @thread.counts.waiting == 0 { return }
-  at = turns.next_post(@thread, @branches.heads, none, @now) else return
+  at = turns.next_post(@thread, @branches.heads, @favorite_head(), @now) else return
   @thread.show(at, @now)
   @branches = Branches.of(@thread)
   @go_to(Position { entry: @thread.history.size - 1 })
@@ -126,4 +130,58 @@ pub fn Reader.toggle_pause(edit self) { @is_paused = not @is_paused }
 // Does nothing at either end of the range of speeds.
 pub fn Reader.change_speed(edit self, steps: i8) {
   if Speed.of(@speed + Int(steps) * pace.speed_step) is some(speed) { @speed = speed }
+}
+
+fn Reader.head_of(self, post: Size?) -> Size? { @branches.heads[try post] }
+
+pub fn Reader.favorite_head(self) -> Size? { @head_of(@favorite) }
+
+pub fn Reader.picked_head(self) -> Size? { @head_of(@picked) }
+
+// The branch that favoring and skipping apply to: the one that's picked, or else that's being read.
+pub fn Reader.target_head(self) -> Size? {
+  @picked_head() else @head_of(@position.map(position => @thread.history[position.entry]))
+}
+
+// Picks the next or the previous branch in the list of backlogs, which wraps around.
+pub fn Reader.pick(edit self, is_forward: Bool) {
+  backlogs = @branches.backlogs
+  if backlogs.is_empty() { return }
+  picked = @picked_head()
+  next = match backlogs.find_where(backlog => picked == backlog.head) {
+    some(at) => (at + if is_forward { 1 } else { -1 }).floor_mod(backlogs.size)
+    none => if is_forward { 0 } else { backlogs.size - 1 }
+  }
+
+  @picked = backlogs[next].head
+}
+
+pub fn Reader.unpick(edit self) { @picked = none }
+
+pub fn Reader.toggle_favorite(edit self) {
+  head = @target_head() else return
+  @favorite = if @favorite_head() == head { none } else { head }
+  @picked = none
+}
+
+// Skips what's waiting in the branch now. Replies that arrive later take their turns as usual.
+pub fn Reader.skip_backlog(edit self) {
+  head = @target_head() else return
+  for at, post_head in @branches.heads {
+    if post_head == head and @thread.skip(at) { @last_skipped = head }
+  }
+
+  @branches = Branches.of(@thread)
+  @picked = none
+}
+
+// The page may have turned since a skip, so unless a branch is picked, this undoes the latest one.
+pub fn Reader.unskip_backlog(edit self) {
+  head = @picked_head() else @head_of(@last_skipped.take()) else @target_head() else return
+  for at, post_head in @branches.heads {
+    if post_head == head { _ = @thread.unskip(at) }
+  }
+
+  @branches = Branches.of(@thread)
+  @picked = none
 }

@@ -1,5 +1,6 @@
 import ./event { NewPost }
-import ./samples { events }
+import ./samples { Change, events }
+import ./thread { Counts }
 
 fn reader_of(script: Str) -> Reader {
   var reader = Reader.new()
@@ -101,4 +102,124 @@ test "the speed stops at its ends" {
   expect reader.speed == 40
   for _ in 0..99 { reader.change_speed(1) }
   expect reader.speed == 1000
+}
+
+// Steps forward as far as it can, and returns the ids of the posts that this released.
+fn Reader.read_on(edit self) -> Text {
+  before = @thread.history.size
+  for _ in 0..99 { @forward() }
+  @thread.history[before..].map(at => @thread.posts[at].id).join(" ")
+}
+
+const loud = "r a>r a1>a a2>a a3>a b>r b1>b c>r"
+
+test "favoring applies to the branch that's being read, and doing it again ends it" {
+  var reader = reader_of(loud)
+  for _ in 0..2 { reader.forward() }
+  reader.toggle_favorite()
+  is_ended = each(false, true)
+  if is_ended { reader.toggle_favorite() }
+  expect reader.read_on() == if is_ended { "b c a1 b1 a2 a3" } else { "a1 b a2 a3 c b1" }
+}
+
+test "a favorite stays one when a late parent joins it to another branch" {
+  var reader = reader_of("r a>r x>m")
+  reader.pick(is_forward: false)
+  reader.toggle_favorite()
+  reader.receive(events("m>a"))
+  expect reader.favorite_head() == reader.thread.find("a")
+}
+
+test "skipping drops one branch's backlog, and not its later replies" {
+  var reader = reader_of(loud)
+  reader.forward()
+  reader.pick(is_forward: true)
+  reader.skip_backlog()
+  expect reader.thread.counts == Counts { shown: 1, waiting: 3, skipped: 4 }
+  reader.receive(events("a4>a3"))
+  expect reader.read_on() == "b c a4 b1"
+}
+
+test "a skip can be undone after the page has turned" {
+  var reader = reader_of(loud)
+  for _ in 0..2 { reader.forward() }
+  reader.skip_backlog()
+  expect reader.read_on() == "b c b1"
+  reader.unskip_backlog()
+  expect reader.read_on() == "a1 a2 a3"
+}
+
+test "a pick stays on its branch when the list is reordered" {
+  var reader = reader_of(loud)
+  for _ in 0..2 { reader.pick(is_forward: true) }
+  reader.receive(events("b2>b b3>b b4>b"))
+  expect reader.target_head() == reader.thread.find("b")
+}
+
+type Step =
+  | arrive(List<Change>)
+  | wait(u8)
+  | forward
+  | back
+  | pause
+  | pick(Bool)
+  | favor
+  | skip
+  | unskip
+
+fn Reader.apply(edit self, step: Step) {
+  match step {
+    :arrive(changes) => @receive(events(changes.map(change => change.script()).join(" ")))
+    :wait(tenths) => @tick(100ms * Int(tenths))
+    :forward => @forward()
+    :back => @back()
+    :pause => @toggle_pause()
+    :pick(is_forward) => @pick(is_forward)
+    :favor => @toggle_favorite()
+    :skip => @skip_backlog()
+    :unskip => @unskip_backlog()
+  }
+}
+
+// What the feed has said, kept apart from the thread's own records.
+data Said { parents: Map<Text, Text?> = Map(), deleted: Set<Text> = Set() }
+
+fn Said.note(edit self, change: Change) {
+  match change {
+    :opening(id) => _ = @parents.get_or_insert("p{id}", none)
+    :reply(id, parent) => _ = @parents.get_or_insert("p{id}", "p{parent}")
+    :edited(_) => {}
+    :deleted(id) => _ = @deleted.add("p{id}")
+  }
+}
+
+test "whatever happens, posts are counted once and follow their parent or a notice" (
+  steps: List<Step>,
+) {
+  var reader = reader_of(""), said = Said {}, shown = List<Text>()
+  for step in steps {
+    if step is :arrive(changes) {
+      for change in changes { said.note(change) }
+    }
+
+    reader.apply(step)
+    if reader.thread.history.size > shown.size {
+      id = reader.reading()
+      expect not shown.has(id) and not said.deleted.has(id)
+      if said.parents[id] is some(parent) and not shown.has(parent) {
+        context =
+          reader.card(shown.size, 48).context.flat_map(row => row.map(run => run.text)).join("")
+        expect context.contains("Parent missing") or context.contains("(skipped) @{parent}:")
+        expect not context.contains("waiting")
+      }
+
+      shown.push(id)
+    }
+
+    counts = reader.thread.counts
+    expect counts.deleted == said.parents.count((id, _) => said.deleted.has(id))
+    expect counts.shown == shown.count(id => not said.deleted.has(id))
+    expect counts.waiting + counts.skipped == said.parents.size - counts.deleted - counts.shown
+    expect reader.branches.backlogs.sum(backlog => backlog.waiting) == counts.waiting
+  }
 }
