@@ -1,17 +1,19 @@
 // What the screen shows, and what each key does.
 import extra/term_ui as ui
 import extra/tui { Frame, Run, Style }
+import ./branch_pane
 import ./conversation_pane
 import ./reader { Page, Reader }
 
 const min_columns = 44
 const min_rows = 14
 
-// Below this, the counts and the help take two rows each.
+// Below this, there's no list of branches, and the counts and the help take two rows each.
 const wide_columns = 80
+const max_list_columns = 44
 
 const quiet = Style { dim: true }
-const help = ["space pause  ↑↓ scroll", "+- speed  q quit"]
+const help = ["space pause  ↑↓ scroll  ←→ branch", "f favor  s skip  u unskip  +- speed  q quit"]
 
 // Where things go. This depends only on the screen's size, so nothing that arrives can shift them.
 data Layout { is_wide: Bool, pane_top: Size, pane_rows: Size, pane_columns: Size }
@@ -19,8 +21,9 @@ data Layout { is_wide: Bool, pane_top: Size, pane_rows: Size, pane_columns: Size
 fn Layout.of(columns: Size, rows: Size) -> Layout? {
   if columns < min_columns or rows < min_rows { return none }
   is_wide = columns >= wide_columns
-  (above, below) = if is_wide { (3, 2) } else { (4, 3) }
-  Layout { is_wide, pane_top: above, pane_rows: rows - above - below, pane_columns: columns }
+  (above, below) = if is_wide { (3, 3) } else { (4, 4) }
+  pane_columns = if is_wide { columns - min(columns / 3, max_list_columns) } else { columns }
+  Layout { is_wide, pane_top: above, pane_rows: rows - above - below, pane_columns }
 }
 
 fn Layout.page(self) -> Page { conversation_pane.page_for(@pane_columns, @pane_rows) }
@@ -50,6 +53,12 @@ fn handle_key(edit reader: Reader, key: tui.Key) -> Bool {
     :up | :char('k') => reader.back()
     :down | :char('j') => reader.forward()
     :end | :char('G') => reader.go_to_newest()
+    :right => reader.pick(is_forward: true)
+    :left => reader.pick(is_forward: false)
+    :escape => reader.unpick()
+    :char('f') => reader.toggle_favorite()
+    :char('s') => reader.skip_backlog()
+    :char('u') => reader.unskip_backlog()
     :char('+') | :char('=') => reader.change_speed(1)
     :char('-') => reader.change_speed(-1)
     :char('q') => ui.quit()
@@ -71,7 +80,13 @@ fn draw(edit frame: Frame, layout: Layout, reader: Reader, title: Str, warning: 
     text: whats_below(reader, goes_on),
   })
 
+  branch_pane.draw_target(edit frame, reader, layout.pane_top + layout.pane_rows + 1)
+
   if layout.is_wide {
+    left = layout.pane_columns + 3
+    var list = Frame.new((frame.columns - left, layout.pane_rows))
+    branch_pane.draw(edit list, reader)
+    frame.put_frame(left, layout.pane_top, list)
     frame.put(0, frame.rows - 1, help.join("  "), quiet)
   } else {
     for row, keys in help { frame.put(0, frame.rows - 2 + row, keys, quiet) }

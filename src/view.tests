@@ -4,6 +4,8 @@ import ./samples { events }
 
 const up = "\x1b[A"
 const down = "\x1b[B"
+const right = "\x1b[C"
+const left = "\x1b[D"
 
 type Screen { reader: Reader, session: ui.Session }
 
@@ -81,5 +83,33 @@ test "nothing is shown on a screen that's too small to read it" {
 test "any text can be drawn on a screen of any size" (columns: u8, rows: u8, text: Text) {
   var screen = Screen.of("a>r b>r", (Int(columns), Int(rows)))
   screen.reader.receive([:post(NewPost { id: "r", parent: none, author: text, text })])
-  _ = screen.press("jjjk")
+  _ = screen.press("jjjk{right}fsu")
+}
+
+// Returns the row that holds this text, with single spaces between its words.
+fn line_with(screen: Str, text: Str) -> Text {
+  screen.lines()[row_of(screen, text) else panic("no {text} in {screen}")].words().list().join(" ")
+}
+
+test "the list shows each branch's backlog, and quotes no post that's still waiting" {
+  var screen = Screen.of("r a>r a1>a a2>a b>r")
+  text = screen.press("jj")
+  expect line_with(text, "● @a") == "● @a: Text of a 2" and line_with(text, "● @b") == "● @b 1"
+}
+
+test "a picked branch can be favored, skipped and brought back, on a narrow screen too" {
+  var screen = Screen.of("r a>r a1>a a2>a b>r", each((80, 24), (44, 14)))
+  expect screen.press("j{right}f{right}").contains("★ @a")
+  expect screen.press("s").contains("1 waiting · 1 shown")
+  expect line_with(screen.press(left), "0 waiting,") == "★ @a 0 waiting, 3 skipped"
+  expect screen.press("u").contains("4 waiting · 1 shown")
+  _ = screen.press("{right}\x1b")
+  expect screen.reader.picked_head() is none
+}
+
+test "a long list scrolls to the picked branch" {
+  var screen = Screen.of("r " + List.filled_by(40, n => "p{n}>r").join(" "))
+  expect screen.press("j").contains("and 24 more")
+  text = screen.press(left)
+  expect text.contains("● @p38") and not text.contains("● @p0 ")
 }
