@@ -4,6 +4,7 @@ import ./branches { Branches }
 import ./card { Card }
 import ./event { Event }
 import ./pace { Speed }
+import ./place { Place }
 import ./thread { Thread }
 import ./turns
 
@@ -36,6 +37,33 @@ pub type Reader {
 pub fn Reader.new() -> Reader {
   thread = Thread.new()
   Reader { branches: Branches.of(thread), thread }
+}
+
+// Returns none if the place contradicts itself. The feed has to be received again from its start.
+pub fn Reader.resumed(place: Place) -> Reader? {
+  var thread = try Thread.resumed(place.shown, place.skipped)
+  if place.entry >= max(place.shown.size, 1) { return none }
+  favorite = if place.favorite is some(id) { thread.mention(id) } else { none }
+  Reader {
+    branches: Branches.of(thread),
+    thread,
+    position: if place.shown.is_empty() { none } else { Position { entry: place.entry } },
+    is_paused: place.is_paused,
+    speed: place.speed,
+    favorite,
+  }
+}
+
+pub fn Reader.place(self) -> Place {
+  posts = @thread.posts
+  Place {
+    shown: @thread.history.map(at => posts[at].id),
+    skipped: posts.filter_map(post => if post.mark is :skipped { post.id } else { none }),
+    entry: @position?.entry else 0,
+    favorite: @favorite.map(at => posts[at].id),
+    speed: @speed,
+    is_paused: @is_paused,
+  }
 }
 
 pub fn Reader.receive(edit self, events: [Event]) {

@@ -223,3 +223,52 @@ test "whatever happens, posts are counted once and follow their parent or a noti
     expect reader.branches.backlogs.sum(backlog => backlog.waiting) == counts.waiting
   }
 }
+
+// Returns a reader who has come back to the same place, in a file that now has these events.
+fn Reader.next_day(self, script: Str) -> Reader {
+  var reader = Reader.resumed(@place()) else panic("its own place was refused")
+  reader.receive(events(script))
+  reader.resize(@page)
+  reader
+}
+
+test "coming back another day doesn't change what's read next" {
+  var reader = reader_of(loud)
+  for _ in 0..each(0..8) { reader.forward() }
+  if each(false, true) { reader.toggle_favorite() }
+  if each(false, true) { reader.skip_backlog() }
+  var resumed = reader.next_day(loud)
+  expect resumed.reading() == reader.reading() and resumed.read_on() == reader.read_on()
+}
+
+test "a post that has gone from the file keeps its place, and isn't shown again if it returns" {
+  var reader = reader_of("r a>r b>r")
+  for _ in 0..2 { reader.forward() }
+  var resumed = reader.next_day("r b>r")
+  expect resumed.reading() == "a" and resumed.thread.counts == Counts { shown: 1, waiting: 1 }
+  resumed.receive(events("a>r"))
+  expect resumed.read_on() == "b"
+}
+
+test "a place that contradicts itself is refused" {
+  place = each(
+    Place { shown: ["a", "a"] },
+    Place { shown: ["a"], skipped: ["a"] },
+    Place { shown: ["a"], entry: 1 },
+  )
+  expect Reader.resumed(place) is none
+}
+
+test "whatever happened, the next day starts with the same place and counts" (steps: List<Step>) {
+  var reader = reader_of(""), script = ""
+  for step in steps {
+    reader.apply(step)
+    if step is :arrive(changes) {
+      for change in changes { script.add(" {change.script()}") }
+    }
+  }
+
+  resumed = reader.next_day(script)
+  expect resumed.place() == reader.place() and resumed.thread.counts == reader.thread.counts
+  expect resumed.reading() == reader.reading()
+}

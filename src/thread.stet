@@ -93,10 +93,34 @@ pub type Thread {
 
 pub fn Thread.new() -> Thread { Thread {} }
 
+// Starts a thread with what the reader did on an earlier day. Those posts are absent until the feed
+// is read, and then they arrive as shown or skipped. Returns none if an id is listed twice.
+pub fn Thread.resumed(shown: [Text], skipped: [Text]) -> Thread? {
+  var thread = Thread.new()
+  for id in shown {
+    if not thread.recall(id, :shown) { return none }
+  }
+
+  for id in skipped {
+    if not thread.recall(id, :skipped) { return none }
+  }
+
+  thread
+}
+
+fn Thread.recall(edit self, id: Str, mark: Mark) -> Bool {
+  if @indexes.has(id) { return false }
+  at = @posts.size
+  @indexes[id] = at
+  @posts.push(Post { id, mark })
+  if mark is :shown { @history.push(at) }
+  true
+}
+
 pub fn Thread.find(self, id: Str) -> Size? { @indexes.get(id) }
 
 // Returns the index of the post with this id, which is added as absent if it's new.
-fn Thread.mention(edit self, id: Str) -> Size {
+pub fn Thread.mention(edit self, id: Str) -> Size {
   claim result < @posts.size and @posts[result].id == id
 
   if @indexes.get(id) is some(known) { return known }
