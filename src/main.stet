@@ -1,22 +1,29 @@
-// calm-thread FILE
+// calm-thread [--restart] FILE
 //
 // Shows the conversation in a growing file at reading speed, until the user quits.
 import cli
 import io
+import json
 import screen_io { ScreenIo }
+import settings
 import terminal
 import extra/term_ui as ui
 import ./feed { Feed }
+import ./place_file { PlaceFile, Saved }
 import ./reader { Reader }
 import ./view
 
 // Shows the replies in FILE at reading speed, as they arrive.
-data Options { file: cli.File }
+data Options {
+  file: cli.File,
+  restart: Bool,  // forget the saved place, and read from the start
+}
 
 Options is cli.Cli { file as "FILE" }
 
 const tick_interval = 100ms
 const poll_interval = 250ms
+const save_interval = 3s
 
 // How long the program has to finish after a signal such as SIGTERM.
 const time_to_stop = 5s
@@ -27,9 +34,11 @@ type App {
   title: Text,
   reader: Reader,
   feed: Feed,
+  place_file: PlaceFile,
   last_tick: Duration = 0s,
-  // Why the last poll failed, if it did.
+  // Why the last poll and the last save failed, if they did.
   feed_problem: Text? = none,
+  save_problem: Text? = none,
 }
 
 fn App.poll(edit self) {
@@ -37,7 +46,8 @@ fn App.poll(edit self) {
     fail Failure {
       message: match e {
         io.Error(problem) => "can't read {problem}"
-        feed.OtherConversation(_) => "the file now holds another conversation"
+        feed.OtherConversation(_) =>
+          "the file now holds another conversation; read it with --restart"
       },
     }
   }
@@ -45,12 +55,49 @@ fn App.poll(edit self) {
   @reader.receive(events)
 }
 
-fn App.open(options: Options) -> App {
-  var app = App {
-    title: options.file.text(),
-    reader: Reader.new(),
-    feed: Feed.new(options.file.path()),
+fn App.save(edit self) {
+  @place_file.save(Saved { conversation: @feed.identity, place: @reader.place() }) catch e {
+    fail Failure { message: "can't save your place: {e}" }
   }
+}
+
+fn open_place_file(feed_path: Path) -> PlaceFile {
+  real_path = io.real_path(feed_path) catch e { fail Failure { message: "can't read {e}" } }
+  PlaceFile.open(real_path) catch e {
+    fail Failure {
+      message: match e {
+        place_file.InUse(_) => "that file is already open in another viewer"
+        io.Error(problem) => "can't keep your place: {problem}"
+        settings.Invalid(problem) => "can't keep your place: {problem}"
+      },
+    }
+  }
+}
+
+// A place that can't be read stops the program, since carrying on would save over it.
+fn resume(edit places: PlaceFile, feed_path: Path) -> (Reader, Feed) {
+  damaged = Failure { message: "your place in {places.path} is damaged; start over with --restart" }
+  loaded = places.load() catch e {
+    match e {
+      io.Error(problem) => fail Failure { message: "can't read your place: {problem}" }
+      json.Error(_) => fail damaged
+    }
+  }
+
+  saved = loaded else return (Reader.new(), Feed.new(feed_path))
+  (Reader.resumed(saved.place) else fail damaged, Feed.new(feed_path, saved.conversation))
+}
+
+fn App.open(options: Options) -> App {
+  path = options.file.path()
+  var places = open_place_file(path)
+  (reader, feed) = if options.restart {
+    (Reader.new(), Feed.new(path))
+  } else {
+    resume(edit places, path)
+  }
+
+  var app = App { title: options.file.text(), reader, feed, place_file: places }
 
   // Read all that's there first, so that no parent seems to be missing just because it comes later.
   app.poll()
@@ -59,16 +106,21 @@ fn App.open(options: Options) -> App {
 }
 
 fn App.warning(self) -> Text {
-  if @feed_problem is some(problem) { return problem }
+  if (@save_problem else @feed_problem) is some(problem) { return problem }
   bad = @feed.bad_lines() else return ""
   "ignored {bad.count.with_noun("bad line", "bad lines")}; line {bad.last_number}: {bad.last_reason}"
 }
 
-// There's still a backlog to read when the file can't be, so that's only a warning.
+// There's still a backlog to read when a poll or a save fails, so those are only warnings.
 fn App.run_timers(edit self) {
   if ui.every("poll", poll_interval) {
     @feed_problem = none
     @poll() catch failure { @feed_problem = "{failure.message}" }
+  }
+
+  if ui.every("save", save_interval) {
+    @save_problem = none
+    @save() catch failure { @save_problem = "{failure.message}" }
   }
 
   if ui.every("tick", tick_interval) {
@@ -97,7 +149,9 @@ fn App.run_on_screen(edit self) -> ui.Ending {
 
 fn run(options: Options) -> ui.Ending {
   var app = App.open(options)
-  app.run_on_screen()
+  ending = app.run_on_screen()
+  app.save()
+  ending
 }
 
 fn main() -> u8 {

@@ -1,8 +1,11 @@
 // These tests run the real main on a simulated machine, where waiting takes no time.
 import extra/tui
 import server/scenarios {
-  HostProcess, becomes_true, remove_file, run_command, start_command, wait, write_file,
+  HostProcess, becomes_true, main_host, power_loss, read_file, remove_file, run_command,
+  start_command, wait, write_file,
 }
+
+const home = ["HOME=/home/reader"]
 
 fn post(id: Str, parent: Str? = none) -> Text {
   link = if parent is some(parent_id) { ",\"parent\":\"{parent_id}\"" } else { "" }
@@ -25,7 +28,7 @@ fn quit(app: HostProcess) {
 }
 
 test "replies are shown one at a time as the file grows" with scenarios {
-  scenarios.run(main, autostart: false, () => {
+  scenarios.run(main, autostart: false, settings: home, () => {
     write_file("feed", "")
     app = start_command("feed", has_terminal: true)
     expect shows(app, "Waiting for the first post")
@@ -39,7 +42,7 @@ test "replies are shown one at a time as the file grows" with scenarios {
 }
 
 test "a reply whose parent never comes is shown under a notice" with scenarios {
-  scenarios.run(main, autostart: false, () => {
+  scenarios.run(main, autostart: false, settings: home, () => {
     write_file("feed", post("a", "lost"))
     app = start_command("feed", has_terminal: true)
     wait(4s)
@@ -50,7 +53,7 @@ test "a reply whose parent never comes is shown under a notice" with scenarios {
 }
 
 test "trouble with the file is a warning, and the reading goes on" with scenarios {
-  scenarios.run(main, autostart: false, () => {
+  scenarios.run(main, autostart: false, settings: home, () => {
     write_file("feed", post("r") + "oops\n" + post("a", "r"))
     app = start_command("feed", has_terminal: true)
     expect shows(app, "ignored 1 bad line; line 2")
@@ -64,11 +67,97 @@ test "trouble with the file is a warning, and the reading goes on" with scenario
 }
 
 test "it says so if there's no file or no terminal" with scenarios {
-  scenarios.run(main, autostart: false, () => {
+  scenarios.run(main, autostart: false, settings: home, () => {
     no_file = run_command("feed", has_terminal: true)
     expect no_file.exit_code == 1 and "{no_file.stdout}{no_file.stderr}".contains("can't read")
     write_file("feed", post("r"))
     no_terminal = run_command("feed")
     expect no_terminal.exit_code == 1 and no_terminal.stderr.contains("can't use the terminal")
+  })
+}
+
+const three_posts = post("r") + post("a", "r") + post("b", "r")
+
+// Opens the feed, and pauses at the second of its three posts.
+fn read_two_posts() -> HostProcess {
+  write_file("feed", three_posts)
+  app = start_command("feed", has_terminal: true)
+  expect shows(app, "┃ Text of r")
+  app.type_text(" j")
+  expect shows(app, "┃ Text of a")
+  app
+}
+
+fn refusal() -> Text {
+  result = run_command("feed", has_terminal: true)
+  expect result.exit_code == 1
+  result.stdout + result.stderr
+}
+
+test "the reading carries on another day, however it ended" with scenarios {
+  scenarios.run(main, autostart: false, settings: home, () => {
+    for ending in ["quit", "Ctrl-C", "hangup", "power cut"] {
+      first = read_two_posts()
+      match ending {
+        "quit" => first.type_text("q")
+        "Ctrl-C" => first.type_text("\x03")
+        "hangup" => first.signal(:hup)
+        else => {
+          wait(save_interval)
+          power_loss()
+        }
+      }
+
+      wait(24h)
+      write_file("feed", three_posts + post("c", "a"))
+      second = start_command("./feed", has_terminal: true)
+      expect shows(second, "┃ Text of a") and screen(second).contains("2 waiting · 2 shown")
+      expect screen(second).contains("PAUSED")
+      quit(second)
+
+      restarted = start_command("--restart feed", has_terminal: true)
+      expect shows(restarted, "3 waiting · 1 shown")
+      quit(restarted)
+    }
+  })
+}
+
+test "a second viewer of the same file is refused" with scenarios {
+  scenarios.run(main, autostart: false, settings: home, () => {
+    first = read_two_posts()
+    expect refusal().contains("already open")
+    quit(first)
+  })
+}
+
+test "a place isn't applied to another conversation, and is kept for its own" with scenarios {
+  scenarios.run(main, autostart: false, settings: home, () => {
+    quit(read_two_posts())
+    write_file("feed", post("other") + post("a", "other"))
+    expect refusal().contains("another conversation")
+    write_file("feed", three_posts)
+    app = start_command("feed", has_terminal: true)
+    expect shows(app, "┃ Text of a")
+    quit(app)
+  })
+}
+
+test "a damaged place is left alone" with scenarios {
+  scenarios.run(main, autostart: false, settings: home, () => {
+    quit(read_two_posts())
+    path = main_host()
+      .edit_disk(disk => disk.files.keys().first_where(name => name.ends_with(".json")) else "")
+    write_file(path, "oops")
+    expect refusal().contains("damaged") and read_file(path) == "oops"
+  })
+}
+
+test "a place that can't be saved is a warning, and then an error" with scenarios {
+  scenarios.run(main, autostart: false, settings: home, () => {
+    app = read_two_posts()
+    main_host().edit_disk(disk => disk.free_bytes = 0)
+    expect shows(app, "can't save your place", 4s)
+    app.type_text("q")
+    expect app.wait_for_exit(1s) == 1
   })
 }
