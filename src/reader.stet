@@ -111,14 +111,22 @@ fn Reader.go_to(edit self, position: Position) {
   }
 }
 
-// Moves to the rest of this post, or to the next that's been shown, or else releases a new one.
+// Moves to the rest of this post, or to the next post if there's no more.
 pub fn Reader.forward(edit self) {
-  page = @page else return
-  position = @position else return @release()
-  next_row = position.row + page.rows
-  if next_row < @card(position.entry, page.columns).body.size {
-    @go_to(Position { ..position, row: next_row })
-  } else if @posts_ahead() > 0 {
+  if (@page, @position) is (some(page), some(position)) {
+    next_row = position.row + page.rows
+    if next_row < @card(position.entry, page.columns).body.size {
+      return @go_to(Position { ..position, row: next_row })
+    }
+  }
+
+  @next_post()
+}
+
+// Moves to the next post that's been shown, or else releases a new one.
+pub fn Reader.next_post(edit self) {
+  if @page is none { return }
+  if @position is some(position) and @posts_ahead() > 0 {
     @go_to(Position { entry: position.entry + 1 })
   } else {
     @release()

@@ -52,6 +52,7 @@ fn handle_key(edit reader: Reader, key: tui.Key) -> Bool {
     :char(' ') => reader.toggle_pause()
     :up | :char('k') => reader.back()
     :down | :char('j') => reader.forward()
+    :char('n') => reader.next_post()
     :end | :char('G') => reader.go_to_newest()
     :right => reader.pick(is_forward: true)
     :left => reader.pick(is_forward: false)
@@ -117,7 +118,7 @@ fn draw_counts(edit frame: Frame, reader: Reader, is_wide: Bool) {
 }
 
 fn whats_below(reader: Reader, goes_on: Bool) -> Text {
-  if goes_on { return "↓ this post goes on" }
+  if goes_on { return "↓ this post goes on · n for the next" }
   if reader.posts_ahead() == 0 { return "" }
   "↓ {reader.posts_ahead().with_commas()} more shown · End for the newest"
 }

@@ -69,6 +69,12 @@ test "every line of a long post comes into view" {
   expect text.lines().all(line => seen.contains(line))
 }
 
+test "n leaves a long post without paging through it" {
+  var screen = Screen.of("r a>r")
+  screen.reader.receive([:edited("r", "On and on\n".repeat(500))])
+  expect screen.press("j").contains("n for the next") and screen.press("n").contains("┃ Text of a")
+}
+
 test "a post can't send commands to the terminal" {
   var screen = Screen.of("")
   screen.reader.receive([:post(NewPost { id: "r", parent: none, author: "\x07", text: "\x1b[2J" })])
