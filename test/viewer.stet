@@ -1,0 +1,49 @@
+// Runs the built program, PROGRAM, on a terminal of its own, for the scripts beside this file.
+import exec
+import settings
+import tasks
+import extra/tui
+
+pub const feed: Path = "feed.jsonl"
+
+const time_limit = 60s
+
+// `screen` is a terminal emulator, which the program's output is played on.
+pub type Viewer { child: exec.Child, screen: tui.Pane }
+
+pub fn Viewer.start() -> Viewer {
+  program = settings.program("PROGRAM") else panic("PROGRAM isn't set")
+  options = exec.Start {
+    input: :terminal,
+    output: :terminal,
+    rows: 24,
+    columns: 80,
+    settings: [exec.EnvVar { name: "XDG_STATE_HOME", value: "state" }],
+    input_permit: exec.any_input(),
+  }
+
+  :started(child) = exec.start("{program} feed.jsonl", options) else panic("it didn't start")
+  Viewer { child, screen: tui.Pane.new(80, 24, 0) }
+}
+
+pub fn Viewer.press(self, keys: Str) {
+  terminal = Exec.stream(@child, :input) else panic("it has no terminal")
+  terminal.add(keys.bytes)
+}
+
+pub fn Viewer.wait_for(edit self, text: Str) {
+  terminal = Exec.stream(@child, :input) else panic("it has no terminal")
+  while not @screen.frame(0).text().contains(text) {
+    output = tasks.limit_waits(time_limit, () => terminal.next()) catch _ { none }
+    _ = @screen.push(output else panic("it didn't show {text}, but {@screen.frame(0).text()}"))
+  }
+}
+
+pub fn Viewer.quit(take self) {
+  terminal = Exec.stream(@child, :input) else panic("it has no terminal")
+  terminal.add("q".bytes)
+
+  // Read to the end, since it can't end while the terminal's buffer is full.
+  while tasks.limit_waits(time_limit, () => terminal.next()) is not none {}
+  if not exec.wait_for_end(@child) is :exited(0) { panic("it didn't end cleanly") }
+}
