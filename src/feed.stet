@@ -59,6 +59,7 @@ fn Feed.read_more(edit self) -> List<u8> {
   // It's opened each time, because the name may have been given to a new file.
   file = io.open(@path)
   stat = file.stat()
+  if stat.kind is :folder { fail file.error(:is_folder) }
   if stat.kind is not :file { fail file.error(:not_file) }
 
   last_read = file.read_exact(@progress.offset - @progress.overlap.size, @progress.overlap.size)

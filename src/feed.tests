@@ -65,3 +65,9 @@ test "a line can be longer than one poll reads" {
   expect feed.new_ids() == "a" and feed.is_behind
   expect feed.new_ids() == "b" and not feed.is_behind
 }
+
+test "a folder is refused as one" {
+  io.make_folders("feed")
+  var feed = Feed.new("feed")
+  expect feed.poll() fails io.Error { reason: :is_folder, .. }
+}
