@@ -71,6 +71,7 @@ pub fn Reader.receive(edit self, events: [Event]) {
   claim @position == old @position and @thread.history == old @thread.history
   claim every at, post in old @thread.posts { @thread.posts[at].id == post.id }
   claim @page_length == old @page_length and @time_on_page == old @time_on_page
+  claim @speed == old @speed and @is_paused == old @is_paused
 
   if events.is_empty() { return }
   for event in events { @thread.receive(event, @now) }
