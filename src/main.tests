@@ -88,6 +88,11 @@ fn read_two_posts() -> HostProcess {
   app
 }
 
+fn place_path() -> Text {
+  main_host()
+    .edit_disk(disk => disk.files.keys().first_where(name => name.ends_with(".json")) else "")
+}
+
 fn refusal() -> Text {
   result = run_command("feed", has_terminal: true)
   expect result.exit_code == 1
@@ -122,6 +127,27 @@ test "the reading carries on another day, however it ended" with scenarios {
   })
 }
 
+test "an edit that was waiting is there another day, and the place has no text" with scenarios {
+  scenarios.run(main, autostart: false, settings: home, () => {
+    steps = List.filled_by(60, at => "step {at + 1}")
+    long_post = `{"id":1,"author":"ann","text":"` + steps.join(`\n`) + `"}` + "\n"
+    write_file("feed", long_post)
+    first = start_command("feed", has_terminal: true)
+    expect shows(first, "┃ step 7")
+    first.type_text(" jj")
+    expect shows(first, "┃ step 23")
+    write_file("feed", long_post + `{"type":"edit","id":1,"text":"` + steps[15..].join(`\n`) + `"}`)
+    expect shows(first, "edit waiting")
+    quit(first)
+    expect read_file(place_path()) is some(place) and not place.contains("step")
+
+    second = start_command("feed", has_terminal: true)
+    expect shows(second, "┃ ann (edited)\n┃ step 16\n")
+    expect not screen(second).contains("edit waiting")
+    quit(second)
+  })
+}
+
 test "a second viewer of the same file is refused" with scenarios {
   scenarios.run(main, autostart: false, settings: home, () => {
     first = read_two_posts()
@@ -145,8 +171,7 @@ test "a place isn't applied to another conversation, and is kept for its own" wi
 test "a damaged place is left alone" with scenarios {
   scenarios.run(main, autostart: false, settings: home, () => {
     quit(read_two_posts())
-    path = main_host()
-      .edit_disk(disk => disk.files.keys().first_where(name => name.ends_with(".json")) else "")
+    path = place_path()
     write_file(path, "oops")
     expect refusal().contains("damaged") and read_file(path) == "oops"
   })

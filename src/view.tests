@@ -1,5 +1,5 @@
 // A Session runs the view with no terminal.
-import ./event { NewPost }
+import ./event { Event, NewPost }
 import ./samples { events }
 
 const up = "\x1b[A"
@@ -118,4 +118,123 @@ test "a long list scrolls to the picked branch" {
   expect screen.press("j").contains("and 24 more")
   text = screen.press(left)
   expect text.contains("● @p38") and not text.contains("● @p0 ")
+}
+
+// The lines "step 1", "step 2" and so on, between these two.
+fn steps(first: Size, last: Size) -> List<Text> {
+  List.filled_by(last - first + 1, offset => "step {first + offset}")
+}
+
+const cut_short = Event.edited("1", steps(16, 60).join("\n"))
+const updated = Event.edited("1", "UPDATE\n".repeat(5) + steps(1, 60).join("\n"))
+
+// The reader has paused on this page of a post of sixty steps, and a reply to it is waiting.
+fn Screen.at_page(number: Size, size: (Int, Int) = (80, 24)) -> Screen {
+  var screen = Screen.of("", size)
+  screen.reader.receive([
+    :post(NewPost { id: "1", parent: none, author: "ann", text: steps(1, 60).join("\n") }),
+    :post(NewPost { id: "2", parent: "1", author: "bo", text: "Thanks" }),
+  ])
+
+  _ = screen.press(" " + "j".repeat(number))
+  screen
+}
+
+// Returns the text on the screen after these events have arrived.
+fn Screen.receive(edit self, arrived: [Event]) -> Text {
+  @reader.receive(arrived)
+  @press("")
+}
+
+// Returns the rows of the post that's being read, from the reading line of an 80 by 24 screen down.
+fn page_of(screen: Str) -> List<Text> {
+  screen.lines()[13..21].filter_map(line => copy (try line.strip_prefix("┃ ")).cut_text("  ").0)
+}
+
+test "an edit that cuts lines above the page passes over none of the rest" {
+  var screen = Screen.at_page(3)
+  expect page_of(screen.press("")) == steps(16, 23)
+  edited = screen.receive([cut_short])
+  expect page_of(edited) == steps(16, 23) and edited.contains("edit waiting")
+  for first in 24..=56 by 8 {
+    expect page_of(screen.press("j")) == steps(first, min(first + 7, 60))
+  }
+
+  next = screen.press("j")
+  expect page_of(next) == ["bo", "Thanks"] and not next.contains("edit waiting")
+}
+
+test "a waiting edit appears on going back to the first page" {
+  var screen = Screen.at_page(3)
+  expect page_of(screen.receive([updated])) == steps(16, 23)
+  second = screen.press("k")
+  expect page_of(second) == steps(8, 15) and second.contains("edit waiting")
+  first = screen.press("k")
+  expect page_of(first).join(" ") == "ann (edited) {"UPDATE ".repeat(5)}step 1 step 2"
+  expect not first.contains("edit waiting")
+}
+
+test "the latest waiting edit appears on going to another post" {
+  var screen = Screen.at_page(3)
+  for text in ["Wrong.", "Retracted."] {
+    expect page_of(screen.receive([:edited("1", text)])) == steps(16, 23)
+  }
+
+  next = screen.press("n")
+  expect page_of(next) == ["bo", "Thanks"] and next.contains("│ ann (edited)\n│ Retracted.\n\n┃ bo")
+  expect next.contains("0 waiting · 2 shown") and not next.contains("edit waiting")
+}
+
+test "a deletion doesn't wait, and takes a waiting edit with it" {
+  var screen = Screen.at_page(3)
+  _ = screen.receive([cut_short])
+  deleted = screen.receive([:deleted("1")])
+  expect page_of(deleted) == ["[This post was deleted]"]
+  expect not ["step", "ann", "edit waiting"].any(gone => deleted.contains(gone))
+  expect deleted.contains("1 waiting · 0 shown · 0 skipped · 1 deleted")
+  expect screen.receive([updated]) == deleted
+  expect page_of(screen.press("j")) == ["bo", "Thanks"]
+}
+
+// Lets time pass until the page turns, and returns how long that took.
+fn Screen.wait_for_turn(edit self) -> Duration {
+  position = @reader.position
+  for ticks in 1..=1000 {
+    @reader.tick(100ms)
+    if @reader.position != position { return 100ms * ticks }
+  }
+
+  panic("the page didn't turn")
+}
+
+test "the pages turn just when they would have with no edit" {
+  var screen = Screen.at_page(3), untouched = Screen.at_page(3)
+  expect screen.press(" ") == untouched.press(" ")
+  screen.reader.tick(2s)
+  untouched.reader.tick(2s)
+  _ = screen.receive([:edited("1", "Retracted.")])
+  for first in 24..=56 by 8 {
+    expect screen.wait_for_turn() == untouched.wait_for_turn()
+    expect page_of(screen.press("")) == steps(first, min(first + 7, 60))
+  }
+
+  _ = screen.receive([:deleted("1")])
+  expect screen.wait_for_turn() == untouched.wait_for_turn()
+  expect page_of(screen.press("")) == ["bo", "Thanks"]
+}
+
+test "a waiting edit appears when a resize starts the post again" {
+  var screen = Screen.at_page(3)
+  _ = screen.receive([cut_short])
+  screen.session.resize((100, 30))
+  text = screen.press("")
+  expect text.contains("┃ ann (edited)\n┃ step 16\n") and not text.contains("edit waiting")
+  expect screen.reader.position?.row == 0
+}
+
+test "an edit appears at once on the first page" {
+  var screen = Screen.at_page(1)
+  expect page_of(screen.press(""))[0] == "ann"
+  text = screen.receive([updated])
+  expect page_of(text)[..2] == ["ann (edited)", "UPDATE"] and not text.contains("edit waiting")
 }
