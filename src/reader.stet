@@ -33,6 +33,17 @@ pub type Reader {
   time_on_page: Duration = 0s,
   now: Duration = 0s,
 }
+  claim every pub method { keeps_text(old self, self) }
+
+// For as long as the reader is past a post's first page, only a deletion changes that post.
+spec fn keeps_text(before: Reader, after: Reader) -> Bool {
+  (some(was), some(now)) = (before.position, after.position) else return true
+  at = before.thread.history.get(was.entry) else return true
+  if was.row == 0 or now.row == 0 or before.thread.posts[at].status() is :absent { return true }
+  after.thread.history.get(now.entry) == at
+    and after.thread.posts.get(at) is some(post)
+    and (post.is_deleted or post == before.thread.posts[at])
+}
 
 pub fn Reader.new() -> Reader {
   thread = Thread.new()
