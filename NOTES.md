@@ -12,6 +12,8 @@
 4. No branch crowds out the others, not even the one that I favor.
 5. I get time to read each post, by its length, and nothing moves while I've paused.
 6. When I come back another day, I carry on where I stopped.
+7. Once I'm past a post's first page, no edit changes or moves the words on my page, or makes me miss or repeat a line.
+8. Nothing that a deleted post said stays on the screen.
 
 ## Other rules
 - A reply waits 5 seconds for a parent that hasn't arrived, and is then shown under a notice. Each such reply starts a branch, and joins the parent's if that arrives.
@@ -21,7 +23,8 @@
 - A post that doesn't fit is read a page at a time. After a resize or on another day, it starts again from its top.
 - Nothing is released on a screen smaller than 44 by 14. The list of branches needs 80 columns.
 - A deleted post counts as deleted even if it had been shown or skipped. Its text and author disappear, and nothing brings them back.
-- An edited post changes in place and is marked. It isn't released again.
+- While an edit waits, quotes of that post and its branch's name keep the old text too. A key or a resize that leaves the page as it is leaves the edit waiting.
+- There's no "edit waiting" if the post is already marked as edited and its latest edit is the text that I'm reading, as when a rewritten file repeats its edits.
 - An edit or a deletion that comes before its post applies when the post arrives. Of two posts with one id, the first stays.
 - There's one favorite at a time. Skipping covers what's waiting at that moment, and later replies take their turns as usual.
 - A line that isn't an event is ignored, with a warning. If the file can't be read or the place can't be saved while the viewer runs, that's a warning too, and it keeps trying.

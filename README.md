@@ -32,6 +32,18 @@ each reply needs and shows how much is waiting. Quit whenever you like: it keeps
 `f` and `s` apply to the branch that's named above the help: the one that you picked, or else the
 one that you're reading. A branch is a direct reply to the opening post, with everything below it.
 
+## Edits and deletions
+
+- While you're past the first page of a post, paused or not, it keeps the text that you were
+  reading. Its other pages, and their times, come from that text too.
+- Meanwhile, if it has been edited, the top row of the screen says "edit waiting".
+- The latest edit appears, marked "(edited)", once you go to another post, go back to this one's
+  first page, start it again by a resize, or come back another day. The post isn't released again.
+- A deletion never waits. The text and author disappear at once, as does "edit waiting". The page
+  keeps the time that it had left, and then the next post comes.
+
+An edit to any other post, or to this one while you're on its first page, appears at once.
+
 ## The file
 
 Each line is a JSON object. Ids are strings or numbers, `author` is optional, and other fields are
@@ -53,7 +65,8 @@ A file of a million posts opens in about 3 seconds and takes about 400 MB.
 - No post is released twice, or ahead of a parent that has arrived and is still waiting.
 - Nothing that arrives, edits and deletions included, changes which post you're reading, your row
   in it or the time that's left for it.
-- Time alone doesn't turn the page while you've paused, or before the page's time is up.
+- For as long as you're past a post's first page, only a deletion changes its text or its heading.
+ doesn't turn the page while you've paused, or before the page's time is up.
 - Choosing the next post always finds one if any is ready. Favorites aside, no branch has two turns
   while a reply that's ready has waited in a branch that had none. A favorite has the turns that it
   can use, but never a third in a row while another branch is ready.
@@ -61,5 +74,6 @@ A file of a million posts opens in about 3 seconds and takes about 400 MB.
 ## What's only tested
 
 Reading the file and linking replies to their parents, dividing posts into branches, how long a page
-gets, saving and resuming, and everything that's drawn. That includes the quote or the notice above a
-reply, and the post that you're reading staying on its row of the screen.
+gets, that paging misses and repeats no line, when an edit appears, saving and resuming, and
+everything that's drawn. That includes the quote or the notice above a reply, "edit waiting", and the
+post that you're reading staying on its row of the screen.

@@ -37,7 +37,7 @@ pub fn draw(edit frame: Frame, reader: Reader) -> Bool {
   columns = page_for(frame.columns, frame.rows).columns
   current = reader.card(position.entry, columns)
 
-  // An edit may have left the post with fewer rows than the reader has passed.
+  // A deletion may have left the post with fewer rows than the reader has passed.
   start = line - min(position.row, current.body.size - 1) - current.context.size
   draw_card(edit frame, reader, position.entry, current, start)
 

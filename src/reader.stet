@@ -5,7 +5,7 @@ import ./card { Card }
 import ./event { Event }
 import ./pace { Speed }
 import ./place { Place }
-import ./thread { Thread }
+import ./thread { Post, Thread }
 import ./turns
 
 // A place in the thread's history, and the row of that post's body that's at the top of the page.
@@ -19,6 +19,9 @@ pub type Reader {
   pub readonly branches: Branches,
   // This is none until a post has been shown.
   pub readonly position: Position? = none,
+  // The latest text of the post that's being read, if an edit came after its first page. It's kept
+  // out of the thread, so that the post's pages, their times and any quote of it all agree.
+  pub readonly waiting_edit: Text? = none,
   pub readonly is_paused: Bool = false,
   pub readonly speed: Speed = pace.usual_speed,
   // These three name a branch by one of its posts, since a late parent can give it a new head.
@@ -85,8 +88,37 @@ pub fn Reader.receive(edit self, events: [Event]) {
   claim @speed == old @speed and @is_paused == old @is_paused
 
   if events.is_empty() { return }
-  for event in events { @thread.receive(event, @now) }
+  for event in events {
+    invariant @position == old @position and @thread.history == old @thread.history
+    invariant keeps_text(old self, self)
+
+    @receive_one(event)
+  }
+
   @branches = Branches.of(@thread)
+}
+
+fn Reader.receive_one(edit self, event: Event) {
+  claim keeps_text(old self, self)
+
+  if @position is some(position) and position.row > 0 {
+    post = @post_at(position)
+    match event {
+      :edited(id, text) if id == post.id and not post.is_deleted => {
+        // A file that's rewritten repeats its old edits, and those are no news.
+        @waiting_edit = if post.is_edited and post.text == text { none } else { text }
+        return
+      }
+      :deleted(id) if id == post.id => @waiting_edit = none
+      else => {}
+    }
+  }
+
+  @thread.receive(event, @now)
+}
+
+fn Reader.post_at(self, position: Position) -> read Post {
+  @thread.posts[@thread.history[position.entry]]
 }
 
 // Rows differ at another size, so the post is started again, and none of it is passed over.
@@ -116,11 +148,18 @@ pub fn Reader.card(self, entry: Size, columns: Size) -> Card {
 }
 
 fn Reader.go_to(edit self, position: Position) {
+  // Another post is always entered at its top, so this covers leaving as well as starting again.
+  if position.row == 0 { @apply_waiting_edit() }
   @position = position
   @time_on_page = 0s
   if @page is some(page) {
     @page_length = @card(position.entry, page.columns).length(position.row, page.rows)
   }
+}
+
+fn Reader.apply_waiting_edit(edit self) {
+  (some(position), some(text)) = (@position, @waiting_edit.take()) else return
+  @thread.receive(:edited(@post_at(position).id, text), @now)
 }
 
 // Moves to the rest of this post, or to the next post if there's no more.

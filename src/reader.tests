@@ -68,11 +68,12 @@ test "deleting or editing the post that's being read doesn't cut its time short"
   reader.receive([long_post("r", 6)] + events("a>r"))
   reader.tick(0s)
   reader.forward()
-  reader.receive(events(each("-r", "~r")))
+  (change, next) = each(("-r", Position { entry: 1 }), ("~r", Position { entry: 0, row: 6 }))
+  reader.receive(events(change))
   reader.tick(6s)
   expect reader.position == Position { entry: 0, row: 3 }
   reader.tick(2s)
-  expect reader.reading() == "a"
+  expect reader.position == next and reader.reading() == ["r", "a"][next.entry]
 }
 
 test "looking back pauses, and reading on doesn't release anything until it has caught up" {

@@ -103,7 +103,11 @@ fn draw_title(edit frame: Frame, reader: Reader, title: Str) {
     Run { text: "reading", style: Style { color: :green } }
   }
 
-  runs = [state, Run { text: "  {reader.speed} words/min", style: quiet }]
+  var runs: List<Run> = [state, Run { text: "  {reader.speed} words/min", style: quiet }]
+  if reader.waiting_edit is not none {
+    runs.insert(0, Run { text: "edit waiting  ", style: Style { color: :yellow } })
+  }
+
   left = frame.columns - tui.row_width(runs)
   frame.put(0, 0, tui.truncate(title, left - 2), Style { bold: true })
   frame.put_row(left, 0, runs)

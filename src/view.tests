@@ -244,6 +244,41 @@ test "an edit appears at once on the first page" {
   expect page_of(text)[..2] == ["ann (edited)", "UPDATE"] and not text.contains("edit waiting")
 }
 
+test "a waiting edit changes only the top row, at any size" {
+  size = (each(44, 79, 80, 200), each(14, 15, 24, 60))
+  var screen = Screen.at_page(2, size)
+  before = screen.press("+".repeat(40) + each("", " ", " {right}s"))
+  after = screen.receive([updated])
+  expect after.lines()[1..] == before.lines()[1..]
+
+  // Only the file's name gives up any room.
+  state = before.lines()[0].trim_prefix("feed").trim()
+  expect after.lines()[0].contains("edit waiting") and after.lines()[0].ends_with(state)
+}
+
+test "an edit goes on waiting through keys and resizes that leave the page as it is" {
+  var screen = Screen.at_page(3)
+  _ = screen.receive([cut_short, :deleted("2")])
+  screen.session.resize((80, 25))
+  text = screen.press("nG")
+  expect page_of(text, (80, 25)) == steps(16, 23) and text.contains("edit waiting")
+}
+
+test "edits that are read again from a rewritten file aren't announced" {
+  var screen = Screen.at_page(1)
+  _ = screen.receive([updated, cut_short])
+  before = screen.press("j")
+  expect screen.receive([updated, cut_short]) == before
+}
+
+test "an edit to another post appears at once, even while one is waiting" {
+  var screen = Screen.at_page(1)
+  _ = screen.press("nk" + "j".repeat(7))
+  text = screen.receive([cut_short, :edited("2", "Many thanks")])
+  expect text.contains("┃ step 60\n\n│ bo (edited)\n│ Many thanks")
+    and text.contains("edit waiting")
+}
+
 type PostNumber = Int where 0 <= it <= 2
 type LineCount = Int where 1 <= it <= 30
 type Extra = Int where 0 <= it <= 50
