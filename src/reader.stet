@@ -37,6 +37,13 @@ pub type Reader {
   now: Duration = 0s,
 }
   claim every pub method { keeps_text(old self, self) }
+  // An edit waits only past a post's first page, and doesn't outlast a deletion.
+  claim if @waiting_edit is not none {
+    @position is some(position)
+      and position.row > 0
+      and @thread.history.get(position.entry) is some(at)
+      and not @thread.posts[at].is_deleted
+  }
 
 // For as long as the reader is past a post's first page, only a deletion changes that post.
 spec fn keeps_text(before: Reader, after: Reader) -> Bool {
@@ -86,6 +93,11 @@ pub fn Reader.receive(edit self, events: [Event]) {
   claim every at, post in old @thread.posts { @thread.posts[at].id == post.id }
   claim @page_length == old @page_length and @time_on_page == old @time_on_page
   claim @speed == old @speed and @is_paused == old @is_paused
+
+  // A deletion never waits.
+  claim every event in events {
+    if event is :deleted(id) { @thread.has_deleted(id) }
+  }
 
   if events.is_empty() { return }
   for event in events {
@@ -148,8 +160,7 @@ pub fn Reader.card(self, entry: Size, columns: Size) -> Card {
 }
 
 fn Reader.go_to(edit self, position: Position) {
-  // Another post is always entered at its top, so this covers leaving as well as starting again.
-  if position.row == 0 { @apply_waiting_edit() }
+  if position.row == 0 or @position?.entry != position.entry { @apply_waiting_edit() }
   @position = position
   @time_on_page = 0s
   if @page is some(page) {

@@ -82,6 +82,10 @@ pub type Thread {
   claim every post in @posts {
     if post.parent is :post(parent) { parent < @posts.size }
   }
+  // Nothing is kept of what a deleted post said.
+  claim every post in @posts {
+    if post.is_deleted { post.author.is_empty() and post.text.is_empty() }
+  }
   // The history has just the posts that have been shown, and has none twice.
   claim every at in @history { at < @posts.size and @posts[at].mark is :shown }
   claim every at, post in @posts {
@@ -135,6 +139,11 @@ pub fn Thread.receive(edit self, event: Event, now: Duration) {
   claim @history == old @history
   claim @posts.size >= old @posts.size
   claim every at, post in old @posts { @posts[at].id == post.id and @posts[at].mark == post.mark }
+  claim every at, post in old @posts {
+    if post.is_deleted { @posts[at].is_deleted }
+  }
+
+  claim if event is :deleted(id) { @has_deleted(id) }
 
   match event {
     :post(new) => @add(new, now)
@@ -171,6 +180,10 @@ fn Thread.add(edit self, new: NewPost, now: Duration) {
 
 spec fn Thread.has_received(self, id: Str) -> Bool {
   @indexes.get(id) is some(at) and @posts.get(at) is some(post) and post.arrival is not none
+}
+
+pub spec fn Thread.has_deleted(self, id: Str) -> Bool {
+  @indexes.get(id) is some(at) and @posts.get(at) is some(post) and post.is_deleted
 }
 
 fn Thread.change_text(edit self, id: Str, text: Str) {
