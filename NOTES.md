@@ -1,10 +1,5 @@
 # Notes
 
-## Open questions
-- **What does the file hold?** The spec gives no format. It's JSON Lines, as README.md describes.
-- **What is a branch?** Here it's a direct reply to the opening post, with everything below it. So a thousand direct replies are a thousand branches, and each gets a turn.
-- **Is a quote enough for a skipped parent?** A reply to a skipped post appears under a quote of it, and that post still counts as skipped. Showing it and all its ancestors in full would undo the skip.
-
 ## Rules that must always hold
 1. I never see a reply before its parent, or a clear notice that the parent is missing.
 2. An edit or a deletion never moves my reading position.
@@ -19,6 +14,7 @@
 - A reply waits 5 seconds for a parent that hasn't arrived, and is then shown under a notice. Each such reply starts a branch, and joins the parent's if that arrives.
 - A reply that would close a loop of replies is treated as having a missing parent.
 - A reply is shown with a quote of its parent, unless that's the post just above it, and a deep reply with a quote of its branch's first post too.
+- A reply to a skipped post appears under a quote of it, and that post still counts as skipped.
 - A page stays for the time that its words take, at six columns to a word, plus four words' time. That's fixed when the page appears. The speed starts at 220 words a minute, and goes from 40 to 1,000.
 - A post that doesn't fit is read a page at a time. After a resize or on another day, it starts again from its top.
 - Nothing is released on a screen smaller than 44 by 14. The list of branches needs 80 columns.
