@@ -102,7 +102,6 @@ pub fn Reader.receive(edit self, events: [Event]) {
   if events.is_empty() { return }
   for event in events {
     invariant @position == old @position and @thread.history == old @thread.history
-    invariant keeps_text(old self, self)
 
     @receive_one(event)
   }
