@@ -65,8 +65,9 @@ A file of a million posts opens in about 3 seconds and takes about 400 MB.
 - No post is released twice, or ahead of a parent that has arrived and is still waiting.
 - Nothing that arrives, edits and deletions included, changes which post you're reading, your row
   in it or the time that's left for it.
-- For as long as you're past a post's first page, only a deletion changes its text or its heading.
- doesn't turn the page while you've paused, or before the page's time is up.
+- For as long as you're past a post's first page, only a deletion changes its text.
+- Once a deletion is received, the post's text and author are erased, and so is any waiting edit.
+- Time alone doesn't turn the page while you've paused, or before the page's time is up.
 - Choosing the next post always finds one if any is ready. Favorites aside, no branch has two turns
   while a reply that's ready has waited in a branch that had none. A favorite has the turns that it
   can use, but never a third in a row while another branch is ready.
