@@ -82,6 +82,17 @@ pub type Thread {
   claim every post in @posts {
     if post.parent is :post(parent) { parent < @posts.size }
   }
+  // A reply is deeper than its parent, so no replies form a loop.
+  claim every at, post in @posts {
+    if post.parent is :post(parent) {
+      post.arrival is not none
+        and @ancestry.depth(at) > @ancestry.depth(parent)
+        and @ancestry.top(at) == @ancestry.top(parent)
+    }
+  }
+  claim every at: Size {
+    if at >= @posts.size or @posts[at].parent is not :post(_) { @ancestry.top(at) == at }
+  }
   // Nothing is kept of what a deleted post said.
   claim every post in @posts {
     if post.is_deleted { post.author.is_empty() and post.text.is_empty() }
@@ -94,6 +105,8 @@ pub type Thread {
   claim every later in 0..@history.size {
     every earlier in 0..later { @history[earlier] != @history[later] }
   }
+
+pub spec fn Thread.depth(self, at: Int) -> Int { @ancestry.depth(at) }
 
 pub fn Thread.new() -> Thread { Thread {} }
 
@@ -215,6 +228,24 @@ pub fn Thread.is_ready(self, at: Size, now: Duration) -> Bool {
     :shown | :skipped | :deleted => true
     :waiting => false
     :absent => post.arrival is some(arrival) and now - arrival.time >= patience
+  }
+}
+
+// No post is held up for good. Once the wait for missing parents is over, any post that's waiting
+// is ready itself, or is below one that is.
+pub proof fn never_stalls(thread: Thread, at: Size, now: Duration) {
+  require at < thread.posts.size and thread.posts[at].status() is :waiting
+  require every post in thread.posts {
+    if post.arrival is some(arrival) { now - arrival.time >= 5s }
+  }
+
+  claim any ready in 0..thread.posts.size { thread.is_ready(ready, now) }
+  decreases thread.depth(at)
+
+  if thread.posts[at].parent is :post(parent) and thread.posts[parent].status() is :waiting {
+    never_stalls(thread, parent, now)
+  } else {
+    prove thread.is_ready(at, now)
   }
 }
 
