@@ -15,8 +15,27 @@ pub type Branches {
   pub readonly backlogs: List<Backlog>,
 }
 
+// A reply to a reply is in its parent's branch, and any other post is the head of its own.
+pub spec fn are_heads_of(heads: [Size], posts: [Post]) -> Bool {
+  heads.size == posts.size and every at, post in posts {
+    heads[at] < posts.size
+      and if post.parent is :post(parent) and is_reply(posts, parent) {
+        heads[at] == heads[parent]
+      } else {
+        heads[at] == at
+      }
+  }
+}
+
+spec fn is_reply(posts: [Post], at: Size) -> Bool {
+  at < posts.size and posts[at].parent is not :nothing
+}
+
 pub fn Branches.of(thread: Thread) -> Branches {
-  heads = find_heads(thread.posts)
+  claim terminates
+  claim are_heads_of(result.heads, thread.posts)
+
+  heads = find_heads(thread)
   Branches { backlogs: count_backlogs(thread.posts, heads), heads }
 }
 
@@ -30,16 +49,62 @@ fn parent_in_branch(posts: [Post], at: Size) -> Size? {
   if posts[parent].parent is :nothing { none } else { parent }
 }
 
-fn find_heads(posts: [Post]) -> List<Size> {
+// Climbs to a post's head a step at a time.
+spec fn head_above(thread: Thread, at: Int) -> Int {
+  claim result == at or thread.depth(result) < thread.depth(at)
+  decreases thread.depth(at)
+
+  post = thread.posts.get(at) else return at
+  if post.parent is :post(parent) and is_reply(thread.posts, parent) {
+    head_above(thread, parent)
+  } else {
+    at
+  }
+}
+
+// Each post points further up its own branch, unless it's the head.
+spec fn lead_to_heads(links: [Size], thread: Thread) -> Bool {
+  links.size == thread.posts.size and every at, up in links {
+    up < links.size
+      and if up == at {
+        head_above(thread, at) == at
+      } else {
+        head_above(thread, up) == head_above(thread, at) and thread.depth(up) < thread.depth(at)
+      }
+  }
+}
+
+fn find_heads(thread: Thread) -> List<Size> {
+  claim terminates
+  claim result.size == thread.posts.size
+  claim every at, head in result { head < result.size and head == head_above(thread, at) }
+
+  posts = thread.posts
+
   // Each entry starts as one step up, and only a head points at itself.
   var heads = List<Size>.filled_by(posts.size, at => parent_in_branch(posts, at) else at)
   for start in 0..heads.size {
+    invariant lead_to_heads(heads, thread)
+    invariant every done in 0..start { heads[done] == head_above(thread, done) }
+
     var head = start
-    while heads[head] != head { head = heads[head] }
+    while heads[head] != head {
+      invariant head_above(thread, head) == head_above(thread, start)
+      decreases thread.depth(head)
+
+      head = heads[head]
+    }
 
     // Point the whole path at its head, so that it isn't climbed again.
     var at = start
-    while at != head { at = replace(edit heads[at], head) }
+    while at != head {
+      invariant lead_to_heads(heads, thread) and head_above(thread, at) == head
+      invariant every done in 0..start { heads[done] == head_above(thread, done) }
+      invariant heads[head] == head and (at == start or heads[start] == head)
+      decreases thread.depth(at)
+
+      at = replace(edit heads[at], head)
+    }
   }
 
   heads
