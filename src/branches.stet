@@ -4,7 +4,7 @@
 //
 // A parent that arrives late can join branches together, so they're worked out afresh after each
 // change, in time that's proportional to the number of posts.
-import ./thread { Post, Thread }
+import ./thread { Post, Status, Thread }
 
 pub data Backlog { head: Size, waiting: Size = 0, skipped: Size = 0 }
 
@@ -15,8 +15,13 @@ pub type Branches {
   pub readonly backlogs: List<Backlog>,
 }
 
+// Whether these are the branches of the posts as they are now.
+pub spec fn Branches.describe(self, posts: [Post]) -> Bool {
+  are_heads_of(@heads, posts) and are_backlogs_of(@backlogs, posts, @heads)
+}
+
 // A reply to a reply is in its parent's branch, and any other post is the head of its own.
-pub spec fn are_heads_of(heads: [Size], posts: [Post]) -> Bool {
+spec fn are_heads_of(heads: [Size], posts: [Post]) -> Bool {
   heads.size == posts.size and every at, post in posts {
     heads[at] < posts.size
       and if post.parent is :post(parent) and is_reply(posts, parent) {
@@ -31,9 +36,28 @@ spec fn is_reply(posts: [Post], at: Size) -> Bool {
   at < posts.size and posts[at].parent is not :nothing
 }
 
+// Each backlog has its branch's true counts, and no post that's waiting or skipped is left out.
+spec fn are_backlogs_of(backlogs: [Backlog], posts: [Post], heads: [Size]) -> Bool {
+  are_counted = every backlog in backlogs {
+    backlog.head < posts.size
+      and backlog.waiting == count_in_branch(posts, heads, backlog.head, :waiting)
+      and backlog.skipped == count_in_branch(posts, heads, backlog.head, :skipped)
+  }
+
+  are_counted and every at, post in posts {
+    if post.status() is :waiting | :skipped {
+      any backlog in backlogs { heads.get(at) == backlog.head }
+    }
+  }
+}
+
+spec fn count_in_branch(posts: [Post], heads: [Size], head: Int, status: Status) -> Int {
+  range_list(0, posts.size).count(at => heads.get(at) == head and posts[at].status() == status)
+}
+
 pub fn Branches.of(thread: Thread) -> Branches {
   claim terminates
-  claim are_heads_of(result.heads, thread.posts)
+  claim result.describe(thread.posts)
 
   heads = find_heads(thread)
   Branches { backlogs: count_backlogs(thread.posts, heads), heads }
@@ -111,8 +135,24 @@ fn find_heads(thread: Thread) -> List<Size> {
 }
 
 fn count_backlogs(posts: [Post], heads: [Size]) -> List<Backlog> {
+  claim are_backlogs_of(result, posts, heads)
+
   var backlogs = List.filled_by(posts.size, head => Backlog { head })
   for at, post in posts {
+    invariant every head, backlog in backlogs {
+      backlog.head == head
+        and backlog.waiting == count_in_branch(posts[..at], heads, head, :waiting)
+        and backlog.skipped == count_in_branch(posts[..at], heads, head, :skipped)
+    }
+
+    invariant every done in 0..at {
+      if posts[done].status() is :waiting | :skipped {
+        heads.get(done) is some(head)
+          and backlogs.get(head) is some(backlog)
+          and backlog.waiting + backlog.skipped > 0
+      }
+    }
+
     match post.status() {
       :waiting => backlogs[heads[at]].waiting += 1
       :skipped => backlogs[heads[at]].skipped += 1
