@@ -36,6 +36,8 @@ pub type Reader {
   time_on_page: Duration = 0s,
   now: Duration = 0s,
 }
+  // The branches and their backlogs are never out of date.
+  claim @branches.describe(@thread.posts)
   claim every pub method { keeps_text(old self, self) }
   // An edit waits only past a post's first page, and doesn't outlast a deletion.
   claim if @waiting_edit is not none {
@@ -49,10 +51,18 @@ pub type Reader {
 spec fn keeps_text(before: Reader, after: Reader) -> Bool {
   (some(was), some(now)) = (before.position, after.position) else return true
   at = before.thread.history.get(was.entry) else return true
-  if was.row == 0 or now.row == 0 or before.thread.posts[at].status() is :absent { return true }
-  after.thread.history.get(now.entry) == at
-    and after.thread.posts.get(at) is some(post)
-    and (post.is_deleted or post == before.thread.posts[at])
+  if was.row == 0 or now.row == 0 { return true }
+  after.thread.history.get(now.entry) == at and keeps_post(before.thread, after.thread, at)
+}
+
+spec fn keeps_post(before: Thread, after: Thread, at: Size) -> Bool {
+  before.posts.get(at) is some(was)
+    and after.posts.get(at) is some(post)
+    and (was.status() is :absent or post.is_deleted or post == was)
+}
+
+spec fn may_wait(text: Text?, held: Size?, thread: Thread) -> Bool {
+  text is none or (held is some(at) and thread.posts.get(at) is some(post) and not post.is_deleted)
 }
 
 pub fn Reader.new() -> Reader {
@@ -100,32 +110,56 @@ pub fn Reader.receive(edit self, events: [Event]) {
   }
 
   if events.is_empty() { return }
-  for event in events {
-    invariant @position == old @position and @thread.history == old @thread.history
+  held = @held_post()
+  for index, event in events {
+    invariant may_wait(@waiting_edit, held, @thread)
+    invariant if held is some(at) { keeps_post(old @thread, @thread, at) }
+    invariant every done in events[..index] {
+      if done is :deleted(id) { @thread.has_deleted(id) }
+    }
 
-    @receive_one(event)
+    receive_one(edit @thread, edit @waiting_edit, held, event, @now)
   }
 
   @branches = Branches.of(@thread)
 }
 
-fn Reader.receive_one(edit self, event: Event) {
-  claim keeps_text(old self, self)
+// Returns the post whose edits have to wait, since the reader is past its first page.
+fn Reader.held_post(self) -> Size? {
+  position = try @position
+  if position.row > 0 { @thread.history[position.entry] } else { none }
+}
 
-  if @position is some(position) and position.row > 0 {
-    post = @post_at(position)
+// This can't be a method, since the branches are out of date until a whole batch has been received.
+fn receive_one(
+  edit thread: Thread,
+  edit waiting_edit: Text?,
+  held: Size?,
+  event: Event,
+  now: Duration,
+) {
+  proved require may_wait(waiting_edit, held, thread)
+  claim may_wait(waiting_edit, held, thread)
+  claim if held is some(at) { keeps_post(old thread, thread, at) }
+  claim if event is :deleted(id) { thread.has_deleted(id) }
+  claim every id: Text {
+    if (old thread).has_deleted(id) { thread.has_deleted(id) }
+  }
+
+  if held is some(at) {
+    post = thread.posts[at]
     match event {
       :edited(id, text) if id == post.id and not post.is_deleted => {
         // A file that's rewritten repeats its old edits, and those are no news.
-        @waiting_edit = if post.is_edited and post.text == text { none } else { text }
+        waiting_edit = if post.is_edited and post.text == text { none } else { text }
         return
       }
-      :deleted(id) if id == post.id => @waiting_edit = none
+      :deleted(id) if id == post.id => waiting_edit = none
       else => {}
     }
   }
 
-  @thread.receive(event, @now)
+  thread.receive(event, now)
 }
 
 fn Reader.post_at(self, position: Position) -> read Post {
@@ -161,8 +195,12 @@ pub fn Reader.card(self, entry: Size, columns: Size) -> Card {
 fn Reader.go_to(edit self, position: Position) {
   if position.row == 0 or @position?.entry != position.entry { @apply_waiting_edit() }
   @position = position
+  @start_clock()
+}
+
+fn Reader.start_clock(edit self) {
   @time_on_page = 0s
-  if @page is some(page) {
+  if (@page, @position) is (some(page), some(position)) {
     @page_length = @card(position.entry, page.columns).length(position.row, page.rows)
   }
 }
@@ -197,9 +235,11 @@ pub fn Reader.next_post(edit self) {
 fn Reader.release(edit self) {
   if @thread.counts.waiting == 0 { return }
   at = turns.next_post(@thread, @branches.heads, @favorite_head(), @now) else return
+  @apply_waiting_edit()
   @thread.show(at, @now)
   @branches = Branches.of(@thread)
-  @go_to(Position { entry: @thread.history.size - 1 })
+  @position = Position { entry: @thread.history.size - 1 }
+  @start_clock()
 }
 
 // Looking back pauses, so that the page isn't taken away again.
