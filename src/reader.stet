@@ -36,8 +36,15 @@ pub type Reader {
   time_on_page: Duration = 0s,
   now: Duration = 0s,
 }
+  // The reader is on one of the posts that have been shown, as soon as there is one.
+  claim if @position is some(position) {
+    position.entry < @thread.history.size
+  } else {
+    @thread.history.is_empty()
+  }
   // The branches and their backlogs are never out of date.
   claim @branches.describe(@thread.posts)
+  claim every pub method { takes_turns(old self, self) }
   claim every pub method { keeps_text(old self, self) }
   // An edit waits only past a post's first page, and doesn't outlast a deletion.
   claim if @waiting_edit is not none {
@@ -46,6 +53,16 @@ pub type Reader {
       and @thread.history.get(position.entry) is some(at)
       and not @thread.posts[at].is_deleted
   }
+
+// One post at most is released, and that's a fair turn among the branches as they stand.
+spec fn takes_turns(before: Reader, after: Reader) -> Bool {
+  if after.thread.history == before.thread.history { return true }
+  chosen = after.thread.history.last() else return false
+  heads = before.branches.heads
+  favorite = if before.favorite is some(post) { heads.get(post) } else { none }
+  after.thread.history == before.thread.history + [chosen]
+    and turns.is_fair_turn(before.thread, heads, favorite, after.now, chosen)
+}
 
 // For as long as the reader is past a post's first page, only a deletion changes that post.
 spec fn keeps_text(before: Reader, after: Reader) -> Bool {
@@ -193,6 +210,8 @@ pub fn Reader.card(self, entry: Size, columns: Size) -> Card {
 }
 
 fn Reader.go_to(edit self, position: Position) {
+  proved require position.entry < @thread.history.size
+
   if position.row == 0 or @position?.entry != position.entry { @apply_waiting_edit() }
   @position = position
   @start_clock()
@@ -224,6 +243,11 @@ pub fn Reader.forward(edit self) {
 
 // Moves to the next post that's been shown, or else releases a new one.
 pub fn Reader.next_post(edit self) {
+  // It stays put only if there's no room to read, or nothing to go on to.
+  claim if @page is not none and @position == old @position {
+    @posts_ahead() == 0 and every at in 0..@thread.posts.size { not @thread.is_ready(at, @now) }
+  }
+
   if @page is none { return }
   if @position is some(position) and @posts_ahead() > 0 {
     @go_to(Position { entry: position.entry + 1 })

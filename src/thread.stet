@@ -113,8 +113,12 @@ pub fn Thread.new() -> Thread { Thread {} }
 // Starts a thread with what the reader did on an earlier day. Those posts are absent until the feed
 // is read, and then they arrive as shown or skipped. Returns none if an id is listed twice.
 pub fn Thread.resumed(shown: [Text], skipped: [Text]) -> Thread? {
+  claim if result is some(thread) { thread.history.size == shown.size }
+
   var thread = Thread.new()
-  for id in shown {
+  for entry, id in shown {
+    invariant thread.history.size == entry
+
     if not thread.recall(id, :shown) { return none }
   }
 
@@ -169,6 +173,19 @@ fn Thread.add(edit self, new: NewPost, now: Duration) {
   // The post is counted, unless its id has been counted already.
   claim @find(new.id) is some(at) and @posts[at].arrival is not none
   claim @received == old @received + if (old self).has_received(new.id) { 0 } else { 1 }
+
+  // It's linked to the parent that it names, and takes its place in the queue as of now.
+  claim if not (old self).has_received(new.id) and @find(new.id) is some(at) {
+    @posts[at].arrival is some(arrival)
+      and arrival.turn == @history.size
+      and arrival.time == now
+      and match @posts[at].parent {
+        :nothing => new.parent is none
+        :post(parent) => new.parent == @posts[parent].id
+        :circular =>
+          new.parent is some(id) and @find(id) is some(parent) and @ancestry.top(parent) == at
+      }
+  }
 
   at = @mention(new.id)
   if @posts[at].arrival is not none { return }

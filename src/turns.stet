@@ -89,48 +89,57 @@ fn first_ready(thread: Thread, heads: [Size], queue: Queue, now: Duration) -> Si
 pub fn next_post(thread: Thread, heads: [Size], favorite: Size?, now: Duration) -> Size? {
   require heads.size == thread.posts.size
   require every head in heads { head < heads.size }
-  claim if result is some(chosen) { chosen < heads.size and thread.is_ready(chosen, now) }
+  claim if result is some(chosen) { is_fair_turn(thread, heads, favorite, now, chosen) }
   claim if result is none {
     every at in 0..heads.size { not thread.is_ready(at, now) }
-  }
-
-  // No branch has two turns while a reply waits in a branch that has none. Favorites aside, if the
-  // chosen branch has had a turn since a ready reply arrived, so has that reply's branch.
-  claim if result is some(chosen) and favorite != heads[chosen] {
-    every other, post in thread.posts {
-      if thread.is_ready(other, now)
-          and favorite != heads[other]
-          and post.arrival is some(arrival) {
-        every turn, shown in thread.history {
-          if heads[shown] == heads[chosen] and arrival.turn <= turn + 1 {
-            any later in turn..thread.history.size { heads[thread.history[later]] == heads[other] }
-          }
-        }
-      }
-    }
-  }
-
-  // A favorite never has a third turn in a row while another branch is ready.
-  claim if result is some(chosen)
-      and favorite == heads[chosen]
-      and has_had_two_turns(thread, heads, favorite) {
-    every other in 0..heads.size {
-      if thread.is_ready(other, now) { favorite == heads[other] }
-    }
-  }
-
-  // Until then, it has every turn that it can use.
-  claim if result is some(chosen)
-      and favorite != heads[chosen]
-      and not has_had_two_turns(thread, heads, favorite) {
-    every other in 0..heads.size {
-      if thread.is_ready(other, now) { favorite != heads[other] }
-    }
   }
 
   is_resting = favorite is some(head) and had_last_two_turns(thread.history, heads, head)
   queue = Queue { last_turns: last_turns(thread.history, heads), favorite, is_resting }
   first_ready(thread, heads, queue, now)
+}
+
+pub spec fn is_fair_turn(
+  thread: Thread,
+  heads: [Size],
+  favorite: Size?,
+  now: Duration,
+  chosen: Size,
+) -> Bool {
+  chosen < heads.size
+    and heads.size == thread.posts.size
+    and thread.is_ready(chosen, now)
+    and every other in 0..heads.size {
+      if thread.is_ready(other, now) { may_go_ahead(thread, heads, favorite, chosen, other) }
+    }
+}
+
+// Whether `chosen` may have the turn, when `other` is ready too.
+spec fn may_go_ahead(
+  thread: Thread,
+  heads: [Size],
+  favorite: Size?,
+  chosen: Size,
+  other: Size,
+) -> Bool {
+  require heads.size == thread.posts.size and chosen < heads.size and other < heads.size
+
+  // A favorite never has a third turn in a row while another branch is ready.
+  if favorite == heads[chosen] {
+    return favorite == heads[other] or not has_had_two_turns(thread, heads, favorite)
+  }
+
+  // Until then, it has every turn that it can use.
+  if favorite == heads[other] { return has_had_two_turns(thread, heads, favorite) }
+
+  // No other branch has two turns while a reply waits in a branch that has none. If the chosen
+  // branch has had a turn since the other reply arrived, so has that reply's branch.
+  arrival = thread.posts[other].arrival else return true
+  every turn, shown in thread.history {
+    if heads[shown] == heads[chosen] and arrival.turn <= turn + 1 {
+      any later in turn..thread.history.size { heads[thread.history[later]] == heads[other] }
+    }
+  }
 }
 
 spec fn has_had_two_turns(thread: Thread, heads: [Size], favorite: Size?) -> Bool {
