@@ -5,7 +5,7 @@ import ./card { Card }
 import ./event { Event }
 import ./pace { Speed }
 import ./place { Place }
-import ./thread { Post, Thread }
+import ./thread { Mark, Post, Status, Thread }
 import ./turns
 
 // A place in the thread's history, and the row of that post's body that's at the top of the page.
@@ -45,6 +45,14 @@ pub type Reader {
   // The branches and their backlogs are never out of date.
   claim @branches.describe(@thread.posts)
   claim every pub method { takes_turns(old self, self) }
+  // Only the clock, a resize and the keys that scroll can move the reader, or hurry them on.
+  claim every pub method except [tick, resize, forward, next_post, back, go_to_newest] {
+    stays_put(old self, self)
+  }
+  // Nothing else skips a post, or brings one back.
+  claim every pub method except [skip_backlog, unskip_backlog] {
+    keeps_skips(old @thread.posts, @thread.posts)
+  }
   claim every pub method { keeps_text(old self, self) }
   // An edit waits only past a post's first page, and doesn't outlast a deletion.
   claim if @waiting_edit is not none {
@@ -62,6 +70,30 @@ spec fn takes_turns(before: Reader, after: Reader) -> Bool {
   favorite = if before.favorite is some(post) { heads.get(post) } else { none }
   after.thread.history == before.thread.history + [chosen]
     and turns.is_fair_turn(before.thread, heads, favorite, after.now, chosen)
+}
+
+// The reader is on the same row of the same post, and its clock hasn't been touched.
+spec fn stays_put(before: Reader, after: Reader) -> Bool {
+  after.position == before.position
+    and after.thread.history == before.thread.history
+    and after.page == before.page
+    and after.page_length == before.page_length
+    and after.time_on_page == before.time_on_page
+    and every at, post in before.thread.posts { after.thread.posts.get(at)?.id == post.id }
+}
+
+spec fn keeps_skips(before: [Post], after: [Post]) -> Bool {
+  after.size >= before.size and every at, post in after {
+    (post.mark is :skipped) == (at < before.size and before[at].mark is :skipped)
+  }
+}
+
+// This branch's posts that had the status `from` now have the mark `to`. No other post has changed.
+spec fn marks_branch(before: Reader, after: [Post], head: Size?, from: Status, to: Mark) -> Bool {
+  after.size == before.thread.posts.size and every at, post in before.thread.posts {
+    is_marked = head == before.branches.heads[at] and post.status() == from
+    after[at] == if is_marked { Post { ..post, mark: to } } else { post }
+  }
 }
 
 // For as long as the reader is past a post's first page, only a deletion changes that post.
@@ -129,6 +161,7 @@ pub fn Reader.receive(edit self, events: [Event]) {
   if events.is_empty() { return }
   held = @held_post()
   for index, event in events {
+    invariant keeps_skips(old @thread.posts, @thread.posts)
     invariant may_wait(@waiting_edit, held, @thread)
     invariant if held is some(at) { keeps_post(old @thread, @thread, at) }
     invariant every done in events[..index] {
@@ -327,6 +360,13 @@ pub fn Reader.toggle_favorite(edit self) {
 
 // Skips what's waiting in the branch now. Replies that arrive later take their turns as usual.
 pub fn Reader.skip_backlog(edit self) {
+  claim marks_branch(old self, @thread.posts, (old self).target_head(), :waiting, :skipped)
+
+  // If that skipped anything, it's what the next undo is for.
+  claim if @thread.counts != old @thread.counts {
+    @last_skipped == (old self).target_head() and @picked is none
+  }
+
   head = @target_head() else return
   for at, post_head in @branches.heads {
     if post_head == head and @thread.skip(at) { @last_skipped = head }
@@ -336,9 +376,16 @@ pub fn Reader.skip_backlog(edit self) {
   @picked = none
 }
 
-// The page may have turned since a skip, so unless a branch is picked, this undoes the latest one.
+// The page may have turned since a skip, so unless a branch is picked, it's the latest one skipped.
+fn Reader.head_to_unskip(self) -> Size? {
+  @picked_head() else @head_of(@last_skipped) else @target_head()
+}
+
 pub fn Reader.unskip_backlog(edit self) {
-  head = @picked_head() else @head_of(@last_skipped.take()) else @target_head() else return
+  claim marks_branch(old self, @thread.posts, (old self).head_to_unskip(), :skipped, :unread)
+
+  head = @head_to_unskip() else return
+  if @picked is none { @last_skipped = none }
   for at, post_head in @branches.heads {
     if post_head == head { _ = @thread.unskip(at) }
   }
