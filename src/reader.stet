@@ -54,6 +54,8 @@ pub type Reader {
     keeps_skips(old @thread.posts, @thread.posts)
   }
   claim every pub method { keeps_text(old self, self) }
+  // No edit is lost: one that stops waiting has been applied to its own post.
+  claim every pub method except [receive] { keeps_edits(old self, self) }
   // An edit waits only past a post's first page, and doesn't outlast a deletion.
   claim if @waiting_edit is not none {
     @position is some(position)
@@ -110,6 +112,31 @@ spec fn keeps_post(before: Thread, after: Thread, at: Size) -> Bool {
     and (was.status() is :absent or post.is_deleted or post == was)
 }
 
+// A post as the feed now has it, which is with its waiting edit if it's the one that's `held`.
+spec fn latest(post: Post, at: Int, held: Size?, waiting_edit: Text?) -> Post {
+  if held == at and waiting_edit is some(text) {
+    Post { ..post, text, is_edited: true }
+  } else {
+    post
+  }
+}
+
+spec fn Reader.latest_post(self, at: Int) -> Post? {
+  latest(try @thread.posts.get(at), at, @held_post(), @waiting_edit)
+}
+
+spec fn keeps_edits(before: Reader, after: Reader) -> Bool {
+  every at in 0..before.thread.posts.size {
+    (before.latest_post(at), after.latest_post(at)) is (some(was), some(post))
+      and post == Post { ..was, mark: post.mark }
+  }
+}
+
+spec fn after_all(post: Post, events: [Event]) -> Post {
+  last = events.last() else return post
+  after_all(post, events[..events.size - 1]).after(last)
+}
+
 spec fn may_wait(text: Text?, held: Size?, thread: Thread) -> Bool {
   text is none or (held is some(at) and thread.posts.get(at) is some(post) and not post.is_deleted)
 }
@@ -153,6 +180,13 @@ pub fn Reader.receive(edit self, events: [Event]) {
   claim @page_length == old @page_length and @time_on_page == old @time_on_page
   claim @speed == old @speed and @is_paused == old @is_paused
 
+  // Every edit is applied or is waiting, and the last one wins.
+  claim every at in 0..old @thread.posts.size {
+    if (old self).latest_post(at) is some(post) and post.arrival is not none {
+      @latest_post(at) == after_all(post, events)
+    }
+  }
+
   // A deletion never waits.
   claim every event in events {
     if event is :deleted(id) { @thread.has_deleted(id) }
@@ -164,6 +198,14 @@ pub fn Reader.receive(edit self, events: [Event]) {
     invariant keeps_skips(old @thread.posts, @thread.posts)
     invariant may_wait(@waiting_edit, held, @thread)
     invariant if held is some(at) { keeps_post(old @thread, @thread, at) }
+    invariant every at, post in old @thread.posts {
+      if post.arrival is not none {
+        @thread.posts[at].arrival is not none
+          and latest(@thread.posts[at], at, held, @waiting_edit)
+            == after_all(latest(post, at, held, old @waiting_edit), events[..index])
+      }
+    }
+
     invariant every done in events[..index] {
       if done is :deleted(id) { @thread.has_deleted(id) }
     }
@@ -192,6 +234,13 @@ fn receive_one(
   claim may_wait(waiting_edit, held, thread)
   claim if held is some(at) { keeps_post(old thread, thread, at) }
   claim if event is :deleted(id) { thread.has_deleted(id) }
+  claim every at, post in old thread.posts {
+    if post.arrival is not none {
+      latest(thread.posts[at], at, held, waiting_edit)
+        == latest(post, at, held, old waiting_edit).after(event)
+    }
+  }
+
   claim every id: Text {
     if (old thread).has_deleted(id) { thread.has_deleted(id) }
   }

@@ -42,6 +42,21 @@ pub fn Post.status(self) -> Status {
   }
 }
 
+// What a post that has been received should be after an event. Sending it again changes nothing.
+pub spec fn Post.after(self, event: Event) -> Post {
+  match event {
+    :edited(id, text) if id == @id and not @is_deleted => Post { ..self, text, is_edited: true }
+    :deleted(id) if id == @id => Post {
+      ..self,
+      author: "",
+      text: "",
+      is_edited: false,
+      is_deleted: true,
+    }
+    else => self
+  }
+}
+
 pub data Counts { shown: Int = 0, waiting: Int = 0, skipped: Int = 0, deleted: Int = 0 }
 
 fn Counts.add(edit self, status: Status, change: Int) {
@@ -160,6 +175,10 @@ pub fn Thread.receive(edit self, event: Event, now: Duration) {
     if post.is_deleted { @posts[at].is_deleted }
   }
 
+  claim every at, post in old @posts {
+    if post.arrival is not none { @posts[at] == post.after(event) }
+  }
+
   claim if event is :deleted(id) { @has_deleted(id) }
 
   match event {
@@ -230,6 +249,7 @@ fn Thread.delete(edit self, id: Str) {
   edit post = @posts[at]
   before = post.status()
   post.is_deleted = true
+  post.is_edited = false
   post.author = ""
   post.text = ""
   @counts.transfer(before, post.status())
