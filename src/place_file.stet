@@ -52,3 +52,7 @@ pub fn PlaceFile.save(edit self, take saved: Saved) {
   io.save(@path, json.encode(saved))
   @contents = saved
 }
+
+pub proof fn place_reads_back(saved: Saved) {
+  claim json.decode_saved<Saved>(json.encode(saved)) == saved
+}

@@ -44,6 +44,7 @@ pub type Reader {
   } else {
     @thread.history.is_empty()
   }
+  claim if @favorite is some(at) { at < @thread.posts.size }
   // The branches and their backlogs are never out of date.
   claim @branches.describe(@thread.posts)
   claim every pub method { takes_turns(old self, self) }
@@ -73,6 +74,9 @@ pub fn Reader.new() -> Reader {
 
 // Returns none if the place contradicts itself. The feed has to be received again from its start.
 pub fn Reader.resumed(place: Place) -> Reader? {
+  claim if result is some(reader) { reader.is_at(place) }
+  claim if is_consistent(place) { result is not none }
+
   var thread = try Thread.resumed(place.shown, place.skipped)
   if place.entry >= max(place.shown.size, 1) { return none }
   favorite = if place.favorite is some(id) { thread.mention(id) } else { none }
@@ -87,14 +91,26 @@ pub fn Reader.resumed(place: Place) -> Reader? {
 }
 
 pub fn Reader.place(self) -> Place {
-  posts = @thread.posts
+  claim @is_at(result) and is_consistent(result)
+
+  (shown, skipped) = @thread.marked_ids()
   Place {
-    shown: @thread.history.map(at => posts[at].id),
-    skipped: posts.filter_map(post => if post.mark is :skipped { post.id } else { none }),
+    shown,
+    skipped,
     entry: @position?.entry else 0,
-    favorite: @favorite.map(at => posts[at].id),
+    favorite: @favorite.map(at => @thread.posts[at].id),
     speed: @speed,
     is_paused: @is_paused,
+  }
+}
+
+// A reader's own place is never refused, and whoever resumes from it has the same reading.
+// Receiving the feed again and sizing the page then keep that place, whatever the feed now holds.
+pub proof fn resumes_where_it_stopped(saver: Reader) {
+  claim if saver.place() returns place {
+    if Reader.resumed(place) returns resumed {
+      resumed is some(resumer) and is_same_reading(saver, resumer)
+    }
   }
 }
 
@@ -104,6 +120,7 @@ pub fn Reader.receive(edit self, events: [Event]) {
   claim every at, post in old @thread.posts { @thread.posts[at].id == post.id }
   claim @page_length == old @page_length and @time_on_page == old @time_on_page
   claim @speed == old @speed and @is_paused == old @is_paused
+  claim keeps_place(old self, self)
 
   // Every edit is applied or is waiting, and the last one wins.
   claim every at in 0..old @thread.posts.size {
@@ -192,6 +209,8 @@ fn Reader.post_at(self, position: Position) -> read Post {
 
 // Rows differ at another size, so the post is started again, and none of it is passed over.
 pub fn Reader.resize(edit self, page: Page?) {
+  claim keeps_place(old self, self)
+
   if page == @page { return }
   @page = page
   if @position is some(position) { @go_to(Position { entry: position.entry }) }

@@ -77,3 +77,45 @@ spec fn after_all(post: Post, events: [Event]) -> Post {
 spec fn may_wait(text: Text?, held: Size?, thread: Thread) -> Bool {
   text is none or (held is some(at) and thread.posts.get(at) is some(post) and not post.is_deleted)
 }
+
+spec fn Reader.is_at(self, place: Place) -> Bool {
+  favorite = if @favorite is some(at) { @thread.posts.get(at)?.id } else { none }
+  @thread.has_marks(place.shown, place.skipped)
+    and (@position?.entry else 0) == place.entry
+    and favorite == place.favorite
+    and @speed == place.speed
+    and @is_paused == place.is_paused
+}
+
+spec fn is_consistent(place: Place) -> Bool {
+  thread.are_distinct(place.shown, place.skipped)
+    and (place.entry == 0 or place.entry < place.shown.size)
+}
+
+spec fn keeps_place(before: Reader, after: Reader) -> Bool {
+  every place: Place {
+    if before.is_at(place) { after.is_at(place) }
+  }
+}
+
+// This goes by ids, since a post's index may differ from one day to the next.
+spec fn is_same_reading(one: Reader, other: Reader) -> Bool {
+  one.position?.entry == other.position?.entry
+    and one.thread.history.size == other.thread.history.size
+    and (every entry, at in one.thread.history {
+      one.thread.posts[at].id == other.thread.posts[other.thread.history[entry]].id
+    })
+    and every id: Text { has_skipped(one.thread, id) == has_skipped(other.thread, id) }
+}
+
+spec fn has_skipped(thread: Thread, id: Str) -> Bool {
+  any post in thread.posts { post.id == id and post.mark is :skipped }
+}
+
+proof fn has_its_places_skips(reader: Reader, place: Place, id: Str) {
+  about reader.is_at(place), has_skipped(reader.thread, id)
+
+  require reader.is_at(place)
+
+  claim has_skipped(reader.thread, id) == place.skipped.has(id)
+}

@@ -125,19 +125,50 @@ pub spec fn Thread.depth(self, at: Int) -> Int { @ancestry.depth(at) }
 
 pub fn Thread.new() -> Thread { Thread {} }
 
+// Whether these are the ids of the posts that have been shown, in order, and of those skipped.
+pub spec fn Thread.has_marks(self, shown: [Text], skipped: [Text]) -> Bool {
+  @history.size == shown.size
+    and (every entry, at in @history { @posts[at].id == shown[entry] })
+    and (every post in @posts { (post.mark is :skipped) == skipped.has(post.id) })
+    and (every id in skipped { @indexes.has(id) })
+}
+
+pub spec fn are_distinct(shown: [Text], skipped: [Text]) -> Bool {
+  has_no_repeats(shown) and has_no_repeats(skipped) and every id in skipped { not shown.has(id) }
+}
+
+spec fn has_no_repeats(ids: [Text]) -> Bool {
+  every later in 0..ids.size {
+    every earlier in 0..later { ids[earlier] != ids[later] }
+  }
+}
+
+// Returns the ids of the posts that have been shown, in order, and of those that are skipped.
+pub fn Thread.marked_ids(self) -> (List<Text>, List<Text>) {
+  claim @has_marks(result.0, result.1) and are_distinct(result.0, result.1)
+
+  shown = @history.map(at => @posts[at].id)
+  (shown, @posts.filter_map(post => if post.mark is :skipped { post.id } else { none }))
+}
+
 // Starts a thread with what the reader did on an earlier day. Those posts are absent until the feed
 // is read, and then they arrive as shown or skipped. Returns none if an id is listed twice.
 pub fn Thread.resumed(shown: [Text], skipped: [Text]) -> Thread? {
-  claim if result is some(thread) { thread.history.size == shown.size }
+  claim if result is some(thread) { thread.has_marks(shown, skipped) }
+  claim if are_distinct(shown, skipped) { result is not none }
 
   var thread = Thread.new()
   for entry, id in shown {
-    invariant thread.history.size == entry
+    invariant thread.has_marks(shown[..entry], [])
+    invariant every post in thread.posts { shown[..entry].has(post.id) }
 
     if not thread.recall(id, :shown) { return none }
   }
 
-  for id in skipped {
+  for done, id in skipped {
+    invariant thread.has_marks(shown, skipped[..done])
+    invariant every post in thread.posts { shown.has(post.id) or skipped[..done].has(post.id) }
+
     if not thread.recall(id, :skipped) { return none }
   }
 
