@@ -17,6 +17,7 @@
 - A reply to a skipped post appears under a quote of it, and that post still counts as skipped.
 - A page stays for the time that its words take, at six columns to a word, plus four words' time. That's fixed when the page appears. The speed starts at 220 words a minute, and goes from 40 to 1,000.
 - A post that doesn't fit is read a page at a time. After a resize or on another day, it starts again from its top.
+- If an edit adds pages to the newest post after its time has run out, the clock doesn't turn to them. `j` does, and the next post comes when it would have.
 - Nothing is released on a screen smaller than 44 by 14. The list of branches needs 80 columns.
 - A deleted post counts as deleted even if it had been shown or skipped. Its text and author disappear, and nothing brings them back.
 - While an edit waits, quotes of that post and its branch's name keep the old text too. A key or a resize that leaves the page as it is leaves the edit waiting.

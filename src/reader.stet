@@ -36,6 +36,8 @@ pub type Reader {
   // or a shorter text would turn the page early.
   page_length: Size = 0,
   time_on_page: Duration = 0s,
+  // Whether the page's time ran out with nothing to go on to, so that the reader is just waiting.
+  has_finished_post: Bool = false,
   now: Duration = 0s,
 }
   // The reader is on one of the posts that have been shown, as soon as there is one.
@@ -47,18 +49,18 @@ pub type Reader {
   claim if @favorite is some(at) { at < @thread.posts.size }
   // The branches and their backlogs are never out of date.
   claim @branches.describe(@thread.posts)
-  claim every pub method { takes_turns(old self, self) }
+  claim every method { takes_turns(old self, self) }
   // Only the clock, a resize and the keys that scroll can move the reader, or hurry them on.
   claim every pub method except [tick, resize, forward, next_post, back, go_to_newest] {
     stays_put(old self, self)
   }
   // Nothing else skips a post, or brings one back.
-  claim every pub method except [skip_backlog, unskip_backlog] {
+  claim every method except [skip_backlog, unskip_backlog] {
     keeps_skips(old @thread.posts, @thread.posts)
   }
   claim every pub method { keeps_text(old self, self) }
   // No edit is lost: one that stops waiting has been applied to its own post.
-  claim every pub method except [receive] { keeps_edits(old self, self) }
+  claim every method except [receive] { keeps_edits(old self, self) }
   // An edit waits only past a post's first page, and doesn't outlast a deletion.
   claim if @waiting_edit is not none {
     @position is some(position)
@@ -223,10 +225,19 @@ pub fn Reader.tick(edit self, elapsed: Duration) {
     @position == old @position and @thread.history == old @thread.history
   }
 
+  // If an edit adds pages to a post that the reader has finished, the clock doesn't turn to them.
+  claim if old @has_finished_post and @position?.entry == old @position?.entry {
+    @position == old @position
+  }
+
   @now += elapsed
   if @is_paused { return }
   @time_on_page += elapsed
-  if @position is none or @time_on_page >= @page_time() { @forward() }
+  if @position is not none and @time_on_page < @page_time() { return }
+  if @has_finished_post { return @next_post() }
+  before = @position
+  @forward()
+  @has_finished_post = @position == before
 }
 
 fn Reader.page_time(self) -> Duration { pace.reading_time(@page_length, @speed) }
@@ -245,6 +256,7 @@ fn Reader.go_to(edit self, position: Position) {
 
 fn Reader.start_clock(edit self) {
   @time_on_page = 0s
+  @has_finished_post = false
   if (@page, @position) is (some(page), some(position)) {
     @page_length = @card(position.entry, page.columns).length(position.row, page.rows)
   }

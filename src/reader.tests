@@ -76,6 +76,25 @@ test "deleting or editing the post that's being read doesn't cut its time short"
   expect reader.position == next and reader.reading() == ["r", "a"][next.entry]
 }
 
+test "an edit that lengthens a post that I've finished doesn't turn its page" {
+  var reader = reader_of("r")
+  reader.tick(0s)
+  reader.tick(1h)
+  reader.receive([:edited("r", "More\n".repeat(9))])
+  for elapsed in [100ms, 1h] {
+    reader.tick(elapsed)
+    expect reader.position == Position { entry: 0 }
+  }
+
+  // The next post comes when it would have, unless I choose to read on in this one.
+  reads_on = each(false, true)
+  if reads_on { reader.forward() }
+  reader.receive(events("a>r"))
+  reader.tick(if reads_on { 1h } else { 100ms })
+  expect reader.position
+    == if reads_on { Position { entry: 0, row: 6 } } else { Position { entry: 1 } }
+}
+
 test "looking back pauses, and reading on doesn't release anything until it has caught up" {
   var reader = reader_of("r a>r b>r c>r")
   for _ in 0..3 { reader.forward() }

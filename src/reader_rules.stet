@@ -18,6 +18,7 @@ spec fn stays_put(before: Reader, after: Reader) -> Bool {
     and after.page == before.page
     and after.page_length == before.page_length
     and after.time_on_page == before.time_on_page
+    and after.has_finished_post == before.has_finished_post
     and every at, post in before.thread.posts { after.thread.posts.get(at)?.id == post.id }
 }
 

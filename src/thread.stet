@@ -321,6 +321,7 @@ pub fn Thread.show(edit self, at: Size, now: Duration) {
   proved require at < @posts.size and @is_ready(at, now)
   claim @history == old @history + [at]
   claim @posts[at].status() is :shown
+  claim @posts == (old @posts).with_item_at(at, Post { ..(old @posts)[at], mark: :shown })
 
   // A reply never gets ahead of a parent that's there to be read.
   claim if @posts[at].parent is :post(parent) and @posts[parent].arrival is not none {

@@ -309,14 +309,18 @@ data Model {
   page: Page,
   post: Size = 0,
   row: Size = 0,
+  // Whether the time has run out on the last page of the last post.
+  has_finished: Bool = false,
 }
 
 fn Model.apply(edit self, action: Action, version: Size) {
+  before = (@post, @row, @page)
   match action {
     :rewrite(post, count) => if @latest[post] != deleted_rows {
       @latest[post] = ["by-p{post} (edited)"] + lines_of(post, version, count)
     }
     :delete(post) => @latest[post] = deleted_rows
+    :wait if @has_finished => {}
     :forward | :wait if @row + @page.rows < @reading.size => @row += @page.rows
     :forward | :wait | :next_post => if @post + 1 < @latest.size {
       @post += 1
@@ -329,6 +333,7 @@ fn Model.apply(edit self, action: Action, version: Size) {
     }
   }
 
+  @has_finished = (@post, @row, @page) == before and (@has_finished or action is :wait)
   if @row == 0 or @latest[@post] == deleted_rows { @reading = @latest[@post] }
 }
 
