@@ -54,6 +54,9 @@ pub type Reader {
   claim every pub method except [tick, resize, forward, next_post, back, go_to_newest] {
     stays_put(old self, self)
   }
+  claim every pub method { times_new_page(old self, self) }
+  claim every pub method except [toggle_pause, back] { @is_paused == old @is_paused }
+  claim every pub method except [change_speed] { @speed == old @speed }
   // Nothing else skips a post, or brings one back.
   claim every method except [skip_backlog, unskip_backlog] {
     keeps_skips(old @thread.posts, @thread.posts)
@@ -225,9 +228,14 @@ pub fn Reader.tick(edit self, elapsed: Duration) {
     @position == old @position and @thread.history == old @thread.history
   }
 
-  // If an edit adds pages to a post that the reader has finished, the clock doesn't turn to them.
-  claim if old @has_finished_post and @position?.entry == old @position?.entry {
-    @position == old @position
+  // Otherwise it goes on, but not to pages that an edit has added to a post that was finished.
+  claim if not @is_paused
+      and (old @position is none or old @time_on_page + elapsed >= (old self).page_time()) {
+    if old @has_finished_post {
+      goes_on_a_post(old self, self)
+    } else {
+      goes_on_a_page(old self, self)
+    }
   }
 
   @now += elapsed
@@ -269,6 +277,8 @@ fn Reader.apply_waiting_edit(edit self) {
 
 // Moves to the rest of this post, or to the next post if there's no more.
 pub fn Reader.forward(edit self) {
+  claim goes_on_a_page(old self, self)
+
   if (@page, @position) is (some(page), some(position)) {
     next_row = position.row + page.rows
     if next_row < @card(position.entry, page.columns).body.size {
@@ -281,10 +291,7 @@ pub fn Reader.forward(edit self) {
 
 // Moves to the next post that's been shown, or else releases a new one.
 pub fn Reader.next_post(edit self) {
-  // It stays put only if there's no room to read, or nothing to go on to.
-  claim if @page is not none and @position == old @position {
-    @posts_ahead() == 0 and every at in 0..@thread.posts.size { not @thread.is_ready(at, @now) }
-  }
+  claim goes_on_a_post(old self, self)
 
   if @page is none { return }
   if @position is some(position) and @posts_ahead() > 0 {

@@ -22,6 +22,35 @@ spec fn stays_put(before: Reader, after: Reader) -> Bool {
     and every at, post in before.thread.posts { after.thread.posts.get(at)?.id == post.id }
 }
 
+// A page that has just appeared has all of its time, which goes by its own length.
+spec fn times_new_page(before: Reader, after: Reader) -> Bool {
+  (some(page), some(position)) = (after.page, after.position) else return true
+  if before.page == page and before.position == position { return true }
+  after.time_on_page == 0s
+    and not after.has_finished_post
+    and after.page_length
+      == after.card(position.entry, page.columns).length(position.row, page.rows)
+}
+
+// The next page starts just below this one, and the post isn't left while it has rows there.
+spec fn goes_on_a_page(before: Reader, after: Reader) -> Bool {
+  if (before.page, before.position) is (some(page), some(was))
+      and was.row + page.rows < before.card(was.entry, page.columns).body.size {
+    after.position is some(now) and now.entry == was.entry and now.row == was.row + page.rows
+  } else {
+    goes_on_a_post(before, after)
+  }
+}
+
+// The reader goes to the top of the very next post, unless there's no room or none to go to.
+spec fn goes_on_a_post(before: Reader, after: Reader) -> Bool {
+  next = if before.position is some(was) { was.entry + 1 } else { 0 }
+  has_next = next < before.thread.history.size
+    or any at in 0..before.thread.posts.size { before.thread.is_ready(at, after.now) }
+  if before.page is none or not has_next { return after.position == before.position }
+  after.position is some(now) and now.entry == next and now.row == 0
+}
+
 spec fn keeps_skips(before: [Post], after: [Post]) -> Bool {
   after.size >= before.size and every at, post in after {
     (post.mark is :skipped) == (at < before.size and before[at].mark is :skipped)
