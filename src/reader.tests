@@ -1,5 +1,5 @@
 import ./event { NewPost }
-import ./samples { Change, events }
+import ./samples { Change, Id, events }
 import ./thread { Counts }
 
 fn reader_of(script: Str) -> Reader {
@@ -176,10 +176,18 @@ test "a pick stays on its branch when the list is reordered" {
   expect reader.target_head() == reader.thread.find("b")
 }
 
+// No screen gives a wider page than this.
+type ScreenPage = Page where it.columns <= 90
+
 type Step =
   | arrive(List<Change>)
+  // Edits a post, whether or not it has arrived, so that it has several pages.
+  | lengthen(Id)
   | wait(u8)
+  | resize(ScreenPage?)
   | forward
+  | next_post
+  | newest
   | back
   | pause
   | pick(Bool)
@@ -187,11 +195,22 @@ type Step =
   | skip
   | unskip
 
+fn Step.events(self) -> List<Event> {
+  match self {
+    :arrive(changes) => events(changes.map(change => change.script()).join(" "))
+    :lengthen(id) => [:edited("p{id}", "On and on\n".repeat(9))]
+    else => []
+  }
+}
+
 fn Reader.apply(edit self, step: Step) {
   match step {
-    :arrive(changes) => @receive(events(changes.map(change => change.script()).join(" ")))
+    :arrive(_) | :lengthen(_) => @receive(step.events())
     :wait(tenths) => @tick(100ms * Int(tenths))
+    :resize(page) => @resize(page)
     :forward => @forward()
+    :next_post => @next_post()
+    :newest => @go_to_newest()
     :back => @back()
     :pause => @toggle_pause()
     :pick(is_forward) => @pick(is_forward)
@@ -245,9 +264,9 @@ test "whatever happens, posts are counted once and follow their parent or a noti
 }
 
 // Returns a reader who has come back to the same place, in a file that now has these events.
-fn Reader.next_day(self, script: Str) -> Reader {
+fn Reader.next_day(self, file: [Event]) -> Reader {
   var reader = Reader.resumed(@place()) else panic("its own place was refused")
-  reader.receive(events(script))
+  reader.receive(file)
   reader.resize(@page)
   reader
 }
@@ -257,14 +276,14 @@ test "coming back another day doesn't change what's read next" {
   for _ in 0..each(0..8) { reader.forward() }
   if each(false, true) { reader.toggle_favorite() }
   if each(false, true) { reader.skip_backlog() }
-  var resumed = reader.next_day(loud)
+  var resumed = reader.next_day(events(loud))
   expect resumed.reading() == reader.reading() and resumed.read_on() == reader.read_on()
 }
 
 test "a post that has gone from the file keeps its place, and isn't shown again if it returns" {
   var reader = reader_of("r a>r b>r")
   for _ in 0..2 { reader.forward() }
-  var resumed = reader.next_day("r b>r")
+  var resumed = reader.next_day(events("r b>r"))
   expect resumed.reading() == "a" and resumed.thread.counts == Counts { shown: 1, waiting: 1 }
   resumed.receive(events("a>r"))
   expect resumed.read_on() == "b"
@@ -280,15 +299,13 @@ test "a place that contradicts itself is refused" {
 }
 
 test "whatever happened, the next day starts with the same place and counts" (steps: List<Step>) {
-  var reader = reader_of(""), script = ""
+  var reader = reader_of(""), file = List<Event>()
   for step in steps {
     reader.apply(step)
-    if step is :arrive(changes) {
-      for change in changes { script.add(" {change.script()}") }
-    }
+    file.append(step.events())
   }
 
-  resumed = reader.next_day(script)
+  resumed = reader.next_day(file)
   expect resumed.place() == reader.place() and resumed.thread.counts == reader.thread.counts
   expect resumed.reading() == reader.reading()
 }
