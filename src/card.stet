@@ -28,7 +28,7 @@ pub fn Card.of(thread: Thread, heads: [Size], entry: Size, columns: Size) -> Car
   var context = List<Row>(), has_unread_context = false
   match post.parent {
     :nothing => {}
-    :circular => context.push(missing_parent("these replies form a loop"))
+    :circular => context.push(missing_parent("the replies form a loop"))
     :post(parent) => if not is_just_above(thread, entry, parent) {
       head = heads[at]
       if head != at and head != parent and thread.posts[head].status() is :shown {

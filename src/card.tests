@@ -33,7 +33,7 @@ test "a notice says why a parent is missing" {
   expect context_after("a>m", "a") == ["[Parent missing: it hasn't arrived]"]
   expect context_after("a>m -m", "a") == ["[Parent missing: it was deleted]"]
   expect context_after("m a>m -m", "a") == ["[Parent missing: it was deleted]"]
-  expect context_after("a>a", "a") == ["[Parent missing: these replies form a loop]"]
+  expect context_after("a>a", "a") == ["[Parent missing: the replies form a loop]"]
 }
 
 test "a late parent isn't quoted until it has had its own turn" {

@@ -7,9 +7,9 @@ const down = "\x1b[B"
 const right = "\x1b[C"
 const left = "\x1b[D"
 
-type Screen { reader: Reader, session: ui.Session }
+pub data Screen { reader: Reader, session: ui.Session }
 
-fn Screen.of(script: Str, size: (Int, Int) = (80, 24)) -> Screen {
+pub fn Screen.of(script: Str, size: (Int, Int) = (80, 24)) -> Screen {
   var screen = Screen { reader: Reader.new(), session: ui.Session.new(size) }
   screen.reader.receive(events(script))
   _ = screen.press("")
@@ -17,7 +17,7 @@ fn Screen.of(script: Str, size: (Int, Int) = (80, 24)) -> Screen {
 }
 
 // Returns the text on the screen after these keys are typed.
-fn Screen.press(edit self, keys: Str) -> Text {
+pub fn Screen.press(edit self, keys: Str) -> Text {
   @session.send_keys(keys, uses_alt: false)
   frame = @session.render((edit provider) => with ui.View = edit provider {
     show(edit @reader, "feed", "")
@@ -141,19 +141,27 @@ fn Screen.at_page(number: Size, size: (Int, Int) = (80, 24)) -> Screen {
 }
 
 // Returns the text on the screen after these events have arrived.
-fn Screen.receive(edit self, arrived: [Event]) -> Text {
+pub fn Screen.receive(edit self, arrived: [Event]) -> Text {
   @reader.receive(arrived)
   @press("")
 }
 
 fn layout_for(size: (Int, Int)) -> Layout { Layout.of(size.0, size.1) else panic("it's too small") }
 
-// Returns the rows of the post that's being read, from the reading line down.
-fn page_of(screen: Str, size: (Int, Int) = (80, 24)) -> List<Text> {
+pub fn page_at(size: (Int, Int)) -> Page? { Layout.of(size.0, size.1).map(layout => layout.page()) }
+
+// Returns the rows that show the conversation, without the list of branches beside them.
+pub fn pane_of(screen: Str, size: (Int, Int)) -> List<Text> {
   layout = layout_for(size)
-  screen.lines()[..layout.pane_top + layout.pane_rows]
-    .last_items(layout.page().rows)
-    .filter_map(line => copy (try line.strip_prefix("┃ ")).cut_text("  ").0)
+  screen.lines()[layout.pane_top..layout.pane_top + layout.pane_rows]
+    .map(line => copy line.cut_text("  ").0)
+}
+
+// Returns the rows of the post that's being read, from the reading line down.
+pub fn page_of(screen: Str, size: (Int, Int) = (80, 24)) -> List<Text> {
+  pane_of(screen, size)
+    .last_items(layout_for(size).page().rows)
+    .filter_map(line => copy (try line.strip_prefix("┃ ")))
 }
 
 test "an edit that cuts lines above the page passes over none of the rest" {

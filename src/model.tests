@@ -1,0 +1,149 @@
+// A slow, plain model of a reading, written from README.md and NOTES.md. It knows posts by their
+// ids, and shares no logic with the program.
+import ./event { Event }
+import ./reader { Page }
+
+pub type State = missing | waiting | shown | skipped | deleted
+
+// `has_waited` is whether its wait for a missing parent is over.
+pub data Arrived { parent: Text?, closes_loop: Bool, has_waited: Bool = false }
+
+pub const deleted_rows: List<Text> = ["[This post was deleted]"]
+
+pub data Model {
+  page: Page?,
+  posts: Map<Text, Arrived> = Map(),
+  // Each post's heading and lines, as the file now has them. Its author is "@" and its id.
+  latest: Map<Text, List<Text>> = Map(),
+  history: List<Text> = [],
+  skipped: Set<Text> = Set(),
+  last_skipped: Text? = none,
+  entry: Size = 0,
+  row: Size = 0,
+  // The heading and lines of the post that's being read, as the reader should see them.
+  reading: List<Text> = [],
+  is_paused: Bool = false,
+  // Whether the time has run out with nothing to go on to.
+  has_finished: Bool = true,
+}
+
+pub fn Model.is_deleted(self, id: Str) -> Bool { @latest.get(id) == deleted_rows }
+
+pub fn Model.state(self, id: Str) -> State {
+  if not @posts.has(id) { return :missing }
+  if @is_deleted(id) { return :deleted }
+  if @history.has(id) { :shown } else if @skipped.has(id) { :skipped } else { :waiting }
+}
+
+pub fn Model.count(self, state: State) -> Int { @posts.count((id, _) => @state(id) == state) }
+
+// Returns a post, its parent, and so on up to one that has none or is missing.
+fn Model.chain(self, id: Str) -> List<Text> {
+  var chain: List<Text> = [id]
+  if @posts.get(id) is some(post) and post.parent is some(parent) { chain.append(@chain(parent)) }
+  chain
+}
+
+fn Model.head(self, id: Str) -> Text {
+  @chain(id).last_where(up => {
+    @posts.get(up) is some(post) and (post.parent is not none or post.closes_loop)
+  }) else id
+}
+
+fn Model.is_ready(self, id: Str) -> Bool {
+  if @state(id) is not :waiting { return false }
+  parent = @posts[id].parent else return true
+  if @state(parent) is :missing { @posts[id].has_waited } else { @state(parent) is not :waiting }
+}
+
+fn rows_of(take heading: Text, text: Str) -> List<Text> {
+  [heading] + text.lines().map(line => copy line)
+}
+
+pub fn Model.receive(edit self, event: Event) {
+  match event {
+    :post(new) => if not @posts.has(new.id) {
+      closes_loop = new.parent is some(parent) and @chain(parent).has(new.id)
+      @posts[new.id] = Arrived { parent: if closes_loop { none } else { new.parent }, closes_loop }
+      _ = @latest.get_or_insert(new.id, rows_of("@{new.id}", new.text))
+    }
+    :edited(id, text) => if not @is_deleted(id) { @latest[id] = rows_of("@{id} (edited)", text) }
+    :deleted(id) => @latest[id] = deleted_rows
+  }
+
+  if @history.get(@entry) is some(id) and (@row == 0 or @is_deleted(id)) { @reading = @latest[id] }
+}
+
+fn Model.go_to(edit self, entry: Size, row: Size) {
+  id = @history.get(entry) else return
+  if row == 0 { @reading = @latest[id] }
+  @entry = entry
+  @row = row
+  @has_finished = false
+}
+
+// The model says when a post is released. Which one is the program's choice, `chosen`.
+pub fn Model.next_post(edit self, chosen: Text?) {
+  if @page is none { return }
+  if @entry + 1 < @history.size { return @go_to(@entry + 1, 0) }
+  if not @posts.any((id, _) => @is_ready(id)) { return }
+  id = chosen else panic("a post is ready, and none was released")
+  expect @is_ready(id)
+  @history.push(id)
+  @go_to(@history.size - 1, 0)
+}
+
+pub fn Model.forward(edit self, chosen: Text?) {
+  page = @page else return
+  if @row + page.rows < @reading.size {
+    @go_to(@entry, @row + page.rows)
+  } else {
+    @next_post(chosen)
+  }
+}
+
+pub fn Model.back(edit self) {
+  page = @page else return
+  if @history.is_empty() { return }
+  @is_paused = true
+  if @row > 0 { @go_to(@entry, @row - page.rows) } else if @entry > 0 { @go_to(@entry - 1, 0) }
+}
+
+pub fn Model.go_to_newest(edit self) {
+  if @entry + 1 < @history.size { @go_to(@history.size - 1, 0) }
+}
+
+// A long wait outlasts any page and any wait for a parent, and a short one outlasts none.
+pub fn Model.wait(edit self, is_long: Bool, chosen: Text?) {
+  for _, edit post in @posts { post.has_waited = post.has_waited or is_long }
+  if @is_paused { return }
+  if @has_finished { return @next_post(chosen) }
+  if not is_long { return }
+  @has_finished = true
+  @forward(chosen)
+}
+
+pub fn Model.resize(edit self, page: Page?) {
+  if replace(edit @page, page) != page { @go_to(@entry, 0) }
+}
+
+pub fn Model.next_day(edit self) {
+  for _, edit post in @posts { post.has_waited = false }
+  @last_skipped = none
+  @go_to(@entry, 0)
+}
+
+pub fn Model.skip(edit self, picked: Text?) {
+  head = @head(picked else @history.get(@entry) else return)
+  for id in @posts.keys() {
+    if @state(id) is not :waiting or @head(id) != head { continue }
+    @skipped.add(id)
+    @last_skipped = id
+  }
+}
+
+pub fn Model.unskip(edit self, picked: Text?) {
+  head = @head(picked else @last_skipped else @history.get(@entry) else return)
+  if picked is none { @last_skipped = none }
+  @skipped = Set.of(@skipped.keys().filter(id => @head(id) != head))
+}

@@ -1,0 +1,246 @@
+// Plays drawn feeds, keys, waits, resizes and new days, and holds every screen to the model.
+import ./event { Event, NewPost }
+import ./model { Model, deleted_rows }
+import ./reader { Reader }
+import ./view { Screen, page_at, page_of, pane_of }
+
+// There are few ids, so that steps often name the same post.
+type Id = a | b | c | d | e | f | g | h | i | j | k | l
+type LineCount = Int where 1 <= it <= 25
+
+type Line = post(Id, parent: Id?, LineCount) | rewrite(Id, LineCount) | delete(Id)
+
+// Each line of text names its post and its version, as "<a7:2>" does, so it's known wherever it's
+// seen.
+fn text_of(id: Str, version: Size, count: Size) -> Text {
+  List.filled_by(count, line => "<{id}{version}:{line}>").join("\n")
+}
+
+fn Line.event(self, version: Size) -> Event {
+  match self {
+    :post(id, parent, count) => :post(NewPost {
+      id: id.name,
+      parent: parent.map(named => "{named.name}"),
+      author: "@{id.name}",
+      text: text_of(id.name, version, count),
+    })
+    :rewrite(id, count) => :edited(id.name, text_of(id.name, version, count))
+    :delete(id) => :deleted(id.name)
+  }
+}
+
+table Key | typed: Str {
+  pause   | " "
+  back    | "k"
+  newest  | "\x1b[F"
+  right   | "\x1b[C"
+  left    | "\x1b[D"
+  unpick  | "\x1b"
+  favor   | "f"
+  skip    | "s"
+  unskip  | "u"
+  faster  | "+"
+  slower  | "-"
+}
+
+// The least of each is too small for reading.
+type Columns = Int where 43 <= it <= 150
+type Rows = Int where 13 <= it <= 60
+
+type Step =
+  | arrive(List<Line>)
+  | rewrite_current(LineCount)
+  | press(Key)
+  | forward
+  | next_post
+  | wait(is_long: Bool)
+  | resize(Columns, Rows)
+  | next_day
+
+// The program and the model, side by side.
+type Pair { screen: Screen, model: Model, size: (Int, Int), file: List<Event> = [] }
+
+fn Pair.receive(edit self, events: [Event]) {
+  @screen.reader.receive(events)
+  for event in events { @model.receive(event) }
+  @file.extend(events)
+}
+
+fn Pair.id_at(self, at: Size?) -> Text? { @screen.reader.thread.posts[try at].id }
+
+fn Pair.newest_id(self) -> Text? { @id_at(@screen.reader.thread.history.last()) }
+
+fn Pair.press(edit self, key: Key) {
+  picked = @id_at(@screen.reader.picked_head())
+  _ = @screen.press(key.typed)
+  match key {
+    :pause => @model.is_paused = not @model.is_paused
+    :back => @model.back()
+    :newest => @model.go_to_newest()
+    :skip => @model.skip(picked)
+    :unskip => @model.unskip(picked)
+    :right | :left | :unpick | :favor | :faster | :slower => {}
+  }
+}
+
+fn Pair.apply(edit self, step: Step) {
+  match step {
+    :arrive(lines) => @receive(List.filled_by(lines.size, at => lines[at].event(@file.size + at)))
+    :rewrite_current(count) => if @model.history.get(@model.entry) is some(id) {
+      @receive([:edited(id, text_of(id, @file.size, count))])
+    }
+    :press(key) => @press(key)
+    :forward => {
+      _ = @screen.press("j")
+      @model.forward(@newest_id())
+    }
+    :next_post => {
+      _ = @screen.press("n")
+      @model.next_post(@newest_id())
+    }
+    :wait(is_long) => {
+      @screen.reader.tick(if is_long { 1h } else { 1us })
+      @model.wait(is_long, @newest_id())
+    }
+    :resize(columns, rows) => {
+      @size = (columns, rows)
+      @screen.session.resize(@size)
+      @model.resize(page_at(@size))
+    }
+    :next_day => {
+      @screen.reader = Reader.resumed(@screen.reader.place()) else panic("its place was refused")
+      @screen.reader.receive(@file)
+      @model.next_day()
+    }
+  }
+}
+
+fn check_counts(model: Model, screen: Str) {
+  expect screen.contains("\n{model.count(:waiting)} waiting · {model.count(:shown)} shown")
+  rest = "{model.count(:skipped)} skipped · {model.count(:deleted)} deleted\n"
+  expect screen.contains("shown · {rest}") or screen.contains("shown\n{rest}")
+}
+
+fn check_page(model: Model, screen: Str, size: (Int, Int)) {
+  rest = if model.reading == deleted_rows { deleted_rows[..] } else { model.reading[model.row..] }
+  expect model.page is some(page) and page_of(screen, size) == rest.first_items(page.rows)
+  expect screen.contains("PAUSED") == model.is_paused
+
+  id = model.history.get(model.entry) else return
+  is_edit_waiting = model.reading != model.latest[id]
+  expect screen.contains("edit waiting") == is_edit_waiting
+  expect not (is_edit_waiting and screen.contains(model.latest[id][1]))
+}
+
+fn check_nothing_is_given_away(model: Model, screen: Str) {
+  for id, _ in model.latest {
+    if model.is_deleted(id) { expect not screen.contains("@{id}") }
+    if model.state(id) is not :shown | :skipped { expect not screen.contains("<{id}") }
+  }
+}
+
+// Returns what has to be above a reply whose parent hasn't been shown.
+fn notice_for(model: Model, id: Str) -> Text? {
+  if model.posts[id].closes_loop { return "[Parent missing: the replies form a loop]" }
+  parent = try model.posts[id].parent
+  match model.state(parent) {
+    :missing if not model.is_deleted(parent) => "[Parent missing: it hasn't arrived]"
+    :missing | :deleted => "[Parent missing: it was deleted]"
+    :waiting => "[Parent missing: it's waiting its turn]"
+    :skipped if notice_for(model, parent) is none => "↱ (skipped) @{parent}: <{parent}"
+    :skipped => "[Earlier posts are missing from view]\n┆ ↱ (skipped) @{parent}: <{parent}"
+    :shown => none
+  }
+}
+
+// `above` is the pane's rows above this post's heading. The top of the pane may cut off the context
+// of a post that the reader has passed the start of, but of no other.
+fn check_parent(model: Model, id: Str, above: [Text]) {
+  entry = model.history.find(id) else panic("{id} is on the screen, and was never released")
+  is_passed = (entry, 0) < (model.entry, model.row)
+  gap = above.find_last_where(row => row.is_empty()) else 0
+  if is_passed and gap == 0 { return }
+
+  context = above[gap..].join("\n")
+  if notice_for(model, id) is some(notice) {
+    expect context.contains(notice)
+  } else if model.posts[id].parent is some(parent) {
+    if model.history.get(entry - 1) == parent {
+      expect above[above.size - 2].contains(" <{parent}")
+    } else {
+      expect context.contains("↱ @{parent}: <{parent}")
+    }
+  }
+}
+
+fn Pair.check(edit self) {
+  screen = @screen.press("")
+  if @model.page is none {
+    expect screen.trim() == "Needs 44×14 to read"
+    return
+  }
+
+  check_counts(@model, screen)
+  check_page(@model, screen, @size)
+  check_nothing_is_given_away(@model, screen)
+  pane = pane_of(screen, @size)
+  for at, row in pane {
+    heading = row.strip_prefix("┃ @") else row.strip_prefix("│ @") else continue
+    check_parent(@model, heading.cut(' ').0, pane[..at])
+  }
+}
+
+fn play(size: (Int, Int), steps: [Step]) {
+  var pair = Pair { screen: Screen.of("", size), model: Model { page: page_at(size) }, size }
+  for step in steps {
+    pair.apply(step)
+    pair.check()
+  }
+}
+
+// A deep branch of long posts, a short branch, a reply to a missing post and a loop.
+const conversation = Step.arrive([
+  :post(:a, none, 12),
+  :post(:b, :a, 25),
+  :post(:c, :b, 25),
+  :post(:d, :c, 25),
+  :post(:e, :a, 1),
+  :post(:f, :l, 4),
+  :post(:g, :g, 2),
+])
+
+// These let even a short run of drawn steps start somewhere hard.
+type Start = empty | unread | edit_waiting | after_skip | looking_back
+
+table steps_to(start: Start) -> List<Step> {
+  :empty        => []
+  :unread       => [conversation]
+  :edit_waiting => [conversation, :next_post, :next_post, :forward, :rewrite_current(9)]
+  :after_skip   => [conversation, :next_post, :next_post, :press(:skip), :arrive([:post(:h, :d, 9)])]
+  :looking_back => [conversation, :next_post, :next_post, :next_post, :press(:back), :forward]
+}
+
+test "whatever happens, the screen keeps the rules" (
+  start: Start,
+  columns: Columns,
+  rows: Rows,
+  steps: List<Step>,
+) {
+  // Then read to the end, to see each post that the steps have left waiting.
+  play(
+    (columns, rows),
+    steps_to(start) + steps + [:wait(true)] + List.filled(Id.all.size, Step.next_post),
+  )
+}
+
+test "every kind of context fits, where the pane is smallest" {
+  size = (each(44, 80), each(14, 15, 16))
+  to_the_end = [Step.wait(true)] + List.filled(8, Step.next_post)
+  late = each(
+    Step.press(:unskip),
+    :arrive([:post(:l, :e, 1)]),
+    :arrive([:delete(:b), :delete(:l)]),
+    :next_day,
+  )
+  play(size, steps_to(:after_skip) + to_the_end + [late] + List.filled(8, Step.press(:back)))
+}
