@@ -31,6 +31,25 @@ test "a post stays for a time that depends on its length" {
   expect reader.reading() == "a"
 }
 
+test "each page stays for all of its words, at the speed that's set" {
+  (steps, word_time) = each((-10, 1500ms), (0, 250ms), (38, 60ms))
+  text = "words ".repeat(8 * 24 - 1) + "words."
+  var reader = reader_of("a>r")
+  reader.resize(Page { columns: 48, rows: 10 })
+  reader.receive([:post(NewPost { id: "r", parent: none, author: "", text })])
+  reader.tick(0s)
+  reader.change_speed(i8(steps))
+
+  // A line is eight words, and a page has four words' time besides.
+  for lines in [9, 10, 5] {
+    position = reader.position
+    reader.tick(word_time * (8 * lines + 4) - 1ms)
+    expect reader.position == position
+    reader.tick(1ms)
+    expect reader.position != position
+  }
+}
+
 test "a long post is read a page at a time" {
   var reader = reader_of("")
   reader.receive([long_post("r", 6)] + events("a>r"))
@@ -167,6 +186,18 @@ test "a skip can be undone after the page has turned" {
   expect reader.read_on() == "b c b1"
   reader.unskip_backlog()
   expect reader.read_on() == "a1 a2 a3"
+}
+
+test "once the latest skip is undone, an undo is for the branch that's being read" {
+  var reader = reader_of(loud)
+  for _ in 0..2 { reader.forward() }
+  reader.skip_backlog()
+  reader.pick(is_forward: true)
+  reader.skip_backlog()
+  for skipped in [3, 0] {
+    reader.unskip_backlog()
+    expect reader.thread.counts.skipped == skipped
+  }
 }
 
 test "a pick stays on its branch when the list is reordered" {

@@ -42,7 +42,7 @@ test "the keys pause, scroll and change the speed" {
   expect screen.press("jjj").contains("caught up")
   text = screen.press(up + "k")
   expect text.contains("┃ Text of r") and text.contains("2 more shown") and text.contains("PAUSED")
-  expect screen.press("\x1b[F").contains("┃ Text of b")
+  expect screen.press(each("\x1b[F", "G")).contains("┃ Text of b")
   expect screen.press("++-").contains("240 words/min")
 }
 
@@ -67,6 +67,25 @@ test "every line of a long post comes into view" {
   expect seen.contains("this post goes on")
   for _ in 0..10 { seen.add(screen.press("j")) }
   expect text.lines().all(line => seen.contains(line))
+}
+
+test "paging through wrapped text shows each character once, at any width" {
+  size = (each(44, 79, 80, 200), each(14, 24))
+  filler = each(" word ", "x", "日本語", "👩‍👩‍👧", "e\u{301}", "\t", "\x07", "\r\n")
+  text = List.filled_by(300, number => "{number}").join(filler)
+  var screen = Screen.of("", size), seen = ""
+  _ = screen.receive([:post(NewPost { id: "r", parent: none, author: "al", text })])
+  layout = layout_for(size)
+  loop {
+    page = screen.press("j")
+    for row in page.lines()[..layout.pane_top + layout.pane_rows].last_items(layout.page().rows) {
+      seen.add(row.trim_prefix("┃").replace(" ", ""))
+    }
+
+    if not page.contains("this post goes on") { break }
+  }
+
+  expect seen == "al" + text.words().list().join("").replace("\x07", "?")
 }
 
 test "n leaves a long post without paging through it" {
