@@ -172,8 +172,37 @@ test "a damaged place is left alone" with scenarios {
   scenarios.run(main, autostart: false, settings: home, () => {
     quit(read_two_posts())
     path = place_path()
-    write_file(path, "oops")
-    expect refusal().contains("damaged") and read_file(path) == "oops"
+    contradictory = (read_file(path) else "").replace(`"a"`, `"r"`)
+    for damaged in ["oops", contradictory[..]] {
+      write_file(path, damaged)
+      expect refusal().contains("damaged") and read_file(path) == damaged
+    }
+  })
+}
+
+test "a place that can't be read isn't saved over" with scenarios {
+  scenarios.run(main, autostart: false, settings: home, () => {
+    quit(read_two_posts())
+    path = place_path()
+    main_host().edit_disk(disk => disk.denied.push(path))
+    expect refusal().contains("can't read your place")
+    main_host().edit_disk(disk => disk.denied.clear())
+    app = start_command("feed", has_terminal: true)
+    expect shows(app, "┃ Text of a")
+    quit(app)
+  })
+}
+
+test "a post that's deleted far down the file is never drawn on coming back" with scenarios {
+  scenarios.run(main, autostart: false, settings: home, () => {
+    quit(read_two_posts())
+
+    // This is more than one poll reads.
+    write_file("feed", three_posts + " ".repeat(4 << 20) + `{"type":"delete","id":"a"}` + "\n")
+    app = start_command("feed", has_terminal: true)
+    expect shows(app, "┃ [This post was deleted]")
+    expect not app.terminal_output().contains("@a")
+    quit(app)
   })
 }
 

@@ -30,3 +30,13 @@ test "a power cut during a save leaves the old place or the new one" {
   found = file.load()
   expect found == saved_after(["a", "b"]) or (not is_saved and found == saved_after(["a"]))
 }
+
+test "after a save that fails, the earlier place can be saved again" {
+  var file = PlaceFile.open("/feed")
+  file.save(saved_after(["a"]))
+  Disk.syncs_before_failure = each(0..2)
+  expect file.save(saved_after(["a", "b"])) fails io.Error { .. }
+  Disk.syncs_before_failure = none
+  file.save(saved_after(["a"]))
+  expect file.load() == saved_after(["a"])
+}
