@@ -85,6 +85,8 @@ test "paging through wrapped text shows each character once, at any width" {
     if not page.contains("this post goes on") { break }
   }
 
+  last_page = screen.press("")
+  expect screen.press("j") == last_page
   expect seen == "al" + text.words().list().join("").replace("\x07", "?")
 }
 
