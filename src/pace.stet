@@ -13,8 +13,10 @@ const columns_per_word = 6
 const words_to_settle = 4
 
 pub fn reading_time(columns: Size, speed: Speed) -> Duration {
-  // At this speed, it's time enough for the words, at six columns each.
-  claim if columns <= 1_000_000_000 { result.micros() * speed * 6 > columns * 60_000_000 }
+  // It's time enough for the words, at six columns each, with at most four words' time to spare.
+  claim if columns <= 1_000_000_000 {
+    columns * 1m.micros() < result.micros() * speed * 6 <= (columns + 4 * 6) * 1m.micros()
+  }
 
   1m * (columns + words_to_settle * columns_per_word) / (speed * columns_per_word)
 }

@@ -214,7 +214,8 @@ fn Reader.post_at(self, position: Position) -> read Post {
 
 // Rows differ at another size, so the post is started again, and none of it is passed over.
 pub fn Reader.resize(edit self, page: Page?) {
-  claim keeps_place(old self, self)
+  claim keeps_place(old self, self) and @page == page
+  claim if page == old @page { stays_put(old self, self) } else { (@position?.row else 0) == 0 }
 
   if page == @page { return }
   @page = page
@@ -236,6 +237,11 @@ pub fn Reader.tick(edit self, elapsed: Duration) {
     } else {
       goes_on_a_page(old self, self)
     }
+  }
+
+  // A page is charged just the time that has passed, and none of a pause.
+  claim if @position == old @position {
+    @time_on_page == if @is_paused { old @time_on_page } else { old @time_on_page + elapsed }
   }
 
   @now += elapsed

@@ -289,6 +289,13 @@ fn Thread.delete(edit self, id: Str) {
 // Returns whether it's all right to show this post now. A parent that was skipped or deleted will
 // never have a turn, so there's nothing to wait for.
 pub fn Thread.is_ready(self, at: Size, now: Duration) -> Bool {
+  claim if result { @posts[at].status() is :waiting }
+
+  // Only a parent that's unread or missing holds a post back.
+  claim if @posts[at].status() is :waiting and not result {
+    @posts[at].parent is :post(parent) and @posts[parent].status() is :waiting | :absent
+  }
+
   post = @posts[at]
   if post.status() is not :waiting { return false }
   :post(parent) = post.parent else return true
