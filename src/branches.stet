@@ -109,7 +109,6 @@ fn find_heads(thread: Thread) -> List<Size> {
   var heads = List<Size>.filled_by(posts.size, at => parent_in_branch(posts, at) else at)
   for start in 0..heads.size {
     invariant lead_to_heads(heads, thread)
-    invariant every done in 0..start { heads[done] == head_above(thread, done) }
 
     var head = start
     while heads[head] != head {

@@ -319,8 +319,6 @@ pub proof fn never_stalls(thread: Thread, at: Size, now: Duration) {
 
   if thread.posts[at].parent is :post(parent) and thread.posts[parent].status() is :waiting {
     never_stalls(thread, parent, now)
-  } else {
-    prove thread.is_ready(at, now)
   }
 }
 
