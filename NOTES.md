@@ -26,5 +26,5 @@
 - There's one favorite at a time. Skipping covers what's waiting at that moment, and later replies take their turns as usual.
 - A line that isn't an event is ignored, with a warning. If the file can't be read or the place can't be saved while the viewer runs, that's a warning too, and it keeps trying.
 - A file that's rewritten is read again from the top. If its first event has changed, it's taken for another conversation, and isn't read without `--restart`.
-- A place belongs to the file's real path, and one viewer at a time may use it. It's saved every 3 seconds and at the end, with the speed, the favorite and the pause.
+- A place belongs to the file's real path, and one viewer at a time may use it. It's saved every 3 seconds and at the end, with the speed, the favorite and the pause. Which branch was skipped last isn't saved, so on another day `u` applies to the one that's picked or being read.
 - A post that you had read and that has gone from the file keeps its place under a notice, and is in no count.

@@ -61,20 +61,52 @@ A file of a million posts opens in about 3 seconds and takes about 400 MB.
 
 ## What's proved
 
-- Every received post is in exactly one of the four counts, and an id that's sent twice counts once.
-- No post is released twice, or ahead of a parent that has arrived and is still waiting.
-- Nothing that arrives, edits and deletions included, changes which post you're reading, your row
-  in it or the time that's left for it.
-- For as long as you're past a post's first page, only a deletion changes its text.
-- Once a deletion is received, the post's text and author are erased, and so is any waiting edit.
-- Time alone doesn't turn the page while you've paused, or before the page's time is up.
-- Choosing the next post always finds one if any is ready. Favorites aside, no branch has two turns
-  while a reply that's ready has waited in a branch that had none. A favorite has the turns that it
-  can use, but never a third in a row while another branch is ready.
+The proofs cover the reading itself, from the events that it's given to the post and the row that
+you're on. They don't rule out a crash. Each rule below ends with where its proof stops.
+
+- **Counts.** Every received post is in exactly one of the four counts, and an id that's sent twice
+  counts once. Each backlog has its branch's true counts, and no branch that has one is left out.
+  The order of that list is only tested.
+- **Parents.** A reply is linked to the parent that it names, unless that would close a loop. No
+  post is released twice, or ahead of a parent that has arrived and is still waiting. Five seconds
+  after the last arrival, if any post is waiting then one is ready. That a reply does wait those
+  five seconds for a missing parent is only tested, as is the quote or the notice above it.
+- **Turns.** Every post that's released is a fair turn among the real branches, which are never out
+  of date. Favorites aside, no branch has two turns while a reply that's ready has waited in a
+  branch that had none. A favorite has the turns that it can use, but never a third in a row while
+  another branch is ready. On another day, the proof counts a reply's wait from that day's start.
+- **Your position.** Nothing that arrives, edits and deletions included, changes which post you're
+  reading, your row in it or the time that's left for it. Picking, favoring, skipping, undoing a
+  skip, pausing and changing the speed leave your post, your row and the time that you've spent on
+  the page alone. Where ↑ and End take you is only tested.
+- **Skips.** A skip changes just the waiting posts of one branch, and all of them. Undoing it
+  changes just that branch's skipped posts, and all of them. Nothing else skips a post or brings one
+  back. Which branch `f`, `s` and `u` apply to is only tested.
+- **Time.** Each page starts with all of its time, which is enough for its length, and a pause uses
+  none of that. Time alone doesn't turn the page while you've paused, or before the page's time is
+  up. Measuring a page's length, and using the speed that you set, are only tested.
+- **Reading on.** ↓ and the clock go to the row just below the page, or after the last page to the
+  top of the very next post, which is released if any is ready. The one exception is that the clock
+  doesn't turn to pages that an edit adds after you've finished the post. Wrapping text into rows
+  is only tested.
+- **Edits.** For as long as you're past a post's first page, only a deletion changes its text. No
+  edit is lost: the latest is either applied or waiting, and is applied once you leave the post or
+  start it again. An edit that's read before its post, or together with it, is only tested. On
+  another day, that's each edit that was already in the file.
+- **Deletions.** Once a deletion is received, the post's text and author are erased, and so is any
+  waiting edit.
+- **Resuming.** Your place reads back from its JSON as it was written, and is never refused as
+  damaged. Resuming from it gives the same post, history, skipped posts, favorite, speed and pause,
+  whatever events are then received. Getting it to the disk and back is only tested.
 
 ## What's only tested
 
-Reading the file and linking replies to their parents, dividing posts into branches, how long a page
-gets, that paging misses and repeats no line, when an edit appears, saving and resuming, and
-everything that's drawn. That includes the quote or the notice above a reply, "edit waiting", and the
-post that you're reading staying on its row of the screen.
+- **Everything that's drawn, and what each key does.** Generated feeds, keys, waits, resizes and new
+  days are played against a plain model. Each screen has to have the right lines on the right rows,
+  the right counts, a parent or a notice above each reply, "edit waiting" just when one is, and no
+  text of a post that's deleted or hasn't had its turn.
+- **Reading the file,** with half lines, bad lines and rewrites.
+- **Saving your place,** through signals, power cuts, a failing disk and a second viewer.
+
+A saved place is checked each time that it's loaded: that it lists no id twice, that it points at a
+post that was shown, and that it belongs to this conversation.
