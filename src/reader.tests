@@ -50,6 +50,15 @@ test "each page stays for all of its words, at the speed that's set" {
   }
 }
 
+test "spaces that run off the edge of the page take no time" {
+  var reader = reader_of("a>r")
+  text = "Hi{" ".repeat(100_000)}there"
+  reader.receive([:post(NewPost { id: "r", parent: none, author: "", text })])
+  reader.tick(0s)
+  reader.tick(2s)
+  expect reader.reading() == "a"
+}
+
 test "a long post is read a page at a time" {
   var reader = reader_of("")
   reader.receive([long_post("r", 6)] + events("a>r"))
