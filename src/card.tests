@@ -1,3 +1,4 @@
+import unicode
 import ./branches { Branches }
 import ./event { NewPost }
 import ./samples { add_to, index_of, thread_of }
@@ -73,4 +74,35 @@ test "an edit is marked, and a deletion leaves only a notice" {
   expect lines(last_card(thread).body) == ["@r (edited)", "New text of r"]
   add_to(edit thread, "-r")
   expect lines(last_card(thread).body) == ["[This post was deleted]"]
+}
+
+// Wrapping or drawing treats each of these in its own way.
+table Filler | text: Str {
+  word       | "word "
+  letter     | "x"
+  wide       | "語"
+  space      | " "
+  wide_space | "\u{3000}"
+  tab        | "\t"
+  line_break | "\r\n"
+  invisible  | "\u{200b}"
+  direction  | "\u{200f}"
+}
+
+test "a page's length is what's drawn on it, and at most a space after each row" (
+  stretches: List<(Filler, u8)>,
+) {
+  text = stretches.map(((filler, count)) => filler.text.repeat(count)).join("") + "."
+  var thread = Thread.new()
+  thread.receive(:post(NewPost { id: "r", parent: none, author: "al", text }), 0s)
+  show(edit thread, "r")
+  card = last_card(thread)
+  for first_row in 0..card.body.size by 8 {
+    var page = tui.Frame.new((44, 8))
+    for at, row in card.body[first_row..].first_items(8) { page.put_row(0, at, row) }
+    drawn = page.text()
+    least = unicode.words(drawn).list().sum(word => tui.display_width(word))
+    most = drawn.lines().sum(line => tui.display_width(line) + 1)
+    expect least <= card.length(first_row, 8) <= most
+  }
 }
