@@ -1,4 +1,5 @@
 // Lays out one post as rows of text, under the context that it needs.
+import unicode
 import extra/tui { Run, Style }
 import ./thread { Post, Thread }
 
@@ -122,4 +123,12 @@ pub fn Card.length(self, first_row: Size, row_count: Size) -> Size {
   width_of(shown) + context
 }
 
-fn width_of(rows: [Row]) -> Size { rows.sum(row => tui.row_width(row)) }
+// A gap counts as one column. It takes no reading, and any amount of it may run off the row's edge.
+fn width_of(rows: [Row]) -> Size {
+  rows.sum(row => {
+    text = row.map(run => run.text).join("")
+    words = unicode.words(text).filter(word => tui.display_width(word) > 0)
+    ends_in_gap = words.last() is some(last) and not text.ends_with(last)
+    tui.display_width(words.join(" ")) + if ends_in_gap { 1 } else { 0 }
+  })
+}

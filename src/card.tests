@@ -99,10 +99,13 @@ test "a page's length is what's drawn on it, and at most a space after each row"
   card = last_card(thread)
   for first_row in 0..card.body.size by 8 {
     var page = tui.Frame.new((44, 8))
-    for at, row in card.body[first_row..].first_items(8) { page.put_row(0, at, row) }
+    rows = card.body[first_row..].first_items(8)
+    for at, row in rows { page.put_row(0, at, row) }
     drawn = page.text()
-    least = unicode.words(drawn).list().sum(word => tui.display_width(word))
-    most = drawn.lines().sum(line => tui.display_width(line) + 1)
+
+    // A line break that's followed by a whole row of wide spaces is drawn as "?", which is no word.
+    least = unicode.words(drawn.replace("?", " ")).sum(word => tui.display_width(word))
+    most = drawn.lines().sum(line => tui.display_width(line)) + rows.size
     expect least <= card.length(first_row, 8) <= most
   }
 }
