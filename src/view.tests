@@ -230,6 +230,14 @@ test "a deletion doesn't wait, and takes a waiting edit with it" {
   expect page_of(screen.press("j")) == ["bo", "Thanks"]
 }
 
+test "going back leaves a deleted post at once, however far into it I was" {
+  var screen = Screen.of("r a>r")
+  _ = screen.receive([:edited("a", steps(1, 60).join("\n"))])
+  expect page_of(screen.press("jjjjj")) == steps(24, 31)
+  _ = screen.receive([:deleted("a")])
+  expect page_of(screen.press("k")) == ["@r", "Text of r"]
+}
+
 // Lets time pass until the page turns, and returns how long that took.
 fn Screen.wait_for_turn(edit self) -> Duration {
   position = @reader.position
