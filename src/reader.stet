@@ -319,6 +319,8 @@ fn Reader.release(edit self) {
 
 // Looking back pauses, so that the page isn't taken away again.
 pub fn Reader.back(edit self) {
+  claim goes_back_a_page(old self, self)
+
   (some(page), some(position)) = (@page, @position) else return
   @is_paused = true
   if position.row > 0 {

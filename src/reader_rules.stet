@@ -51,6 +51,24 @@ spec fn goes_on_a_post(before: Reader, after: Reader) -> Bool {
   after.position is some(now) and now.entry == next and now.row == 0
 }
 
+// The reader pauses on the page above, or else at the top of the post before, if there is one. A
+// deleted post has no page above its notice.
+spec fn goes_back_a_page(before: Reader, after: Reader) -> Bool {
+  (some(page), some(was)) = (before.page, before.position) else return stays_put(before, after)
+  now = after.position else return false
+  has_page_above = was.row > 0
+    and before.thread.history.get(was.entry) is some(at)
+    and before.thread.posts.get(at) is some(post)
+    and not post.is_deleted
+  after.is_paused
+    and after.thread.history == before.thread.history
+    and if has_page_above {
+      now.entry == was.entry and now.row == max(was.row - page.rows, 0)
+    } else {
+      now.entry == max(was.entry - 1, 0) and now.row == 0
+    }
+}
+
 spec fn keeps_skips(before: [Post], after: [Post]) -> Bool {
   after.size >= before.size and every at, post in after {
     (post.mark is :skipped) == (at < before.size and before[at].mark is :skipped)
