@@ -106,6 +106,7 @@ pub fn Model.back(edit self) {
   page = @page else return
   if @history.is_empty() { return }
   @is_paused = true
+  if @row > 0 and @reading == deleted_rows { @go_to(@entry, 0) }
   if @row > 0 { @go_to(@entry, @row - page.rows) } else if @entry > 0 { @go_to(@entry - 1, 0) }
 }
 

@@ -323,11 +323,13 @@ pub fn Reader.back(edit self) {
 
   (some(page), some(position)) = (@page, @position) else return
   @is_paused = true
-  if position.row > 0 {
-    @go_to(Position { ..position, row: max(position.row - page.rows, 0) })
-  } else if position.entry > 0 {
-    @go_to(Position { entry: position.entry - 1 })
+  above = if position.row > 0 and not @post_at(position).is_deleted {
+    Position { ..position, row: max(position.row - page.rows, 0) }
+  } else {
+    Position { entry: max(position.entry - 1, 0) }
   }
+
+  if above != position { @go_to(above) }
 }
 
 pub fn Reader.go_to_newest(edit self) {

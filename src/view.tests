@@ -363,7 +363,10 @@ fn Model.apply(edit self, action: Action, version: Size) {
       @post += 1
       @row = 0
     }
-    :back => if @row > 0 { @row -= @page.rows } else if @post > 0 { @post -= 1 }
+    :back => {
+      if @reading == deleted_rows { @row = 0 }
+      if @row > 0 { @row -= @page.rows } else if @post > 0 { @post -= 1 }
+    }
     :resize(columns, rows) => {
       page = layout_for((min_columns + columns, min_rows + rows)).page()
       if replace(edit @page, page) != page { @row = 0 }
