@@ -148,6 +148,23 @@ test "an edit that was waiting is there another day, and the place has no text" 
   })
 }
 
+test "the last skip can be undone another day" with scenarios {
+  scenarios.run(main, autostart: false, settings: home, () => {
+    write_file("feed", three_posts + post("c", "a"))
+    first = start_command("feed", has_terminal: true)
+    expect shows(first, "┃ Text of r")
+    first.type_text(" jsj")
+    expect shows(first, "┃ Text of b") and screen(first).contains("1 skipped")
+    quit(first)
+
+    second = start_command("feed", has_terminal: true)
+    expect shows(second, "┃ Text of b")
+    second.type_text("u")
+    expect shows(second, "1 waiting · 3 shown · 0 skipped")
+    quit(second)
+  })
+}
+
 test "a second viewer of the same file is refused" with scenarios {
   scenarios.run(main, autostart: false, settings: home, () => {
     first = read_two_posts()
