@@ -130,7 +130,6 @@ pub fn Model.resize(edit self, page: Page?) {
 
 pub fn Model.next_day(edit self) {
   for _, edit post in @posts { post.has_waited = false }
-  @last_skipped = none
   @go_to(@entry, 0)
 }
 

@@ -127,10 +127,9 @@ spec fn may_wait(text: Text?, held: Size?, thread: Thread) -> Bool {
 }
 
 spec fn Reader.is_at(self, place: Place) -> Bool {
-  favorite = if @favorite is some(at) { @thread.posts.get(at)?.id } else { none }
   @thread.has_marks(place.shown, place.skipped)
     and (@position?.entry else 0) == place.entry
-    and favorite == place.favorite
+    and @id_of(@favorite) == place.favorite
     and @speed == place.speed
     and @is_paused == place.is_paused
 }
@@ -153,8 +152,14 @@ spec fn is_same_reading(one: Reader, other: Reader) -> Bool {
     and (every entry, at in one.thread.history {
       one.thread.posts[at].id == other.thread.posts[other.thread.history[entry]].id
     })
+    and one.speed == other.speed
+    and one.is_paused == other.is_paused
+    and one.id_of(one.favorite) == other.id_of(other.favorite)
+    and one.id_of(one.last_skipped) == other.id_of(other.last_skipped)
     and every id: Text { has_skipped(one.thread, id) == has_skipped(other.thread, id) }
 }
+
+spec fn Reader.id_of(self, at: Size?) -> Text? { @thread.posts.get(try at)?.id }
 
 spec fn has_skipped(thread: Thread, id: Str) -> Bool {
   any post in thread.posts { post.id == id and post.mark is :skipped }
