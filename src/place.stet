@@ -10,6 +10,7 @@ pub data Place {
   // Which of `shown` is being read, or 0 if there are none.
   entry: Size = 0,
   favorite: Text? = none,
+  last_skipped: Text? = none,
   speed: Speed = pace.usual_speed,
   is_paused: Bool = false,
 }

@@ -47,6 +47,7 @@ pub type Reader {
     @thread.history.is_empty()
   }
   claim if @favorite is some(at) { at < @thread.posts.size }
+  claim if @last_skipped is some(at) { at < @thread.posts.size }
   // The branches and their backlogs are never out of date.
   claim @branches.describe(@thread.posts)
   claim every method { takes_turns(old self, self) }
@@ -85,6 +86,7 @@ pub fn Reader.resumed(place: Place) -> Reader? {
   var thread = try Thread.resumed(place.shown, place.skipped)
   if place.entry >= max(place.shown.size, 1) { return none }
   favorite = if place.favorite is some(id) { thread.mention(id) } else { none }
+  last_skipped = if place.last_skipped is some(id) { thread.mention(id) } else { none }
   Reader {
     branches: Branches.of(thread),
     thread,
@@ -92,6 +94,7 @@ pub fn Reader.resumed(place: Place) -> Reader? {
     is_paused: place.is_paused,
     speed: place.speed,
     favorite,
+    last_skipped,
   }
 }
 
@@ -104,6 +107,7 @@ pub fn Reader.place(self) -> Place {
     skipped,
     entry: @position?.entry else 0,
     favorite: @favorite.map(at => @thread.posts[at].id),
+    last_skipped: @last_skipped.map(at => @thread.posts[at].id),
     speed: @speed,
     is_paused: @is_paused,
   }

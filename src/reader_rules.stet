@@ -130,6 +130,7 @@ spec fn Reader.is_at(self, place: Place) -> Bool {
   @thread.has_marks(place.shown, place.skipped)
     and (@position?.entry else 0) == place.entry
     and @id_of(@favorite) == place.favorite
+    and @id_of(@last_skipped) == place.last_skipped
     and @speed == place.speed
     and @is_paused == place.is_paused
 }
