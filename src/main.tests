@@ -185,6 +185,16 @@ test "a place isn't applied to another conversation, and is kept for its own" wi
   })
 }
 
+test "a place outlasts a change to a field that's ignored" with scenarios {
+  scenarios.run(main, autostart: false, settings: home, () => {
+    quit(read_two_posts())
+    write_file("feed", three_posts.replace("}", `,"likes":3}`))
+    app = start_command("feed", has_terminal: true)
+    expect shows(app, "┃ Text of a")
+    quit(app)
+  })
+}
+
 test "a damaged place is left alone" with scenarios {
   scenarios.run(main, autostart: false, settings: home, () => {
     quit(read_two_posts())
