@@ -49,6 +49,38 @@ test "another conversation isn't mixed in" {
   expect feed.new_ids() == "a b"
 }
 
+// The lines in each group are one event, written in different ways.
+const spellings: List<List<Text>> = [
+  [
+    `{"id":1,"text":"é"}`,
+    `{"id":"1","text":"\u00e9"}`,
+    `{ "text": "é", "id": 1, "likes": 3 }`,
+    `{"type":"post","id":1,"parent":null,"text":"é"}`,
+  ],
+  [`{"id":2,"text":"é"}`],
+  [`{"id":1,"text":"e"}`],
+  [`{"id":1,"text":"é","author":"al"}`],
+  [`{"id":1,"text":"é","parent":2}`, `{"id":1,"text":"é","parent":"2"}`],
+  [`{"type":"edit","id":1,"text":"é"}`, `{"type":"edit","id":1,"text":"é","author":"al"}`],
+  [`{"type":"edit","id":2,"text":"é"}`],
+  [`{"type":"edit","id":1,"text":"e"}`],
+  [`{"type":"delete","id":1}`, `{"type":"delete","id":1,"text":"é"}`],
+  [`{"type":"delete","id":2}`],
+]
+
+test "it's another conversation just when the first event differs, however that's written" {
+  (before, after) = (each(0..spellings.size), each(0..spellings.size))
+  write(each(spellings[before]) + "\n")
+  var feed = Feed.new("feed")
+  expect feed.poll().size == 1
+  write(each(spellings[after]) + "\n" + line("b"))
+  if before == after {
+    expect feed.new_ids().ends_with("b")
+  } else {
+    expect feed.poll() fails OtherConversation {}
+  }
+}
+
 test "it carries on when a missing file comes back" {
   write(line("a"))
   var feed = Feed.new("feed")
