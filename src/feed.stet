@@ -1,6 +1,7 @@
 // Follows a file that another program is adding lines to.
 import codec
 import io
+import json
 import sha256
 import ./event { Event }
 
@@ -91,7 +92,7 @@ fn Feed.take_bytes(edit self, added: [u8], edit events: List<Event>) {
     line = copy without_padding(@progress.unfinished_line)
     parsed = event.parse(line) catch _ { return }
     @progress.unfinished_line.clear()
-    @check_identity(line)
+    @check_identity(parsed, line)
     events.push(parsed)
   }
 }
@@ -111,14 +112,32 @@ fn Feed.take_line(edit self, padded: [u8], edit events: List<Event>) {
     return
   }
 
-  @check_identity(line)
+  @check_identity(parsed, line)
   events.push(parsed)
 }
 
-fn Feed.check_identity(edit self, line: [u8]) {
+fn Feed.check_identity(edit self, parsed: Event, line: [u8]) {
   if @progress.has_event { return }
-  identity = codec.hex(sha256.sha256(line))
-  if @identity is some(known) and known != identity { fail OtherConversation {} }
+  identity = identity_of(parsed)
+
+  // A place that an older version saved has a hash of the line itself.
+  if @identity is some(known) and known != identity and known != hash(line) {
+    fail OtherConversation {}
+  }
+
   @identity = identity
   @progress.has_event = true
 }
+
+// Saved places hold this, so it mustn't change.
+fn identity_of(first: Event) -> Text {
+  fields: List<Text?> = match first {
+    :post(new) => ["post", new.id, new.parent, new.author, new.text]
+    :edited(id, text) => ["edit", id, text]
+    :deleted(id) => ["delete", id]
+  }
+
+  hash(json.encode(fields))
+}
+
+fn hash(bytes: [u8]) -> Text { codec.hex(sha256.sha256(bytes)) }

@@ -81,6 +81,14 @@ test "it's another conversation just when the first event differs, however that'
   }
 }
 
+test "the identity in a saved place is still known, whichever version saved it" {
+  of_line = "1dc6030dd5427cdecfc66eec6cf42ce53e95e464445679ea5c47f5f22f0913bc"
+  of_event = "1a0d37bb843225971846233a8f9170ecf24066fee67782efb12c7a4913b8ba9c"
+  write(line("a"))
+  var feed = Feed.new("feed", each(of_line, of_event))
+  expect feed.new_ids() == "a" and feed.identity == of_event
+}
+
 test "it carries on when a missing file comes back" {
   write(line("a"))
   var feed = Feed.new("feed")
