@@ -39,6 +39,15 @@ test "a file that's rewritten is read again, whether it's shorter or longer" {
   expect feed.new_ids() == "a e f"
 }
 
+test "a bad line that's mended is read, though the file keeps its size" {
+  rest = line("c").repeat(20)
+  write(line("a") + line("b").replace("text", "txet") + rest)
+  var feed = Feed.new("feed")
+  expect feed.new_ids().starts_with("a c")
+  write(line("a") + line("b") + rest)
+  expect feed.new_ids().starts_with("a b c") and feed.bad_lines() is none
+}
+
 test "another conversation isn't mixed in" {
   write(line("a"))
   var feed = Feed.new("feed")
