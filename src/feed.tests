@@ -48,6 +48,31 @@ test "a bad line that's mended is read, though the file keeps its size" {
   expect feed.new_ids().starts_with("a b c") and feed.bad_lines() is none
 }
 
+type FileChange = add_lines(u8) | replace_line(u8) | insert_line(u8) | cut_at(u8)
+
+test "however the file changes, a poll leaves none of its events unread" (
+  polls: List<List<FileChange>>,
+) {
+  // Every id has the same length, so that a line can change without moving the others.
+  var feed = Feed.new("feed"), ids = List<Int>(), next_id = 1_000_000_000, seen = Set<Text>()
+  for changes in polls {
+    for change in changes {
+      match change {
+        :add_lines(count) => ids.append(List.filled_by(count % 32, at => next_id + at))
+        :replace_line(at) => if not ids.is_empty() { ids[at % ids.size] = next_id }
+        :insert_line(at) => ids.insert(min(Int(at), ids.size), next_id)
+        :cut_at(at) => ids.truncate(at)
+      }
+
+      next_id += 32
+    }
+
+    write(line("first") + ids.map(id => line("{id}")).join(""))
+    for id in feed.new_ids().words() { seen.add(id) }
+    expect ids.all(id => seen.has("{id}")) and feed.bad_lines() is none
+  }
+}
+
 test "another conversation isn't mixed in" {
   write(line("a"))
   var feed = Feed.new("feed")
