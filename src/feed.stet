@@ -5,11 +5,12 @@ import json
 import sha256
 import ./event { Event }
 
-// The most that one poll reads, so that a burst doesn't hold up the keyboard.
+// The most new bytes that one poll reads, so that a burst doesn't hold up the keyboard.
 const batch_bytes = 4 << 20
 
 // How much of what was last read is compared with the file, to notice that it's been rewritten.
-const overlap_bytes = 256
+// A change further back is noticed only if it moves these bytes.
+const overlap_bytes = batch_bytes
 
 const byte_order_mark = "\u{feff}"
 
@@ -71,8 +72,8 @@ fn Feed.read_more(edit self) -> List<u8> {
   added.truncate(file.read_at(@progress.offset, edit added))
   @is_behind = unread > batch_bytes
   @progress.offset += added.size
-  @progress.overlap.extend(added.last_items(overlap_bytes))
-  @progress.overlap = copy @progress.overlap.last_items(overlap_bytes)
+  @progress.overlap.extend(added)
+  @progress.overlap.remove_range(0, max(@progress.overlap.size - overlap_bytes, 0))
   added
 }
 
