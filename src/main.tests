@@ -233,6 +233,24 @@ test "a post that's deleted far down the file is never drawn on coming back" wit
   })
 }
 
+test "an old edit doesn't come back while a large file is read again" with scenarios {
+  scenarios.run(main, autostart: false, settings: home, () => {
+    // More than one poll reads is between the two edits.
+    edits = `{"type":"edit","id":"r","text":"Wrong."}`
+      + "\n"
+      + " ".repeat(4 << 20)
+      + `{"type":"edit","id":"r","text":"Retracted."}`
+      + "\n"
+    write_file("feed", post("r") + edits)
+    app = start_command("feed", has_terminal: true)
+    expect shows(app, "┃ Retracted.")
+    write_file("feed", post("r") + post("a", "r") + edits)
+    expect shows(app, "┃ Text of a", 3s)
+    expect not app.terminal_output().contains("Wrong.")
+    quit(app)
+  })
+}
+
 test "a place that can't be saved is a warning, and then an error" with scenarios {
   scenarios.run(main, autostart: false, settings: home, () => {
     app = read_two_posts()
