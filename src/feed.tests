@@ -140,6 +140,32 @@ test "a line can be longer than one poll reads" {
   expect feed.new_ids() == "b" and not feed.is_behind
 }
 
+test "a file that's read again is given whole, wherever its polls end and whatever fails" {
+  write(line("a") + line("x"))
+  var feed = Feed.new("feed")
+  expect feed.new_ids() == "a x"
+  if each(false, true) {
+    write(line("other"))
+    expect feed.poll() fails OtherConversation {}
+  }
+
+  padded = ["a", "b", "c"].map(id => " ".repeat(each(0, batch_bytes)) + line(id)).join("")
+  is_interrupted = each(false, true)
+  loop {
+    write(padded)
+    ids = feed.new_ids()
+    expect ids == if feed.is_behind { "" } else { "a b c" }
+    if not feed.is_behind { break }
+    if is_interrupted {
+      io.remove("feed")
+      expect feed.poll() fails io.Error { reason: :missing, .. }
+    }
+  }
+
+  write(padded + line("d"))
+  expect feed.new_ids() == "d"
+}
+
 test "a folder is refused as one" {
   io.make_folders("feed")
   var feed = Feed.new("feed")
