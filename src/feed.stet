@@ -27,7 +27,12 @@ data Progress {
   finished_lines: Size = 0,
   has_event: Bool = false,
   bad_lines: BadLines? = none,
+  // When the file is read again, its events are held until the end. A part of them could bring back
+  // an edit that a later one has replaced.
+  held_events: List<Event>? = none,
 }
+
+fn Progress.again() -> Progress { Progress { held_events: [] } }
 
 pub type Feed {
   path: Path,
@@ -48,13 +53,16 @@ pub fn Feed.bad_lines(self) -> BadLines? { @progress.bad_lines }
 pub fn Feed.poll(edit self) -> List<Event> {
   @is_behind = false
   added = @read_more()
-  var events = List<Event>()
+  is_holding = @is_behind and @progress.held_events is not none
+  var events = @progress.held_events.take() else List<Event>()
   @take_bytes(added, edit events) catch e {
-    @progress = Progress {}
+    @progress = Progress.again()
     fail e
   }
 
-  events
+  if not is_holding { return events }
+  @progress.held_events = events
+  []
 }
 
 fn Feed.read_more(edit self) -> List<u8> {
@@ -65,7 +73,7 @@ fn Feed.read_more(edit self) -> List<u8> {
   if stat.kind is not :file { fail file.error(:not_file) }
 
   last_read = file.read_exact(@progress.offset - @progress.overlap.size, @progress.overlap.size)
-  if last_read != @progress.overlap { @progress = Progress {} }
+  if last_read != @progress.overlap { @progress = Progress.again() }
 
   unread = max(stat.size - @progress.offset, 0)
   var added = List.filled(min(unread, batch_bytes), u8(0))
