@@ -251,6 +251,26 @@ test "an old edit doesn't come back while a large file is read again" with scena
   })
 }
 
+// Reads three posts on a slow disk. The first has this many columns, and the second needs 1.6 s.
+fn check_second_post_gets_its_time(columns: Size, sync_time: Duration) {
+  write_file("feed", three_posts.replace("Text of r", "x".repeat(columns)))
+  app = start_command("--restart feed", has_terminal: true)
+  expect shows(app, "┃ x")
+  main_host().set_disk_fault(:slow(sync_time))
+  expect shows(app, "┃ Text of a", 9s)
+  expect not shows(app, "┃ Text of b", 1400ms)
+  main_host().set_disk_fault(:ok)
+  expect shows(app, "┃ Text of b", 5s)
+  quit(app)
+}
+
+test "a slow save doesn't use up the time of the post that comes with it" with scenarios {
+  scenarios.run(main, autostart: false, settings: home, () => {
+    // This page turns just as the first save is due.
+    check_second_post_gets_its_time(36, 1s)
+  })
+}
+
 test "a place that can't be saved is a warning, and then an error" with scenarios {
   scenarios.run(main, autostart: false, settings: home, () => {
     app = read_two_posts()
