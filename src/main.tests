@@ -251,16 +251,27 @@ test "an old edit doesn't come back while a large file is read again" with scena
   })
 }
 
+// This looks more often than `shows` does.
+fn time_until(app: HostProcess, text: Str) -> Duration {
+  for steps in 0..200 {
+    if app.terminal_output().contains(text) { return 50ms * steps }
+    wait(50ms)
+  }
+
+  panic("it didn't show {text}")
+}
+
 // Reads three posts on a slow disk. The first has this many columns, and the second needs 1.6 s.
 fn check_second_post_gets_its_time(columns: Size, sync_time: Duration) {
   write_file("feed", three_posts.replace("Text of r", "x".repeat(columns)))
   app = start_command("--restart feed", has_terminal: true)
   expect shows(app, "┃ x")
   main_host().set_disk_fault(:slow(sync_time))
-  expect shows(app, "┃ Text of a", 9s)
-  expect not shows(app, "┃ Text of b", 1400ms)
+  _ = time_until(app, "Text of a")
+
+  // It can lose a tick that had begun, and it may be seen late.
+  expect time_until(app, "Text of b") >= 1600ms - tick_interval - 50ms
   main_host().set_disk_fault(:ok)
-  expect shows(app, "┃ Text of b", 5s)
   quit(app)
 }
 
@@ -268,6 +279,15 @@ test "a slow save doesn't use up the time of the post that comes with it" with s
   scenarios.run(main, autostart: false, settings: home, () => {
     // This page turns just as the first save is due.
     check_second_post_gets_its_time(36, 1s)
+  })
+}
+
+test "a post gets its time wherever a hold-up falls, and however long that is" with scenarios {
+  scenarios.run(main, autostart: false, settings: home, () => {
+    // Two columns take less than a tick, so the page turns at each tick around the first save.
+    for columns in 32..=40 by 2 {
+      for sync_time in [70ms, 200ms, 2s] { check_second_post_gets_its_time(columns, sync_time) }
+    }
   })
 }
 
