@@ -35,7 +35,6 @@ type App {
   reader: Reader,
   feed: Feed,
   place_file: PlaceFile,
-  last_tick: Duration = 0s,
   // Why the last poll and the last save failed, if they did.
   feed_problem: Text? = none,
   save_problem: Text? = none,
@@ -123,10 +122,9 @@ fn App.run_timers(edit self) {
     @save() catch failure { @save_problem = "{failure.message}" }
   }
 
-  if ui.every("tick", tick_interval) {
-    now = ui.elapsed()
-    @reader.tick(now - replace(edit @last_tick, now))
-  }
+  // The ticks that are missed while the program is held up don't count, since the page may not have
+  // been drawn yet.
+  if ui.every("tick", tick_interval) { @reader.tick(tick_interval) }
 }
 
 // `ui.run` would copy the whole thread at each event, to be able to undo a panic.
