@@ -138,6 +138,11 @@ pub fn Reader.receive(edit self, events: [Event]) {
     }
   }
 
+  // No post is dropped.
+  claim every event in events {
+    if event is :post(new) { @thread.has_received(new.id) }
+  }
+
   // A deletion never waits.
   claim every event in events {
     if event is :deleted(id) { @thread.has_deleted(id) }
@@ -155,6 +160,10 @@ pub fn Reader.receive(edit self, events: [Event]) {
           and latest(@thread.posts[at], at, held, @waiting_edit)
             == after_all(latest(post, at, held, old @waiting_edit), events[..index])
       }
+    }
+
+    invariant every done in events[..index] {
+      if done is :post(new) { @thread.has_received(new.id) }
     }
 
     invariant every done in events[..index] {
@@ -184,12 +193,17 @@ fn receive_one(
   proved require may_wait(waiting_edit, held, thread)
   claim may_wait(waiting_edit, held, thread)
   claim if held is some(at) { keeps_post(old thread, thread, at) }
+  claim if event is :post(new) { thread.has_received(new.id) }
   claim if event is :deleted(id) { thread.has_deleted(id) }
   claim every at, post in old thread.posts {
     if post.arrival is not none {
       latest(thread.posts[at], at, held, waiting_edit)
         == latest(post, at, held, old waiting_edit).after(event)
     }
+  }
+
+  claim every id: Text {
+    if (old thread).has_received(id) { thread.has_received(id) }
   }
 
   claim every id: Text {

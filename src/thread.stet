@@ -210,6 +210,7 @@ pub fn Thread.receive(edit self, event: Event, now: Duration) {
     if post.arrival is not none { @posts[at] == post.after(event) }
   }
 
+  claim if event is :post(new) { @has_received(new.id) }
   claim if event is :deleted(id) { @has_deleted(id) }
 
   match event {
@@ -258,7 +259,7 @@ fn Thread.add(edit self, new: NewPost, now: Duration) {
   @received += 1
 }
 
-spec fn Thread.has_received(self, id: Str) -> Bool {
+pub spec fn Thread.has_received(self, id: Str) -> Bool {
   @indexes.get(id) is some(at) and @posts.get(at) is some(post) and post.arrival is not none
 }
 
