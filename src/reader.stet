@@ -262,6 +262,9 @@ pub fn Reader.tick(edit self, elapsed: Duration) {
     @time_on_page == if @is_paused { old @time_on_page } else { old @time_on_page + elapsed }
   }
 
+  // The wait for a missing parent runs on, even in a pause.
+  claim @now == old @now + elapsed
+
   @now += elapsed
   if @is_paused { return }
   @time_on_page += elapsed

@@ -297,6 +297,13 @@ pub fn Thread.is_ready(self, at: Size, now: Duration) -> Bool {
     @posts[at].parent is :post(parent) and @posts[parent].status() is :waiting | :absent
   }
 
+  // A reply waits five seconds for a parent that's missing, and no longer.
+  claim if @posts[at].status() is :waiting
+      and @posts[at].parent is :post(parent)
+      and @posts[parent].arrival is none {
+    result == (@posts[at].arrival is some(arrival) and now - arrival.time >= 5s)
+  }
+
   post = @posts[at]
   if post.status() is not :waiting { return false }
   :post(parent) = post.parent else return true
