@@ -228,6 +228,7 @@ fn Thread.add(edit self, new: NewPost, now: Duration) {
   // It's linked to the parent that it names, and takes its place in the queue as of now.
   claim if not (old self).has_received(new.id) and @find(new.id) is some(at) {
     @posts[at].arrival is some(arrival)
+      and arrival.number == old @received
       and arrival.turn == @history.size
       and arrival.time == now
       and match @posts[at].parent {

@@ -110,7 +110,10 @@ pub spec fn is_fair_turn(
     and heads.size == thread.posts.size
     and thread.is_ready(chosen, now)
     and every other in 0..heads.size {
-      if thread.is_ready(other, now) { may_go_ahead(thread, heads, favorite, chosen, other) }
+      if thread.is_ready(other, now) {
+        may_go_ahead(thread, heads, favorite, chosen, other)
+          and waits_in_line(thread, heads, favorite, chosen, other)
+      }
     }
 }
 
@@ -140,6 +143,29 @@ spec fn may_go_ahead(
       any later in turn..thread.history.size { heads[thread.history[later]] == heads[other] }
     }
   }
+}
+
+// Whether `chosen` has waited behind `other` as it should, so that newer posts can't starve that
+// one.
+spec fn waits_in_line(
+  thread: Thread,
+  heads: [Size],
+  favorite: Size?,
+  chosen: Size,
+  other: Size,
+) -> Bool {
+  require heads.size == thread.posts.size and chosen < heads.size and other < heads.size
+
+  (some(own), some(others)) =
+    (thread.posts[chosen].arrival, thread.posts[other].arrival) else return false
+
+  // Within a branch, the one that arrived first goes first.
+  if heads[chosen] == heads[other] { return own.turn < others.turn or own.number <= others.number }
+  if favorite == heads[chosen] or favorite == heads[other] { return true }
+
+  // A post that arrived in a later turn goes first only if the other's branch has had one since.
+  own.turn <= others.turn
+    or any turn in own.turn - 1..thread.history.size { heads[thread.history[turn]] == heads[other] }
 }
 
 spec fn has_had_two_turns(thread: Thread, heads: [Size], favorite: Size?) -> Bool {
