@@ -58,6 +58,7 @@ pub type Reader {
   claim every pub method { times_new_page(old self, self) }
   claim every pub method except [toggle_pause, back] { @is_paused == old @is_paused }
   claim every pub method except [change_speed] { @speed == old @speed }
+  claim every pub method except [toggle_favorite] { @favorite == old @favorite }
   // Nothing else skips a post, or brings one back.
   claim every method except [skip_backlog, unskip_backlog] {
     keeps_skips(old @thread.posts, @thread.posts)
@@ -354,6 +355,12 @@ pub fn Reader.back(edit self) {
 }
 
 pub fn Reader.go_to_newest(edit self) {
+  claim @thread.history == old @thread.history
+  claim if @position is some(now) {
+    now.entry == @thread.history.size - 1
+      and if (old @position)?.entry == now.entry { stays_put(old self, self) } else { now.row == 0 }
+  }
+
   if @posts_ahead() > 0 { @go_to(Position { entry: @thread.history.size - 1 }) }
 }
 
