@@ -1,5 +1,13 @@
 # Notes
 
+## Open questions
+- **Are the replies to one missing post one branch?** Here each is a branch, since the missing post may be the opening one. So 50 replies to a lost post take 50 turns to another branch's one, which strains rule 4. They could share a branch whenever the file has an opening post.
+- **Should an edit that lengthens my first page add to its time?** Here it doesn't, so seven new lines may get half a second before they scroll up, which strains rule 5. The time could grow with the text, but then an author could hold me there for longer.
+- **Should the clock turn to pages that an edit adds to a post that I've finished?** Here it doesn't, by rule 2, so the next post passes over them unless I press `j`. They could come just before the next post.
+- **Should ↑ go to the last page of the post before?** Here it goes to that post's top, so getting back to the page that has just turned can take many presses of `j`.
+- **Is a post that a rewrite drops or changes deleted or edited?** Here only events count, so its old text stays until another day. The rewritten file could replace what was read, but a half-written one would then take posts away.
+- **May two events share a line?** That happens if a writer adds to a file that lacks its last newline. A viewer that has already read the first takes both, but on another day it's one bad line, and if it's the first line, the file is taken for another conversation. Both could always be accepted.
+
 ## Rules that must always hold
 1. I never see a reply before its parent, or a clear notice that the parent is missing.
 2. An edit or a deletion never moves my reading position.
@@ -15,7 +23,8 @@
 - A reply that would close a loop of replies is treated as having a missing parent.
 - A reply is shown with a quote of its parent, unless that's the post just above it, and a deep reply with a quote of its branch's first post too.
 - A reply to a skipped post appears under a quote of it, and that post still counts as skipped.
-- A page stays for the time that its words take, at six columns to a word, plus four words' time. That's fixed when the page appears. The speed starts at 220 words a minute, and goes from 40 to 1,000.
+- A page stays for the time that its words take, at six columns to a word, plus four words' time. A gap between words is one column, however wide it is. The time is fixed when the page appears. The speed starts at 220 words a minute, and goes from 40 to 1,000.
+- The clock counts in tenths of a second, and stops while the viewer is suspended or held up.
 - A post that doesn't fit is read a page at a time. After a resize or on another day, it starts again from its top.
 - If an edit adds pages to the newest post after its time has run out, the clock doesn't turn to them. `j` does, and the next post comes when it would have.
 - Nothing is released on a screen smaller than 44 by 14. The list of branches needs 80 columns.
@@ -25,6 +34,7 @@
 - An edit or a deletion that comes before its post applies when the post arrives. Of two posts with one id, the first stays.
 - There's one favorite at a time. Skipping covers what's waiting at that moment, and later replies take their turns as usual.
 - A line that isn't an event is ignored, with a warning. If the file can't be read or the place can't be saved while the viewer runs, that's a warning too, and it keeps trying.
-- A file that's rewritten is read again from the top. If its first event has changed, it's taken for another conversation, and isn't read without `--restart`.
-- A place belongs to the file's real path, and one viewer at a time may use it. It's saved every 3 seconds and at the end, with the speed, the favorite and the pause. Which branch was skipped last isn't saved, so on another day `u` applies to the one that's picked or being read.
-- A post that you had read and that has gone from the file keeps its place under a notice, and is in no count.
+- A file that's rewritten is read again from the top, and its events apply together once the end is reached. A change that keeps the length, more than 4 MB from the end, isn't noticed until another day.
+- If the file's first event has changed, it's taken for another conversation, and isn't read without `--restart`. Ignored fields, and how the JSON is written, don't count.
+- A place belongs to the file's real path, and one viewer at a time may use it. It's saved every 3 seconds and at the end, with the speed, the favorite, the pause and which branch was skipped last.
+- On another day, a post that you had read and that has gone from the file keeps its place under a notice, and is in no count.

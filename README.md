@@ -18,7 +18,7 @@ each reply needs and shows how much is waiting. Quit whenever you like: it keeps
 | Key | What it does |
 |-|-|
 | Space | Pauses, or reads on from where you are |
-| ↑ or `k` | Goes back a page, and pauses |
+| ↑ or `k` | Goes back a page, or from a post's top to the top of the one before, and pauses |
 | ↓ or `j` | Goes on a page now, without waiting |
 | `n` | Goes on to the next post, even in the middle of a long one |
 | End or `G` | Goes to the newest post that has been shown |
@@ -57,34 +57,39 @@ ignored. Lines may come in any order, except that a post's last edit wins.
 The file is only read. Your place is kept in `$XDG_STATE_HOME/calm-thread`, or else
 `~/.local/state/calm-thread`. It has the posts' ids, and none of their text.
 
-A file of a million posts opens in about 3 seconds and takes about 400 MB.
+A file of a million posts opens in about 3 seconds and takes about 400 MB, or 500 MB if it's then
+rewritten.
 
 ## What's proved
 
 The proofs cover the reading itself, from the events that it's given to the post and the row that
 you're on. They don't rule out a crash. Each rule below ends with where its proof stops.
 
-- **Counts.** Every received post is in exactly one of the four counts, and an id that's sent twice
-  counts once. Each backlog has its branch's true counts, and no branch that has one is left out.
-  The order of that list is only tested.
+- **Counts.** No post is dropped: each is in exactly one of the four counts, and an id that's sent
+  twice counts once. Each backlog has its branch's true counts, and no branch that has one is left
+  out. The order of that list is only tested, as is that a new post gets its own author and text.
 - **Parents.** A reply is linked to the parent that it names, unless that would close a loop. No
   post is released twice, or ahead of a parent that has arrived and is still waiting. Five seconds
-  after the last arrival, if any post is waiting then one is ready. That a reply does wait those
-  five seconds for a missing parent is only tested, as is the quote or the notice above it.
+  after the last arrival, if any post is waiting then one is ready. A reply does wait those five
+  seconds for a missing parent. The quote or the notice above it is only tested.
 - **Turns.** Every post that's released is a fair turn among the real branches, which are never out
   of date. Favorites aside, no branch has two turns while a reply that's ready has waited in a
-  branch that had none. A favorite has the turns that it can use, but never a third in a row while
-  another branch is ready. On another day, the proof counts a reply's wait from that day's start.
+  branch that had none, and nor does a post that arrived in a later turn go ahead of that reply.
+  Within a branch, no post goes ahead of one that's ready and arrived earlier. A favorite has the
+  turns that it can use, but never a third in a row while another branch is ready. Only `f` changes
+  the favorite, and that it does is only tested. On another day, the proof counts a reply's wait
+  from that day's start.
 - **Your position.** Nothing that arrives, edits and deletions included, changes which post you're
   reading, your row in it or the time that's left for it. Picking, favoring, skipping, undoing a
   skip, pausing and changing the speed leave your post, your row and the time that you've spent on
-  the page alone. Where ↑ and End take you is only tested.
+  the page alone. ↑ pauses, on the page above or else at the top of the post before, and a deleted
+  post has no page above. End goes to the top of the newest post, unless you're in that one.
 - **Skips.** A skip changes just the waiting posts of one branch, and all of them. Undoing it
   changes just that branch's skipped posts, and all of them. Nothing else skips a post or brings one
   back. Which branch `f`, `s` and `u` apply to is only tested.
 - **Time.** Each page starts with all of its time, which is enough for its length, and a pause uses
   none of that. Time alone doesn't turn the page while you've paused, or before the page's time is
-  up. Measuring a page's length, and using the speed that you set, are only tested.
+  up. Measuring a page's length and the time that passes, and using your speed, are only tested.
 - **Reading on.** ↓ and the clock go to the row just below the page, or after the last page to the
   top of the very next post, which is released if any is ready. The one exception is that the clock
   doesn't turn to pages that an edit adds after you've finished the post. Wrapping text into rows
@@ -96,8 +101,8 @@ you're on. They don't rule out a crash. Each rule below ends with where its proo
 - **Deletions.** Once a deletion is received, the post's text and author are erased, and so is any
   waiting edit.
 - **Resuming.** Your place reads back from its JSON as it was written, and is never refused as
-  damaged. Resuming from it gives the same post, history, skipped posts, favorite, speed and pause,
-  whatever events are then received. Getting it to the disk and back is only tested.
+  damaged. Resuming from it gives the same post, history, skipped posts, last skip, favorite, speed
+  and pause, whatever events are then received. Getting it to the disk and back is only tested.
 
 ## What's only tested
 
