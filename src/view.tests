@@ -141,6 +141,74 @@ test "a long list scrolls to the picked branch" {
   expect text.contains("● @p38") and not text.contains("● @p0 ")
 }
 
+// Returns the rows of the list of branches, with single spaces between their words.
+fn Screen.list(edit self) -> List<Text> {
+  @press("").lines().filter_map(line => {
+    start = try (line.find_bytes("  ●") else line.find_bytes("  ★"))
+    line[start..].words().list().join(" ")
+  })
+}
+
+// A branch of five replies, and fifty replies to a post that never arrived.
+const flood =
+  "0 a1>0 a2>a1 a3>a1 a4>a1 a5>a1 " + List.filled_by(50, at => "m{at + 1}>lost").join(" ")
+
+// The reader has paused on the opening post, until the wait for the lost one is over.
+fn Screen.in_flood() -> Screen {
+  var screen = Screen.of(flood, (100, 30))
+  _ = screen.press("n ")
+  screen.reader.tick(6s)
+  screen
+}
+
+fn Screen.start_again(edit self, script: Str) {
+  @reader = Reader.resumed(@reader.place()) else panic("its own place was refused")
+  _ = @receive(events(script))
+}
+
+test "the replies to a lost post share one row and one turn, and each has its notice" {
+  var screen = Screen.in_flood()
+  expect screen.list() == ["● (missing) 50", "● @a1 5"]
+  for id in "a1 m1 a2 m2 a3 m3 a4 m4 a5 m5 m6".words() {
+    pane = pane_of(screen.press("n"), (100, 30)).join("\n")
+    notice = if id.starts_with("m") { "[Parent missing: it hasn't arrived]" } else { "" }
+    expect pane.contains("{notice}\n┃ @{id}\n")
+  }
+}
+
+test "the replies to a lost post are skipped together, and brought back another day" {
+  var screen = Screen.in_flood()
+  expect screen.press("nns").contains("\n4 waiting · 3 shown · 49 skipped · 0 deleted")
+  screen.start_again(flood)
+  expect screen.press("u").contains("\n53 waiting · 3 shown · 0 skipped · 0 deleted")
+}
+
+test "the replies to a lost post are favored together, another day and after it arrives" {
+  var screen = Screen.in_flood()
+  _ = screen.press("nnf")
+  screen.start_again(flood)
+  screen.reader.tick(6s)
+  expect screen.list() == ["★ (missing) 49", "● @a1: Text of a1 4"]
+  for id in "m2 a2 m3 m4 a3".words() { expect page_of(screen.press("n"), (100, 30))[0] == "@{id}" }
+  _ = screen.receive(events("lost>a1"))
+  expect screen.list() == ["★ @a1: Text of a1 49"]
+}
+
+test "the replies to a lost post are a branch each until there's an opening post" {
+  var screen = Screen.of("m1>lost m2>lost m3>lost x1>gone x2>gone", (100, 30))
+  _ = screen.press(" ")
+  expect screen.list() == ["● @m1 1", "● @m2 1", "● @m3 1", "● @x1 1", "● @x2 1"]
+  _ = screen.receive(events("0"))
+  expect screen.list() == ["● (missing) 3", "● (missing) 2", "● @0 1"]
+}
+
+test "a deep reply below a lost post has a quote of the first reply above it" {
+  var screen = Screen.of("0 m1>lost m2>lost x>m2 y>x z>x")
+  _ = screen.press("n ")
+  screen.reader.tick(6s)
+  expect screen.press("nnnnn").contains("⋮ @m2: Text of m2\n┆ ↱ @x: Text of x\n┃ @z")
+}
+
 // The lines "step 1", "step 2" and so on, between these two.
 fn steps(first: Size, last: Size) -> List<Text> {
   List.filled_by(last - first + 1, offset => "step {first + offset}")
