@@ -20,11 +20,12 @@ pub spec fn Branches.describe(self, posts: [Post]) -> Bool {
   are_heads_of(@heads, posts) and are_backlogs_of(@backlogs, posts, @heads)
 }
 
-// A reply to a reply is in its parent's branch, and any other post is the head of its own.
+// A reply to a reply is in its parent's branch. Given an opening post, so is a reply to a missing
+// one. Any other post is the head of its own.
 spec fn are_heads_of(heads: [Size], posts: [Post]) -> Bool {
   heads.size == posts.size and every at, post in posts {
     heads[at] < posts.size
-      and if post.parent is :post(parent) and is_reply(posts, parent) {
+      and if post.parent is :post(parent) and (is_reply(posts, parent) or is_lost(posts, parent)) {
         heads[at] == heads[parent]
       } else {
         heads[at] == at
@@ -34,6 +35,25 @@ spec fn are_heads_of(heads: [Size], posts: [Post]) -> Bool {
 
 spec fn is_reply(posts: [Post], at: Size) -> Bool {
   at < posts.size and posts[at].parent is not :nothing
+}
+
+// Whether a post is missing from a conversation that has been opened.
+spec fn is_lost(posts: [Post], at: Size) -> Bool {
+  at < posts.size
+    and posts[at].arrival is none
+    and any post in posts { post.arrival is not none and post.parent is :nothing }
+}
+
+// The replies to a lost post share a branch, so they can't multiply their turns, and no reply to
+// another missing post or to an opening post is in it.
+pub proof fn lost_post_has_one_branch(thread: Thread, branches: Branches, one: Size, other: Size) {
+  require branches.describe(thread.posts) and max(one, other) < thread.posts.size
+
+  claim if (thread.posts[one].parent, thread.posts[other].parent) is (:post(lost), :post(parent))
+      and is_lost(thread.posts, lost)
+      and not is_reply(thread.posts, parent) {
+    (branches.heads[one] == branches.heads[other]) == (parent == lost)
+  }
 }
 
 // Each backlog has its branch's true counts, and no post that's waiting or skipped is left out.

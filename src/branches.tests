@@ -17,8 +17,21 @@ test "a file that lacks the opening post has the same branches" {
 }
 
 test "a late parent joins its replies to its own branch" {
-  expect heads_of("r a>r x>m y>m", "x y") == "x y"
+  expect heads_of("r a>r x>m y>m", "x y") == "m m"
   expect heads_of("r a>r x>m y>m m>a", "x y") == "a a"
+}
+
+test "a missing post heads a branch once any opening post has been received" {
+  replies = "x>m y>m z>y w>n"
+  for other in ["r", "r -r", "-r r", "r -m", "r ~m"] {
+    expect heads_of(each("{other} {replies}", "{replies} {other}"), "x y z w") == "m m m n"
+  }
+
+  for other in ["-r", "~r", "r>r"] { expect heads_of("{other} {replies}", "x y z w") == "x y y w" }
+}
+
+test "a missing post that arrives as an opening post has a branch for each reply" {
+  expect heads_of("r x>m y>m m" + each("", " -m"), "m x y") == "m x y"
 }
 
 test "a deletion doesn't split a branch" { expect heads_of("r a>r b>a c>b -b -a", "c") == "a" }
@@ -33,13 +46,16 @@ test "the longest backlog is listed first" {
     == [Backlog { head: 2, waiting: 3 }, Backlog { head: 1, waiting: 1, skipped: 1 }]
 }
 
-test "a post's head is found by climbing to the last reply" (changes: List<Change>) {
+test "a post's head is found by climbing to the last reply or lost post" (changes: List<Change>) {
   var thread = Thread.new()
   for change in changes { add_to(edit thread, change.script()) }
   branches = Branches.of(thread)
+  has_opening = thread.posts.any(post => post.status() is not :absent and post.parent is :nothing)
   for start, _ in thread.posts {
     var at: Size = start
-    while thread.posts[at].parent is :post(up) and thread.posts[up].parent is not :nothing {
+    while thread.posts[at].parent is :post(up) {
+      above = thread.posts[up]
+      if above.parent is :nothing and not (has_opening and above.status() is :absent) { break }
       at = up
     }
 

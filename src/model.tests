@@ -44,9 +44,12 @@ fn Model.chain(self, id: Str) -> List<Text> {
   chain
 }
 
-fn Model.head(self, id: Str) -> Text {
+fn Arrived.is_reply(self) -> Bool { @parent is not none or @closes_loop }
+
+pub fn Model.head(self, id: Str) -> Text {
+  has_opening = @posts.any((_, post) => not post.is_reply())
   @chain(id).last_where(up => {
-    @posts.get(up) is some(post) and (post.parent is not none or post.closes_loop)
+    if @posts.get(up) is some(post) { post.is_reply() } else { has_opening }
   }) else id
 }
 
@@ -138,7 +141,7 @@ pub fn Model.skip(edit self, picked: Text?) {
   for id in @posts.keys() {
     if @state(id) is not :waiting or @head(id) != head { continue }
     @skipped.add(id)
-    @last_skipped = id
+    @last_skipped = head
   }
 }
 

@@ -173,6 +173,12 @@ fn check_parent(model: Model, id: Str, above: [Text]) {
   }
 }
 
+fn Pair.check_branches(self) {
+  for at, post in @screen.reader.thread.posts {
+    expect @id_at(@screen.reader.branches.heads[at]) == @model.head(post.id)
+  }
+}
+
 fn Pair.check(edit self) {
   screen = @screen.press("")
   if @model.page is none {
@@ -180,6 +186,7 @@ fn Pair.check(edit self) {
     return
   }
 
+  @check_branches()
   check_counts(@model, screen)
   check_page(@model, screen, @size)
   check_nothing_is_given_away(@model, screen)
