@@ -1,7 +1,7 @@
 # Notes
 
 ## Open questions
-- **Are the replies to one missing post one branch?** Here each is a branch, since the missing post may be the opening one. So 50 replies to a lost post take 50 turns to another branch's one, which strains rule 4. They could share a branch whenever the file has an opening post.
+- **If a missing post turns out to be another opening post, where do its star and its skip go?** Its branch then splits into one for each reply. Here both stay with the post itself, so none of those is favored, and I have to pick each to bring its skipped posts back. `u` could bring them all back, but would then change several branches at once.
 - **Should an edit that lengthens my first page add to its time?** Here it doesn't, so seven new lines may get half a second before they scroll up, which strains rule 5. The time could grow with the text, but then an author could hold me there for longer.
 - **Should the clock turn to pages that an edit adds to a post that I've finished?** Here it doesn't, by rule 2, so the next post passes over them unless I press `j`. They could come just before the next post.
 - **Should ↑ go to the last page of the post before?** Here it goes to that post's top, so getting back to the page that has just turned can take many presses of `j`.
@@ -12,16 +12,16 @@
 1. I never see a reply before its parent, or a clear notice that the parent is missing.
 2. An edit or a deletion never moves my reading position.
 3. Every post that was received is counted once: as shown, waiting, skipped or deleted.
-4. No branch crowds out the others, not even the one that I favor.
+4. No branch crowds out the others, not even the one that I favor. Given an opening post, the replies to one missing post are one branch.
 5. I get time to read each post, by its length, and nothing moves while I've paused.
 6. When I come back another day, I carry on where I stopped.
 7. Once I'm past a post's first page, no edit changes or moves the words on my page, or makes me miss or repeat a line.
 8. Nothing that a deleted post said stays on the screen.
 
 ## Other rules
-- A reply waits 5 seconds for a parent that hasn't arrived, and is then shown under a notice. Each such reply starts a branch, and joins the parent's if that arrives.
-- A reply that would close a loop of replies is treated as having a missing parent.
-- A reply is shown with a quote of its parent, unless that's the post just above it, and a deep reply with a quote of its branch's first post too.
+- A reply waits 5 seconds for a parent that hasn't arrived, and is then shown under a notice. If the parent arrives, its replies belong where they would have if it had come first. A post whose edit or deletion is all that has arrived is still missing.
+- A reply that would close a loop of replies is shown as having a missing parent, and starts a branch of its own.
+- A reply is shown with a quote of its parent, unless that's the post just above it, and a deep reply with a quote of its branch's first post too. If that's missing, it's the first reply on the way down from it.
 - A reply to a skipped post appears under a quote of it, and that post still counts as skipped.
 - A page stays for the time that its words take, at six columns to a word, plus four words' time. A gap between words is one column, however wide it is. The time is fixed when the page appears. The speed starts at 220 words a minute, and goes from 40 to 1,000.
 - The clock counts in tenths of a second, and stops while the viewer is suspended or held up.
@@ -32,7 +32,7 @@
 - While an edit waits, quotes of that post and its branch's name keep the old text too. A key or a resize that leaves the page as it is leaves the edit waiting.
 - There's no "edit waiting" if the post is already marked as edited and its latest edit is the text that I'm reading, as when a rewritten file repeats its edits.
 - An edit or a deletion that comes before its post applies when the post arrives. Of two posts with one id, the first stays.
-- There's one favorite at a time. Skipping covers what's waiting at that moment, and later replies take their turns as usual.
+- There's one favorite at a time, and it follows its branch when branches join. Skipping covers what's waiting at that moment, and later replies take their turns as usual.
 - A line that isn't an event is ignored, with a warning. If the file can't be read or the place can't be saved while the viewer runs, that's a warning too, and it keeps trying.
 - A file that's rewritten is read again from the top, and its events apply together once the end is reached. A change that keeps the length, more than 4 MB from the end, isn't noticed until another day.
 - If the file's first event has changed, it's taken for another conversation, and isn't read without `--restart`. Ignored fields, and how the JSON is written, don't count.

@@ -32,6 +32,10 @@ each reply needs and shows how much is waiting. Quit whenever you like: it keeps
 `f` and `s` apply to the branch that's named above the help: the one that you picked, or else the
 one that you're reading. A branch is a direct reply to the opening post, with everything below it.
 
+The replies to one missing post are a branch too, named "(missing)". That needs an opening post to
+have been received, even one that's since been deleted. Until then the missing post may be the
+opening one, so each reply to it is a branch of its own, and many of them can crowd out the others.
+
 ## Edits and deletions
 
 - While you're past the first page of a post, paused or not, it keeps the text that you were
@@ -72,6 +76,9 @@ you're on. They don't rule out a crash. Each rule below ends with where its proo
   post is released twice, or ahead of a parent that has arrived and is still waiting. Five seconds
   after the last arrival, if any post is waiting then one is ready. A reply does wait those five
   seconds for a missing parent. The quote or the notice above it is only tested.
+- **Branches.** A reply to a reply is in its parent's branch. Once an opening post has been
+  received, the replies to one missing post are one branch, and different missing posts make
+  different ones. Any other post starts its own. A branch's name and row are only tested.
 - **Turns.** Every post that's released is a fair turn among the real branches, which are never out
   of date. Favorites aside, no branch has two turns while a reply that's ready has waited in a
   branch that had none, and nor does a post that arrived in a later turn go ahead of that reply.

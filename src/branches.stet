@@ -1,6 +1,6 @@
-// Divides a thread into branches. A branch is a direct reply to the opening post, or to a missing
-// one, with everything below it. It's known by that first reply, its head. An opening post is a
-// branch by itself.
+// Divides a thread into branches. A branch is a direct reply to an opening post, or else a missing
+// post, with everything below it. It's known by that post, its head. An opening post is a branch by
+// itself. Until there is one, a missing post may be it, so each reply to that heads a branch.
 //
 // A parent that arrives late can join branches together, so they're worked out afresh after each
 // change, in time that's proportional to the number of posts.
@@ -11,6 +11,8 @@ pub data Backlog { head: Size, waiting: Size = 0, skipped: Size = 0 }
 pub type Branches {
   // The head of each post's branch.
   pub readonly heads: List<Size>,
+  // The first of the replies that lead to each post. That's its head, unless the head is missing.
+  pub readonly firsts: List<Size>,
   // The branches that have posts waiting or skipped, with the most waiting first.
   pub readonly backlogs: List<Backlog>,
 }
@@ -79,78 +81,87 @@ pub fn Branches.of(thread: Thread) -> Branches {
   claim terminates
   claim result.describe(thread.posts)
 
-  heads = find_heads(thread)
-  Branches { backlogs: count_backlogs(thread.posts, heads), heads }
+  posts = thread.posts
+  firsts = find_firsts(thread)
+  has_opening = posts.any(post => post.arrival is not none and post.parent is :nothing)
+  heads =
+    firsts.map(first => if has_opening { missing_parent(posts, first) else first } else { first })
+  Branches { backlogs: count_backlogs(posts, heads), heads, firsts }
 }
 
 pub fn Branches.backlog(self, head: Size) -> Backlog {
   @backlogs.first_where(backlog => backlog.head == head) else Backlog { head }
 }
 
-// Returns a post's parent if that's in the same branch, which it is if it's a reply too.
-fn parent_in_branch(posts: [Post], at: Size) -> Size? {
+fn missing_parent(posts: [Post], at: Size) -> Size? {
+  :post(parent) = posts[at].parent else return none
+  if posts[parent].status() is :absent { parent } else { none }
+}
+
+// Returns a post's parent if that's a reply too.
+fn parent_reply(posts: [Post], at: Size) -> Size? {
   :post(parent) = posts[at].parent else return none
   if posts[parent].parent is :nothing { none } else { parent }
 }
 
-// Climbs to a post's head a step at a time.
-spec fn head_above(thread: Thread, at: Int) -> Int {
+// Climbs to a post's first reply a step at a time.
+spec fn first_above(thread: Thread, at: Int) -> Int {
   claim result == at or thread.depth(result) < thread.depth(at)
   decreases thread.depth(at)
 
   post = thread.posts.get(at) else return at
   if post.parent is :post(parent) and is_reply(thread.posts, parent) {
-    head_above(thread, parent)
+    first_above(thread, parent)
   } else {
     at
   }
 }
 
-// Each post points further up its own branch, unless it's the head.
-spec fn lead_to_heads(links: [Size], thread: Thread) -> Bool {
+// Each post points further up its own chain of replies, unless it's the first.
+spec fn lead_to_firsts(links: [Size], thread: Thread) -> Bool {
   links.size == thread.posts.size and every at, up in links {
     up < links.size
       and if up == at {
-        head_above(thread, at) == at
+        first_above(thread, at) == at
       } else {
-        head_above(thread, up) == head_above(thread, at) and thread.depth(up) < thread.depth(at)
+        first_above(thread, up) == first_above(thread, at) and thread.depth(up) < thread.depth(at)
       }
   }
 }
 
-fn find_heads(thread: Thread) -> List<Size> {
+fn find_firsts(thread: Thread) -> List<Size> {
   claim terminates
   claim result.size == thread.posts.size
-  claim every at, head in result { head < result.size and head == head_above(thread, at) }
+  claim every at, first in result { first < result.size and first == first_above(thread, at) }
 
   posts = thread.posts
 
-  // Each entry starts as one step up, and only a head points at itself.
-  var heads = List<Size>.filled_by(posts.size, at => parent_in_branch(posts, at) else at)
-  for start in 0..heads.size {
-    invariant lead_to_heads(heads, thread)
+  // Each entry starts as one step up, and only a chain's first points at itself.
+  var firsts = List<Size>.filled_by(posts.size, at => parent_reply(posts, at) else at)
+  for start in 0..firsts.size {
+    invariant lead_to_firsts(firsts, thread)
 
-    var head = start
-    while heads[head] != head {
-      invariant head_above(thread, head) == head_above(thread, start)
-      decreases thread.depth(head)
+    var first = start
+    while firsts[first] != first {
+      invariant first_above(thread, first) == first_above(thread, start)
+      decreases thread.depth(first)
 
-      head = heads[head]
+      first = firsts[first]
     }
 
-    // Point the whole path at its head, so that it isn't climbed again.
+    // Point the whole path at its first reply, so that it isn't climbed again.
     var at = start
-    while at != head {
-      invariant lead_to_heads(heads, thread) and head_above(thread, at) == head
-      invariant every done in 0..start { heads[done] == head_above(thread, done) }
-      invariant heads[head] == head and (at == start or heads[start] == head)
+    while at != first {
+      invariant lead_to_firsts(firsts, thread) and first_above(thread, at) == first
+      invariant every done in 0..start { firsts[done] == first_above(thread, done) }
+      invariant firsts[first] == first and (at == start or firsts[start] == first)
       decreases thread.depth(at)
 
-      at = replace(edit heads[at], head)
+      at = replace(edit firsts[at], first)
     }
   }
 
-  heads
+  firsts
 }
 
 fn count_backlogs(posts: [Post], heads: [Size]) -> List<Backlog> {

@@ -22,8 +22,8 @@ pub data Card {
   has_unread_context: Bool,
 }
 
-// Lays out the post at this place in the thread's history. `heads` has each post's branch.
-pub fn Card.of(thread: Thread, heads: [Size], entry: Size, columns: Size) -> Card {
+// Lays out the post at this place in the thread's history. `firsts` is as in Branches.
+pub fn Card.of(thread: Thread, firsts: [Size], entry: Size, columns: Size) -> Card {
   at = thread.history[entry]
   post = thread.posts[at]
   var context = List<Row>(), has_unread_context = false
@@ -31,9 +31,9 @@ pub fn Card.of(thread: Thread, heads: [Size], entry: Size, columns: Size) -> Car
     :nothing => {}
     :circular => context.push(missing_parent("the replies form a loop"))
     :post(parent) => if not is_just_above(thread, entry, parent) {
-      head = heads[at]
-      if head != at and head != parent and thread.posts[head].status() is :shown {
-        context.append(quote(thread.posts[head], "⋮", columns, 1))
+      first = firsts[at]
+      if first != at and first != parent and thread.posts[first].status() is :shown {
+        context.append(quote(thread.posts[first], "⋮", columns, 1))
       }
 
       context.append(parent_context(thread, parent, columns))

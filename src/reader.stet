@@ -279,7 +279,7 @@ pub fn Reader.tick(edit self, elapsed: Duration) {
 fn Reader.page_time(self) -> Duration { pace.reading_time(@page_length, @speed) }
 
 pub fn Reader.card(self, entry: Size, columns: Size) -> Card {
-  Card.of(@thread, @branches.heads, entry, columns)
+  Card.of(@thread, @branches.firsts, entry, columns)
 }
 
 fn Reader.go_to(edit self, position: Position) {
