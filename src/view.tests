@@ -333,6 +333,39 @@ test "the pages turn just when they would have with no edit" {
   expect page_of(screen.press("")) == ["bo", "Thanks"]
 }
 
+const five_lines = Event.edited("1", List.filled(5, "words" + " words".repeat(9)).join("\n"))
+
+// Returns how long a post that says "Wow" stays, if each event comes this long after it appears.
+fn time_on_wow(changes: [(Duration, Event)]) -> Duration {
+  var screen = Screen.of("0", (100, 30)), spent = 0s
+  _ = screen.receive([:post(NewPost { id: "1", parent: "0", author: "@1", text: "Wow" })])
+  _ = screen.receive(events("2>0"))
+  expect page_of(screen.press("nn"), (100, 30)) == ["@1", "Wow"]
+  for (time, event) in changes {
+    screen.reader.tick(time - replace(edit spent, time))
+    _ = screen.receive([event])
+  }
+
+  spent += screen.wait_for_turn()
+  expect page_of(screen.press(""), (100, 30)) == ["@2", "Text of 2"]
+  spent
+}
+
+test "a page that grows gets the time that it would have had as a new post" {
+  expect time_on_wow([]) == 1400ms
+  expect time_on_wow([(500ms, five_lines)]) == 15s
+}
+
+test "a page that grows, shrinks, grows again and is deleted has the time of its longest text" {
+  changes: List<(Duration, Event)> = [
+    (500ms, five_lines),
+    (3s, :edited("1", "Wow")),
+    (10s, five_lines),
+    (12s, :deleted("1")),
+  ]
+  expect time_on_wow(changes) == 15s
+}
+
 test "a waiting edit appears when a resize starts the post again" {
   var screen = Screen.at_page(3)
   _ = screen.receive([cut_short])
