@@ -1,6 +1,7 @@
 # Notes
 
 ## Open questions
+- **Should a line break count toward a page's time?** Here it doesn't, since the owner counts five lines of 59 columns under "@1 (edited)" as 306 columns, or 15.0 seconds. As a gap like any other, it would make that 310 columns, or 15.2 seconds.
 - **If a missing post turns out to be another opening post, where do its star and its skip go?** Its branch then splits into one for each reply. Here both stay with the post itself, so none of those is favored, and I have to pick each to bring its skipped posts back. `u` could bring them all back, but would then change several branches at once.
 - **Should an edit that lengthens my first page add to its time?** Here it doesn't, so seven new lines may get half a second before they scroll up, which strains rule 5. The time could grow with the text, but then an author could hold me there for longer.
 - **Should the clock turn to pages that an edit adds to a post that I've finished?** Here it doesn't, by rule 2, so the next post passes over them unless I press `j`. They could come just before the next post.
@@ -23,7 +24,7 @@
 - A reply that would close a loop of replies is shown as having a missing parent, and starts a branch of its own.
 - A reply is shown with a quote of its parent, unless that's the post just above it, and a deep reply with a quote of its branch's first post too. If that's missing, it's the first reply on the way down from it.
 - A reply to a skipped post appears under a quote of it, and that post still counts as skipped.
-- A page stays for the time that its words take, at six columns to a word, plus four words' time. A gap between words is one column, however wide it is. The time is fixed when the page appears. The speed starts at 220 words a minute, and goes from 40 to 1,000.
+- A page stays for the time that its words take, at six columns to a word, plus four words' time. A gap between words is one column, however wide it is, and a line break is none. The time is fixed when the page appears. The speed starts at 220 words a minute, and goes from 40 to 1,000.
 - The clock counts in tenths of a second, and stops while the viewer is suspended or held up.
 - A post that doesn't fit is read a page at a time. After a resize or on another day, it starts again from its top.
 - If an edit adds pages to the newest post after its time has run out, the clock doesn't turn to them. `j` does, and the next post comes when it would have.

@@ -124,11 +124,17 @@ pub fn Card.length(self, first_row: Size, row_count: Size) -> Size {
 }
 
 // A gap counts as one column. It takes no reading, and any amount of it may run off the row's edge.
+// One that ends in a line break counts as none.
 fn width_of(rows: [Row]) -> Size {
   rows.sum(row => {
     text = row.map(run => run.text).join("")
     words = unicode.words(text).filter(word => tui.display_width(word) > 0)
-    ends_in_gap = words.last() is some(last) and not text.ends_with(last)
+    ends_in_gap = words.last() is some(last) and not text.ends_with(last) and not ends_line(text)
     tui.display_width(words.join(" ")) + if ends_in_gap { 1 } else { 0 }
   })
+}
+
+// These are the line breaks that `tui.wrap` knows.
+fn ends_line(row: Str) -> Bool {
+  ["\n", "\x0b", "\x0c", "\u{85}", "\u{2028}", "\u{2029}"].any(ending => row.ends_with(ending))
 }

@@ -55,6 +55,15 @@ test "a skipped parent is brought along, and counts as something to read" {
   expect card.length(0, 9) == 37 + 25 + 2 + 9 and card.length(1, 9) == 9
 }
 
+test "a line break takes no column, and a space where a row wraps takes one" {
+  (gap, columns) = each(("\n", 0), (" \r\n", 0), ("\u{2028}", 0), (" ", 1))
+  var thread = Thread.new()
+  text = "x".repeat(30) + gap + "x".repeat(30)
+  thread.receive(:post(NewPost { id: "r", parent: none, author: "", text }), 0s)
+  show(edit thread, "r")
+  expect last_card(thread).body.size == 3 and last_card(thread).length(0, 9) == 60 + columns
+}
+
 test "a long post is wrapped whole, and a quote of it is cut short" {
   var thread = thread_of("r")
   text = "word\n".repeat(3) + "word ".repeat(30)
