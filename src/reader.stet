@@ -53,7 +53,11 @@ pub type Reader {
   claim every method { takes_turns(old self, self) }
   // Only the clock, a resize and the keys that scroll can move the reader, or hurry them on.
   claim every pub method except [tick, resize, forward, next_post, back, go_to_newest] {
-    stays_put(old self, self)
+    keeps_position(old self, self) and @page_length >= old @page_length
+  }
+  // Besides those, only what arrives can hold the reader for longer.
+  claim every pub method except [tick, resize, forward, next_post, back, go_to_newest, receive] {
+    @page_length == old @page_length
   }
   claim every pub method { times_new_page(old self, self) }
   claim every pub method except [toggle_pause, back] { @is_paused == old @is_paused }
@@ -128,9 +132,13 @@ pub fn Reader.receive(edit self, events: [Event]) {
   // Nothing that arrives moves the reader, changes which post is there or hurries them on.
   claim @position == old @position and @thread.history == old @thread.history
   claim every at, post in old @thread.posts { @thread.posts[at].id == post.id }
-  claim @page_length == old @page_length and @time_on_page == old @time_on_page
+  claim @page_length >= old @page_length and @time_on_page == old @time_on_page
   claim @speed == old @speed and @is_paused == old @is_paused
   claim keeps_place(old self, self)
+
+  // An unfinished page has the time of its longest text, and no more.
+  claim has_time_for_new_words(old self, self)
+  claim adds_time_only_for_edits(old self, self, events)
 
   // Every edit is applied or is waiting, and the last one wins.
   claim every at in 0..old @thread.posts.size {

@@ -104,6 +104,97 @@ test "deleting or editing the post that's being read doesn't cut its time short"
   expect reader.position == next and reader.reading() == ["r", "a"][next.entry]
 }
 
+// Checks that the page turns after just this much more time.
+fn Reader.check_time_left(edit self, left: Duration) {
+  if @is_paused { @toggle_pause() }
+  position = @position
+  if left > 0s {
+    @tick(left - 1us)
+    expect @position == position
+  }
+
+  @tick(1us)
+  expect @position != position
+}
+
+type LineCount = Int where 0 <= it <= 12
+type PageStep = rewrite(LineCount) | delete | wait(u8) | pause
+
+test "an unfinished page has the time of its longest text" (
+  first: LineCount,
+  steps: List<PageStep>,
+) {
+  var reader = reader_of("")
+  reader.resize(Page { columns: 48, rows: 10 })
+  reader.receive([long_post("r", first)])
+  reader.tick(0s)
+
+  // Nine lines fit. Each takes 2 s, "(edited)" takes a third of one, and a page has a second
+  // besides.
+  var longest = 1s + 2s * min(first, 9), spent = 0s, is_deleted = false
+  for step in steps {
+    match step {
+      :rewrite(lines) => {
+        reader.receive([:edited("r", "{"y".repeat(48)}\n".repeat(lines))])
+        if spent < longest and not is_deleted {
+          longest = max(longest, 1s + 1s / 3 + 2s * min(lines, 9))
+        }
+      }
+      :delete => {
+        reader.receive(events("-r"))
+        is_deleted = true
+      }
+      :wait(eighths) => {
+        reader.tick(125ms * Int(eighths))
+        if not reader.is_paused { spent += 125ms * Int(eighths) }
+        if spent >= longest and reader.position?.row == 10 { return }
+      }
+      :pause => reader.toggle_pause()
+    }
+
+    expect reader.position == Position { entry: 0 }
+  }
+
+  reader.receive(events("a>r"))
+  reader.check_time_left(longest - spent)
+}
+
+test "an edit to a quoted parent adds time only if I haven't seen that post" {
+  var reader = reader_of("r a>r b>r")
+  for _ in 0..2 { reader.next_post() }
+  reader.pick(is_forward: true)
+  reader.skip_backlog()
+  reader.receive(events("c>r"))
+  reader.next_post()
+
+  // The reply has 11 columns, and its longer quote has 61.
+  (parent, columns) = each(("a", 11), ("b", 72))
+  reader.receive(events("x>{parent} y>x"))
+  reader.next_post()
+  reader.receive([:edited(parent, "{"x".repeat(20)} {"x".repeat(24)}")])
+  reader.check_time_left(1s + 1s * columns / 24)
+}
+
+test "text that's replaced or deleted before it can be drawn adds no time" {
+  var reader = reader_of("r a>r")
+  reader.receive([:edited("r", "x")])
+  reader.tick(0s)
+  reader.receive([
+    :edited("r", "Much longer than that"),
+    each(Event.edited("r", "x"), :deleted("r")),
+  ])
+  reader.check_time_left(1500ms)
+}
+
+test "a post that I've finished gets no time for an edit, even if I've slowed down since" {
+  var reader = reader_of("r")
+  reader.tick(0s)
+  reader.tick(2s)
+  reader.change_speed(-10)  // Its 11 columns now take 8.75 s.
+  reader.receive(events("~r a>r"))
+  reader.check_time_left(6750ms)
+}
+
 test "an edit that lengthens a post that I've finished doesn't turn its page" {
   var reader = reader_of("r")
   reader.tick(0s)

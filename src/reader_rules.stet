@@ -11,12 +11,16 @@ spec fn takes_turns(before: Reader, after: Reader) -> Bool {
     and turns.is_fair_turn(before.thread, heads, favorite, after.now, chosen)
 }
 
-// The reader is on the same row of the same post, and its clock hasn't been touched.
+// The reader hasn't moved, and the page has just the time that it had.
 spec fn stays_put(before: Reader, after: Reader) -> Bool {
+  keeps_position(before, after) and after.page_length == before.page_length
+}
+
+// The reader is on the same row of the same post, and has spent the same time there.
+spec fn keeps_position(before: Reader, after: Reader) -> Bool {
   after.position == before.position
     and after.thread.history == before.thread.history
     and after.page == before.page
-    and after.page_length == before.page_length
     and after.time_on_page == before.time_on_page
     and after.has_finished_post == before.has_finished_post
     and every at, post in before.thread.posts { after.thread.posts.get(at)?.id == post.id }
@@ -28,8 +32,62 @@ spec fn times_new_page(before: Reader, after: Reader) -> Bool {
   if before.page == page and before.position == position { return true }
   after.time_on_page == 0s
     and not after.has_finished_post
-    and after.page_length
-      == after.card(position.entry, page.columns).length(position.row, page.rows)
+    and after.page_length == length_on_screen(after)
+}
+
+spec fn length_on_screen(reader: Reader) -> Int {
+  (some(page), some(position)) = (reader.page, reader.position) else return 0
+  reader.card(position.entry, page.columns).length(position.row, page.rows)
+}
+
+// Whether a post's first page has grown longer before its time ran out.
+spec fn grows_in_time(before: Reader, after: Reader) -> Bool {
+  before.position?.row == 0
+    and not before.has_finished_post
+    and before.time_on_page < before.page_time()
+    and length_on_screen(after) > length_on_screen(before)
+}
+
+// Whether this is the post that's being read, or a skipped parent that's quoted above it.
+spec fn is_being_read(reader: Reader, at: Int) -> Bool {
+  reader.position is some(position)
+    and reader.thread.history.get(position.entry) is some(own)
+    and reader.thread.posts.get(own) is some(post)
+    and (at == own
+      or (post.parent is :post(parent)
+        and at == parent
+        and reader.thread.posts.get(at) is some(quoted)
+        and quoted.status() is :skipped))
+}
+
+// However an unfinished page's words came to be longer, it has time for all of them.
+spec fn has_time_for_new_words(before: Reader, after: Reader) -> Bool {
+  every at, was in before.thread.posts {
+    if grows_in_time(before, after)
+        and is_being_read(before, at)
+        and was.arrival is not none
+        and after.thread.posts.get(at) is some(post)
+        and post != was
+        and not post.is_deleted {
+      after.page_length >= length_on_screen(after)
+    }
+  }
+}
+
+// A page's time only ever rises, to what it would get if it appeared now, and only for an edit to
+// words that are still there to read.
+spec fn adds_time_only_for_edits(before: Reader, after: Reader, events: [Event]) -> Bool {
+  if after.page_length == before.page_length { return true }
+  grows_in_time(before, after)
+    and after.page_length > before.page_length
+    and after.page_length == length_on_screen(after)
+    and any at, post in after.thread.posts {
+      is_being_read(after, at) and not post.is_deleted and has_edit_of(events, post.id)
+    }
+}
+
+spec fn has_edit_of(events: [Event], id: Str) -> Bool {
+  any event in events { event is :edited(edited, _) and edited == id }
 }
 
 // The next page starts just below this one, and the post isn't left while it has rows there.
