@@ -3,7 +3,6 @@
 ## Open questions
 - **Should a line break count toward a page's time?** Here it doesn't, since the owner counts five lines of 59 columns under "@1 (edited)" as 306 columns, or 15.0 seconds. As a gap like any other, it would make that 310 columns, or 15.2 seconds.
 - **If a missing post turns out to be another opening post, where do its star and its skip go?** Its branch then splits into one for each reply. Here both stay with the post itself, so none of those is favored, and I have to pick each to bring its skipped posts back. `u` could bring them all back, but would then change several branches at once.
-- **Should an edit that lengthens my first page add to its time?** Here it doesn't, so seven new lines may get half a second before they scroll up, which strains rule 5. The time could grow with the text, but then an author could hold me there for longer.
 - **Should the clock turn to pages that an edit adds to a post that I've finished?** Here it doesn't, by rule 2, so the next post passes over them unless I press `j`. They could come just before the next post.
 - **Should ↑ go to the last page of the post before?** Here it goes to that post's top, so getting back to the page that has just turned can take many presses of `j`.
 - **Is a post that a rewrite drops or changes deleted or edited?** Here only events count, so its old text stays until another day. The rewritten file could replace what was read, but a half-written one would then take posts away.
@@ -11,7 +10,7 @@
 
 ## Rules that must always hold
 1. I never see a reply before its parent, or a clear notice that the parent is missing.
-2. An edit or a deletion never moves my reading position.
+2. An edit or a deletion never moves my reading position, and an unfinished page gets the time of its longest text.
 3. Every post that was received is counted once: as shown, waiting, skipped or deleted.
 4. No branch crowds out the others, not even the one that I favor. Given an opening post, the replies to one missing post are one branch.
 5. I get time to read each post, by its length, and nothing moves while I've paused.
@@ -24,7 +23,8 @@
 - A reply that would close a loop of replies is shown as having a missing parent, and starts a branch of its own.
 - A reply is shown with a quote of its parent, unless that's the post just above it, and a deep reply with a quote of its branch's first post too. If that's missing, it's the first reply on the way down from it.
 - A reply to a skipped post appears under a quote of it, and that post still counts as skipped.
-- A page stays for the time that its words take, at six columns to a word, plus four words' time. A gap between words is one column, however wide it is, and a line break is none. The time is fixed when the page appears. The speed starts at 220 words a minute, and goes from 40 to 1,000.
+- A page stays for the time that its words take, at six columns to a word, plus four words' time. A gap between words is one column, however wide it is, and a line break is none. The speed starts at 220 words a minute, and goes from 40 to 1,000.
+- Only an edit adds to a page's time: one to its post, or to a skipped parent that's quoted above it. Text that's replaced or deleted before it can be drawn adds none.
 - The clock counts in tenths of a second, and stops while the viewer is suspended or held up.
 - A post that doesn't fit is read a page at a time. After a resize or on another day, it starts again from its top.
 - If an edit adds pages to the newest post after its time has run out, the clock doesn't turn to them. `j` does, and the next post comes when it would have.

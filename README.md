@@ -48,6 +48,10 @@ opening one, so each reply to it is a branch of its own, and many of them can cr
 
 An edit to any other post, or to this one while you're on its first page, appears at once.
 
+If an edit lengthens your page before its time has run out, paused or not, the page gets the time
+that it would if it appeared now, when that's more. The time that you've spent on it still counts,
+so no run of edits holds you longer than its longest text would. No edit or deletion cuts the time.
+
 ## The file
 
 Each line is a JSON object. Ids are strings or numbers, `author` is optional, and other fields are
@@ -87,16 +91,19 @@ you're on. They don't rule out a crash. Each rule below ends with where its proo
   the favorite, and that it does is only tested. On another day, the proof counts a reply's wait
   from that day's start.
 - **Your position.** Nothing that arrives, edits and deletions included, changes which post you're
-  reading, your row in it or the time that's left for it. Picking, favoring, skipping, undoing a
-  skip, pausing and changing the speed leave your post, your row and the time that you've spent on
-  the page alone. ↑ pauses, on the page above or else at the top of the post before, and a deleted
-  post has no page above. End goes to the top of the newest post, unless you're in that one.
+  reading or your row in it, or cuts the time that's left for it. Picking, favoring, skipping,
+  undoing a skip, pausing and changing the speed leave your post, your row and the time that you've
+  spent on the page alone. ↑ pauses, on the page above or else at the top of the post before, and a
+  deleted post has no page above. End goes to the top of the newest post, unless you're in that one.
 - **Skips.** A skip changes just the waiting posts of one branch, and all of them. Undoing it
   changes just that branch's skipped posts, and all of them. Nothing else skips a post or brings one
   back. Which branch `f`, `s` and `u` apply to is only tested.
 - **Time.** Each page starts with all of its time, which is enough for its length, and a pause uses
   none of that. Time alone doesn't turn the page while you've paused, or before the page's time is
-  up. Measuring a page's length and the time that passes, and using your speed, are only tested.
+  up. If an edit lengthens a first page whose time isn't up, the page has at least the time that it
+  would get if it appeared now, and the edit adds no more than that. Nothing else that arrives adds
+  time by itself. Measuring a page's length and the time that passes, and using your speed, are only
+  tested.
 - **Reading on.** ↓ and the clock go to the row just below the page, or after the last page to the
   top of the very next post, which is released if any is ready. The one exception is that the clock
   doesn't turn to pages that an edit adds after you've finished the post. Wrapping text into rows

@@ -32,8 +32,8 @@ pub type Reader {
   last_skipped: Size? = none,
   // This is none while there's no room to read, and then nothing is released.
   page: Page? = none,
-  // How much there was to read when the page appeared. An edit or a deletion leaves this alone,
-  // or a shorter text would turn the page early.
+  // How much there was to read when the page appeared, or after the edit that made it longest. It
+  // never falls, or a shorter text would turn the page early.
   page_length: Size = 0,
   time_on_page: Duration = 0s,
   // Whether the page's time ran out with nothing to go on to, so that the reader is just waiting.
@@ -159,6 +159,7 @@ pub fn Reader.receive(edit self, events: [Event]) {
 
   if events.is_empty() { return }
   held = @held_post()
+  length_before = @length_if_edited(events)
   for index, event in events {
     invariant keeps_skips(old @thread.posts, @thread.posts)
     invariant may_wait(@waiting_edit, held, @thread)
@@ -183,6 +184,28 @@ pub fn Reader.receive(edit self, events: [Event]) {
   }
 
   @branches = Branches.of(@thread)
+  prove keeps_place(old self, self)
+  if (length_before, @length_if_edited(events)) is (some(before), some(after)) and after > before {
+    @page_length = max(@page_length, after)
+  }
+}
+
+// Measures the page as it stands, if it's an unfinished first page that these events edit. A quote
+// is among its words only if the post that's quoted was skipped.
+fn Reader.length_if_edited(self, events: [Event]) -> Size? {
+  (some(page), some(position)) = (@page, @position) else return none
+  if position.row > 0 or @has_finished_post or @time_on_page >= @page_time() { return none }
+
+  post = @post_at(position)
+  is_quote_edited = post.parent is :post(parent)
+    and @thread.posts[parent].status() is :skipped
+    and is_edited_by(@thread.posts[parent], events)
+  if not is_quote_edited and not is_edited_by(post, events) { return none }
+  @card(position.entry, page.columns).length(position.row, page.rows)
+}
+
+fn is_edited_by(post: Post, events: [Event]) -> Bool {
+  not post.is_deleted and events.any(event => event is :edited(id, _) and id == post.id)
 }
 
 // Returns the post whose edits have to wait, since the reader is past its first page.

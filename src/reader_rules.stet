@@ -176,6 +176,11 @@ spec fn keeps_edits(before: Reader, after: Reader) -> Bool {
 }
 
 spec fn after_all(post: Post, events: [Event]) -> Post {
+  claim result.id == post.id and result.parent == post.parent and result.arrival == post.arrival
+  claim if not result.is_deleted {
+    not post.is_deleted and (result == post or has_edit_of(events, post.id))
+  }
+
   last = events.last() else return post
   after_all(post, events[..events.size - 1]).after(last)
 }
