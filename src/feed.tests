@@ -29,6 +29,19 @@ test "a bad line is reported, and the rest are read" {
   expect feed.bad_lines() is some(bad) and bad.count == 2 and bad.last_number == 4
 }
 
+test "a line's events are taken up to its first fault, all at once or a byte at a time" {
+  braces = `{"id":1,"parent":0,"text":"a}{b"}`
+  whole = "{line("0")}{braces} {line("2").trim()}oops{line("3")}{line("4")}"
+  var feed = Feed.new("feed"), ids = ""
+  for size in each(1, whole.size)..=whole.size {
+    Fs.files["feed"] = copy whole.bytes[..size]
+    ids.add(" {feed.new_ids()}")
+  }
+
+  expect ids.words().list().join(" ") == "0 1 2 4"
+  expect feed.bad_lines() is some(bad) and bad.count == 1 and bad.last_number == 2
+}
+
 test "a file that's rewritten is read again, whether it's shorter or longer" {
   write(line("a") + line("b") + line("c"))
   var feed = Feed.new("feed")

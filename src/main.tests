@@ -165,6 +165,25 @@ test "the last skip can be undone another day" with scenarios {
   })
 }
 
+test "posts that share a line are still there another day" with scenarios {
+  scenarios.run(main, autostart: false, settings: home, () => {
+    write_file("feed", post("0").trim())
+    first = start_command("feed", has_terminal: true)
+    expect shows(first, "┃ Text of 0")
+    first.type_text(" ")
+    write_file("feed", post("0").trim() + post("1", "0") + post("2", "0") + post("3", "0"))
+    expect shows(first, "3 waiting · 1 shown")
+    first.type_text("n")
+    expect shows(first, "2 waiting · 2 shown")
+    quit(first)
+
+    second = start_command("feed", has_terminal: true)
+    expect shows(second, "┃ Text of 1") and screen(second).contains("2 waiting · 2 shown")
+    expect not screen(second).contains("ignored")
+    quit(second)
+  })
+}
+
 test "a second viewer of the same file is refused" with scenarios {
   scenarios.run(main, autostart: false, settings: home, () => {
     first = read_two_posts()
