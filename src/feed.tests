@@ -42,6 +42,83 @@ test "a line's events are taken up to its first fault, all at once or a byte at 
   expect feed.bad_lines() is some(bad) and bad.count == 1 and bad.last_number == 2
 }
 
+table Piece | text: Str {
+  post      | `{"id":"ID","text":"é"}`
+  braces    | `{"id":"ID","text":"}{]"}`
+  escapes   | `{"id":"ID","text":"\"}\\"}`
+  nested    | `{"likes":[{"id":1,"text":""},{}],"type":"delete","id":"ID"}`
+  no_text   | `{"id":"ID"}`
+  in_list   | `[{"id":"ID","text":""}]`
+  start     | `{"id":"ID","text":"`
+  end       | `"}`
+  close     | `}`
+  word      | "oops"
+  mark      | byte_order_mark
+  spaces    | " \t\r"
+  newline   | "\n"
+}
+
+// Returns a line's events, by trying each length in turn, and whether anything is then left of it.
+fn model_line(text: [u8]) -> (List<Event>, Bool) {
+  var events = List<Event>(), rest = (text.strip_prefix(byte_order_mark) else text).trim(), size = 1
+  while size <= rest.size and (events.is_empty() or rest[0] == '{') {
+    found = event.parse(rest[..size]) catch _ {
+      size += 1
+      continue
+    }
+
+    events.push(found)
+    rest = rest[size..].trim()
+    size = 1
+  }
+
+  (events, not rest.is_empty())
+}
+
+// Returns a file's events, and the numbers of its bad lines.
+fn model_file(file: [u8]) -> (List<Event>, List<Int>) {
+  var events = List<Event>(), bad = List<Int>()
+  lines = file.split('\n').list()
+  for at, text in lines {
+    (found, has_more) = model_line(text)
+    events.append(found)
+    if has_more and at + 1 < lines.size { bad.push(at + 1) }
+  }
+
+  (events, bad)
+}
+
+// Writes these many bytes at a time, and then the rest. Each poll has to agree with the model.
+fn check_growing_file(pieces: [Piece], writes: [u8]) {
+  whole = List.filled_by(pieces.size, at => pieces[at].text.replace("ID", "{at}")).join("")
+  var feed = Feed.new("feed"), events = List<Event>(), size = 0
+  for added in writes.map(count => Int(count)) + [whole.size] {
+    size = min(size + added, whole.size)
+    Fs.files["feed"] = copy whole.bytes[..size]
+    events.append(feed.poll())
+    (expected, bad) = model_file(whole.bytes[..size])
+    expect events == expected
+    expect (feed.bad_lines()?.count else 0) == bad.size
+    expect feed.bad_lines()?.last_number == bad.last()
+    if size == whole.size { break }
+  }
+
+  var next_day = Feed.new("feed", feed.identity)
+  expect next_day.poll() == events and next_day.bad_lines() == feed.bad_lines()
+}
+
+test "a file that grows has the same events and bad lines, however it's written" (
+  pieces: List<Piece>,
+  writes: List<u8>,
+) {
+  check_growing_file(pieces, writes)
+}
+
+test "any two pieces of a line are read the same, whole or a byte at a time" {
+  pieces = [each(Piece.all), each(Piece.all), :post, :newline, :post]
+  check_growing_file(pieces, List.filled(each(0, 200), u8(1)))
+}
+
 test "a file that's rewritten is read again, whether it's shorter or longer" {
   write(line("a") + line("b") + line("c"))
   var feed = Feed.new("feed")
