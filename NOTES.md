@@ -6,7 +6,6 @@
 - **Should the clock turn to pages that an edit adds to a post that I've finished?** Here it doesn't, by rule 2, so the next post passes over them unless I press `j`. They could come just before the next post.
 - **Should ↑ go to the last page of the post before?** Here it goes to that post's top, so getting back to the page that has just turned can take many presses of `j`.
 - **Is a post that a rewrite drops or changes deleted or edited?** Here only events count, so its old text stays until another day. The rewritten file could replace what was read, but a half-written one would then take posts away.
-- **May two events share a line?** That happens if a writer adds to a file that lacks its last newline. A viewer that has already read the first takes both, but on another day it's one bad line, and if it's the first line, the file is taken for another conversation. Both could always be accepted.
 
 ## Rules that must always hold
 1. I never see a reply before its parent, or a clear notice that the parent is missing.
@@ -17,6 +16,7 @@
 6. When I come back another day, I carry on where I stopped.
 7. Once I'm past a post's first page, no edit changes or moves the words on my page, or makes me miss or repeat a line.
 8. Nothing that a deleted post said stays on the screen.
+9. A file that only grows gives the same events and bad lines, whether it was read all at once or as it grew, however its writes were split.
 
 ## Other rules
 - A reply waits 5 seconds for a parent that hasn't arrived, and is then shown under a notice. If the parent arrives, its replies belong where they would have if it had come first. A post whose edit or deletion is all that has arrived is still missing.
@@ -34,8 +34,9 @@
 - There's no "edit waiting" if the post is already marked as edited and its latest edit is the text that I'm reading, as when a rewritten file repeats its edits.
 - An edit or a deletion that comes before its post applies when the post arrives. Of two posts with one id, the first stays.
 - There's one favorite at a time, and it follows its branch when branches join. Skipping covers what's waiting at that moment, and later replies take their turns as usual.
-- A line that isn't an event is ignored, with a warning. If the file can't be read or the place can't be saved while the viewer runs, that's a warning too, and it keeps trying.
+- An event is taken as soon as it's whole, without waiting for a newline. A byte-order mark may start a line, but isn't white space between events. A bad line's warning counts bytes from the start of what was left.
+- If the file can't be read or the place can't be saved while the viewer runs, that's a warning, and it keeps trying.
 - A file that's rewritten is read again from the top, and its events apply together once the end is reached. A change that keeps the length, more than 4 MB from the end, isn't noticed until another day.
-- If the file's first event has changed, it's taken for another conversation, and isn't read without `--restart`. Ignored fields, and how the JSON is written, don't count.
+- If the file's first event has changed, it's taken for another conversation, and isn't read without `--restart`. Ignored fields, and how the JSON is written, don't count. A place needs `--restart` too if an older version saved it after passing over the first event's line as bad.
 - A place belongs to the file's real path, and one viewer at a time may use it. It's saved every 3 seconds and at the end, with the speed, the favorite, the pause and which branch was skipped last.
 - On another day, a post that you had read and that has gone from the file keeps its place under a notice, and is in no count.

@@ -54,13 +54,17 @@ so no run of edits holds you longer than its longest text would. No edit or dele
 
 ## The file
 
-Each line is a JSON object. Ids are strings or numbers, `author` is optional, and other fields are
-ignored. Lines may come in any order, except that a post's last edit wins.
+Each event is a JSON object. Ids are strings or numbers, `author` is optional, and other fields are
+ignored. Events may come in any order, except that a post's last edit wins.
 
     {"id": 1, "author": "ann", "text": "It has started!"}
     {"id": 2, "parent": 1, "author": "bo", "text": "I see ti"}
     {"type": "edit", "id": 2, "text": "I see it"}
     {"type": "delete", "id": 2}
+
+A line may hold several events, with nothing or only white space between them. They're taken in
+order, for as long as each is whole and valid. Whatever is then left of a finished line is one bad
+line, which is ignored with a warning.
 
 The file is only read. Your place is kept in `$XDG_STATE_HOME/calm-thread`, or else
 `~/.local/state/calm-thread`. It has the posts' ids, and none of their text.
@@ -124,7 +128,8 @@ you're on. They don't rule out a crash. Each rule below ends with where its proo
   days are played against a plain model. Each screen has to have the right lines on the right rows,
   the right counts, a parent or a notice above each reply, "edit waiting" just when one is, and no
   text of a post that's deleted or hasn't had its turn.
-- **Reading the file,** with half lines, bad lines and rewrites.
+- **Reading the file,** with half lines, bad lines and rewrites. Generated files are written in
+  generated steps, and have to give the same events and bad lines as when they're read all at once.
 - **Saving your place,** through signals, power cuts, a failing disk and a second viewer.
 
 A saved place is checked each time that it's loaded: that it lists no id twice, that it points at a

@@ -1,4 +1,4 @@
-// The lines of a feed. Each is a JSON object that adds, edits or deletes one post.
+// The events of a feed. Each is a JSON object that adds, edits or deletes one post.
 import json
 
 pub data NewPost { id: Text, parent: Text?, author: Text, text: Text }

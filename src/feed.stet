@@ -4,6 +4,7 @@ import io
 import json
 import sha256
 import ./event { Event }
+import ./feed_line { Line }
 
 // The most new bytes that one poll reads, so that a burst doesn't hold up the keyboard.
 const batch_bytes = 4 << 20
@@ -11,8 +12,6 @@ const batch_bytes = 4 << 20
 // How much of what was last read is compared with the file, to notice that it's been rewritten.
 // A change further back is noticed only if it moves these bytes.
 const overlap_bytes = batch_bytes
-
-const byte_order_mark = "\u{feff}"
 
 // The file doesn't begin as it did, so its ids may mean other posts.
 pub data OtherConversation {}
@@ -23,7 +22,7 @@ pub data BadLines { count: Size, last_number: Size, last_reason: Text }
 data Progress {
   offset: Size = 0,
   overlap: List<u8> = [],
-  unfinished_line: List<u8> = [],
+  unfinished_line: Line = Line.new(),
   finished_lines: Size = 0,
   has_event: Bool = false,
   bad_lines: BadLines? = none,
@@ -88,49 +87,40 @@ fn Feed.read_more(edit self) -> List<u8> {
 fn Feed.take_bytes(edit self, added: [u8], edit events: List<Event>) {
   var rest = added
   while rest.cut('\n') is (end_of_line, some(after)) {
-    line = replace(edit @progress.unfinished_line, []) + end_of_line
-    @progress.finished_lines += 1
-    @take_line(line, edit events)
+    @add_to_line(end_of_line, edit events)
+    @finish_line()
     rest = after
   }
 
-  @progress.unfinished_line.extend(rest)
+  @add_to_line(rest, edit events)
+}
 
-  // The last line needn't wait for its newline, since only a whole object can be parsed.
-  if not @is_behind and rest.trim_end().ends_with("}") {
-    line = copy without_padding(@progress.unfinished_line)
-    parsed = event.parse(line) catch _ { return }
-    @progress.unfinished_line.clear()
-    @check_identity(parsed, line)
-    events.push(parsed)
+fn Feed.add_to_line(edit self, added: [u8], edit events: List<Event>) {
+  var unfinished = replace(edit @progress.unfinished_line, Line.new())
+  unfinished.add(added, (take found, source) => {
+    @check_identity(found, source)
+    events.push(found)
+  })
+
+  @progress.unfinished_line = unfinished
+}
+
+fn Feed.finish_line(edit self) {
+  @progress.finished_lines += 1
+  reason = replace(edit @progress.unfinished_line, Line.new()).finish() else return
+  @progress.bad_lines = BadLines {
+    count: (@progress.bad_lines?.count else 0) + 1,
+    last_number: @progress.finished_lines,
+    last_reason: reason,
   }
 }
 
-fn without_padding(line: [u8]) -> [u8] { (line.strip_prefix(byte_order_mark) else line).trim() }
-
-fn Feed.take_line(edit self, padded: [u8], edit events: List<Event>) {
-  line = without_padding(padded)
-  if line.is_empty() { return }
-  parsed = event.parse(line) catch e {
-    @progress.bad_lines = BadLines {
-      count: (@progress.bad_lines?.count else 0) + 1,
-      last_number: @progress.finished_lines,
-      last_reason: "{e}",
-    }
-
-    return
-  }
-
-  @check_identity(parsed, line)
-  events.push(parsed)
-}
-
-fn Feed.check_identity(edit self, parsed: Event, line: [u8]) {
+fn Feed.check_identity(edit self, parsed: Event, source: [u8]) {
   if @progress.has_event { return }
   identity = identity_of(parsed)
 
-  // A place that an older version saved has a hash of the line itself.
-  if @identity is some(known) and known != identity and known != hash(line) {
+  // A place that an older version saved has a hash of the event's JSON.
+  if @identity is some(known) and known != identity and known != hash(source) {
     fail OtherConversation {}
   }
 

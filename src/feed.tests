@@ -2,6 +2,8 @@ import system { FakeDisk }
 
 with Fs, Disk, FileInfo, FileControl = FakeDisk.new()
 
+const byte_order_mark = "\u{feff}"
+
 fn line(id: Str) -> Text { `{"id":"ID","text":"é {}"}`.replace("ID", id) + "\n" }
 
 fn write(text: Str) { Fs.files["feed"] = copy text.bytes }
