@@ -3,9 +3,6 @@
 ## Open questions
 - **Should a line break count toward a page's time?** Here it doesn't, since the owner counts five lines of 59 columns under "@1 (edited)" as 306 columns, or 15.0 seconds. As a gap like any other, it would make that 310 columns, or 15.2 seconds.
 - **If a missing post turns out to be another opening post, where do its star and its skip go?** Its branch then splits into one for each reply. Here both stay with the post itself, so none of those is favored, and I have to pick each to bring its skipped posts back. `u` could bring them all back, but would then change several branches at once.
-- **Should the clock turn to pages that an edit adds to a post that I've finished?** Here it doesn't, by rule 2, so the next post passes over them unless I press `j`. They could come just before the next post.
-- **Should ↑ go to the last page of the post before?** Here it goes to that post's top, so getting back to the page that has just turned can take many presses of `j`.
-- **Is a post that a rewrite drops or changes deleted or edited?** Here only events count, so its old text stays until another day. The rewritten file could replace what was read, but a half-written one would then take posts away.
 
 ## Rules that must always hold
 1. I never see a reply before its parent, or a clear notice that the parent is missing.
@@ -28,6 +25,7 @@
 - The clock counts in tenths of a second, and stops while the viewer is suspended or held up.
 - A post that doesn't fit is read a page at a time. After a resize or on another day, it starts again from its top.
 - If an edit adds pages to the newest post after its time has run out, the clock doesn't turn to them. `j` does, and the next post comes when it would have.
+- ↑ from a post's top goes to the top of the one before, however many pages that has.
 - Nothing is released on a screen smaller than 44 by 14. The list of branches needs 80 columns.
 - A deleted post counts as deleted even if it had been shown or skipped. Its text and author disappear, and nothing brings them back.
 - While an edit waits, quotes of that post and its branch's name keep the old text too. A key or a resize that leaves the page as it is leaves the edit waiting.
@@ -37,6 +35,7 @@
 - An event is taken as soon as it's whole, without waiting for a newline. A byte-order mark may start a line, but isn't white space between events. A bad line's warning counts bytes from the start of what was left.
 - If the file can't be read or the place can't be saved while the viewer runs, that's a warning, and it keeps trying.
 - A file that's rewritten is read again from the top, and its events apply together once the end is reached. A change that keeps the length, more than 4 MB from the end, isn't noticed until another day.
+- Only events edit or delete a post. If a rewrite alone drops or changes one, its old text stays until another day.
 - If the file's first event has changed, it's taken for another conversation, and isn't read without `--restart`. Ignored fields, and how the JSON is written, don't count. A place needs `--restart` too if an older version saved it after passing over the first event's line as bad.
 - A place belongs to the file's real path, and one viewer at a time may use it. It's saved every 3 seconds and at the end, with the speed, the favorite, the pause and which branch was skipped last.
 - On another day, a post that you had read and that has gone from the file keeps its place under a notice, and is in no count.

@@ -104,10 +104,9 @@ you're on. They don't rule out a crash. Each rule below ends with where its proo
   back. Which branch `f`, `s` and `u` apply to is only tested.
 - **Time.** Each page starts with all of its time, which is enough for its length, and a pause uses
   none of that. Time alone doesn't turn the page while you've paused, or before the page's time is
-  up. If an edit lengthens a first page whose time isn't up, the page has at least the time that it
-  would get if it appeared now, and the edit adds no more than that. Nothing else that arrives adds
-  time by itself. Measuring a page's length and the time that passes, and using your speed, are only
-  tested.
+  up. If an edit lengthens a first page whose time isn't up, the page's time becomes what it would
+  get if it appeared now, if that's more. Arrivals add no time unless such an edit is among them.
+  Measuring a page's length and the time that passes, and using your speed, are only tested.
 - **Reading on.** ↓ and the clock go to the row just below the page, or after the last page to the
   top of the very next post, which is released if any is ready. The one exception is that the clock
   doesn't turn to pages that an edit adds after you've finished the post. Wrapping text into rows
