@@ -1,8 +1,7 @@
 # Notes
 
 ## Open questions
-- **Should a line break count toward a page's time?** Here it doesn't, since the owner counts five lines of 59 columns under "@1 (edited)" as 306 columns, or 15.0 seconds. As a gap like any other, it would make that 310 columns, or 15.2 seconds.
-- **If a missing post turns out to be another opening post, where do its star and its skip go?** Its branch then splits into one for each reply. Here both stay with the post itself, so none of those is favored, and I have to pick each to bring its skipped posts back. `u` could bring them all back, but would then change several branches at once.
+- **Should "(lone replies)" still be charged for the turn of a reply that has since left it?** Here it isn't, since the owner counts a past turn for the branch that its post is in now. So if each lone reply is answered while I'm reading it, the older lone replies can come one after another, ahead of the other branches.
 
 ## Rules that must always hold
 1. I never see a reply before its parent, or a clear notice that the parent is missing.
@@ -14,10 +13,16 @@
 7. Once I'm past a post's first page, no edit changes or moves the words on my page, or makes me miss or repeat a line.
 8. Nothing that a deleted post said stays on the screen.
 9. A file that only grows gives the same events and bad lines, whether it was read all at once or as it grew, however its writes were split.
+10. However many lone replies there are, they get only one branch's share of the turns.
+11. Catching up loses nothing: it changes only waiting posts, never the favorite's, and if it skipped any, undoing it at once leaves every post as it was.
 
 ## Other rules
 - A reply waits 5 seconds for a parent that hasn't arrived, and is then shown under a notice. If the parent arrives, its replies belong where they would have if it had come first. A post whose edit or deletion is all that has arrived is still missing.
 - A reply that would close a loop of replies is shown as having a missing parent, and starts a branch of its own.
+- A lone reply is a direct reply to an opening post, to which no answer has been received, not even one that's since been skipped or deleted. All of them, under every opening post, are one branch, "(lone replies)". It's listed first among branches with as many waiting.
+- At its first answer, a lone reply leaves and heads its own branch, still shown, waiting, skipped or deleted as it was. A past turn counts for the branch that its post is in now.
+- A star, pick or last skip that I put on "(lone replies)" stays there, even if every reply leaves. One that I put on a reply's own branch, before its opening post arrived or in an older saved place, goes wherever that reply goes.
+- If a missing post turns out to be an opening post, it keeps its star and its skip, and the replies that were in its branch don't.
 - A reply is shown with a quote of its parent, unless that's the post just above it, and a deep reply with a quote of its branch's first post too. If that's missing, it's the first reply on the way down from it.
 - A reply to a skipped post appears under a quote of it, and that post still counts as skipped.
 - A page stays for the time that its words take, at six columns to a word, plus four words' time. A gap between words is one column, however wide it is, and a line break is none. The speed starts at 220 words a minute, and goes from 40 to 1,000.
@@ -32,10 +37,13 @@
 - There's no "edit waiting" if the post is already marked as edited and its latest edit is the text that I'm reading, as when a rewritten file repeats its edits.
 - An edit or a deletion that comes before its post applies when the post arrives. Of two posts with one id, the first stays.
 - There's one favorite at a time, and it follows its branch when branches join. Skipping covers what's waiting at that moment, and later replies take their turns as usual.
+- `c` keeps the favorite's waiting posts and any waiting opening post. Of the other waiting posts, from the latest arrival to the earliest, it keeps each one unless its branch has three kept already, until twenty are kept. It skips the rest, and drops the pick.
+- A `c` that skips anything is my last skip, and one that doesn't leaves the last skip as it was. With no pick, `u` brings back just those of its posts that are still skipped, whatever their branches are by then, and uses up the last skip even if there are none. With a pick, `u` brings back all of that branch's skipped posts.
+- With a million posts, `c` and its undo each take under a second.
 - An event is taken as soon as it's whole, without waiting for a newline. A byte-order mark may start a line, but isn't white space between events. A bad line's warning counts bytes from the start of what was left.
 - If the file can't be read or the place can't be saved while the viewer runs, that's a warning, and it keeps trying.
 - A file that's rewritten is read again from the top, and its events apply together once the end is reached. A change that keeps the length, more than 4 MB from the end, isn't noticed until another day.
 - Only events edit or delete a post. If a rewrite alone drops or changes one, its old text stays until another day.
 - If the file's first event has changed, it's taken for another conversation, and isn't read without `--restart`. Ignored fields, and how the JSON is written, don't count. A place needs `--restart` too if an older version saved it after passing over the first event's line as bad.
-- A place belongs to the file's real path, and one viewer at a time may use it. It's saved every 3 seconds and at the end, with the speed, the favorite, the pause and which branch was skipped last.
+- A place belongs to the file's real path, and one viewer at a time may use it. It's saved every 3 seconds and at the end, with the speed, the favorite, the pause and the last skip.
 - On another day, a post that you had read and that has gone from the file keeps its place under a notice, and is in no count.
