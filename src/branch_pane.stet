@@ -1,6 +1,6 @@
 // Draws the list of branches, and how much each has waiting.
 import extra/tui { Frame, Style }
-import ./branches { Backlog }
+import ./branches { Backlog, Branch }
 import ./card { one_line }
 import ./conversation_pane { branch_color }
 import ./reader { Reader }
@@ -9,7 +9,8 @@ const quiet = Style { dim: true }
 
 // A branch is named for its first post. That's quoted only once it has been shown, or the list
 // would give away a reply ahead of its parent.
-fn name(reader: Reader, head: Size, columns: Size) -> Text {
+fn name(reader: Reader, branch: Branch, columns: Size) -> Text {
+  :headed_by(head) = branch
   post = reader.thread.posts[head]
   text = match post.status() {
     :shown => "{one_line(post.author, columns)}: {one_line(post.text, columns)}"
@@ -22,11 +23,18 @@ fn name(reader: Reader, head: Size, columns: Size) -> Text {
 }
 
 // Draws a mark in the branch's color, its name, and `count` at the right edge.
-fn draw_line(edit frame: Frame, reader: Reader, head: Size, row: Size, count: Str, style: Style) {
-  mark = if reader.favorite_head() == head { "★" } else { "●" }
-  frame.put(0, row, mark, Style { color: branch_color(reader, head) })
+fn draw_line(
+  edit frame: Frame,
+  reader: Reader,
+  branch: Branch,
+  row: Size,
+  count: Str,
+  style: Style,
+) {
+  mark = if reader.favorite_branch() == branch { "★" } else { "●" }
+  frame.put(0, row, mark, Style { color: branch_color(reader, branch) })
   room = max(frame.columns - 3 - tui.display_width(count), 0)
-  frame.put(2, row, name(reader, head, room), style)
+  frame.put(2, row, name(reader, branch, room), style)
   frame.put(frame.columns - tui.display_width(count), row, count, style)
 }
 
@@ -41,17 +49,17 @@ pub fn draw(edit frame: Frame, reader: Reader) {
 
   // The list scrolls just enough to keep the picked branch in view.
   room = frame.rows - 2
-  picked = reader.picked_head()
-  first = max((backlogs.find_where(backlog => picked == backlog.head) else 0) - room + 1, 0)
+  picked = reader.picked_branch()
+  first = max((backlogs.find_where(backlog => picked == backlog.branch) else 0) - room + 1, 0)
   listed = backlogs[first..].first_items(room)
   for row, backlog in listed {
     style = Style {
-      reverse: picked == backlog.head,
-      bold: reader.target_head() == backlog.head,
+      reverse: picked == backlog.branch,
+      bold: reader.target_branch() == backlog.branch,
       dim: backlog.waiting == 0,
     }
 
-    draw_line(edit frame, reader, backlog.head, row + 1, short_count(backlog), style)
+    draw_line(edit frame, reader, backlog.branch, row + 1, short_count(backlog), style)
   }
 
   unlisted = backlogs.size - listed.size
@@ -62,9 +70,11 @@ pub fn draw(edit frame: Frame, reader: Reader) {
 
 // Draws one line about the branch that favoring and skipping would apply to.
 pub fn draw_target(edit frame: Frame, reader: Reader, row: Size) {
-  head = reader.target_head() else return
-  backlog = reader.branches.backlog(head)
+  branch = reader.target_branch() else return
+  backlog = reader.branches.backlog(branch)
   var count = "{backlog.waiting.with_commas()} waiting"
   if backlog.skipped > 0 { count.add(", {backlog.skipped.with_commas()} skipped") }
-  draw_line(edit frame, reader, head, row, count, Style { reverse: reader.picked_head() == head })
+  draw_line(edit frame, reader, branch, row, count, Style {
+    reverse: reader.picked_branch() == branch,
+  })
 }

@@ -6,11 +6,22 @@
 // change, in time that's proportional to the number of posts.
 import ./thread { Post, Status, Thread }
 
-pub data Backlog { head: Size, waiting: Size = 0, skipped: Size = 0 }
+pub type Branch = headed_by(Size)
+
+// Its index in a list that has an item for every branch that there could be.
+pub fn Branch.slot(self) -> Int {
+  match self {
+    :headed_by(head) => head
+  }
+}
+
+fn Branch.in_slot(slot: Size) -> Branch { :headed_by(slot) }
+
+pub data Backlog { branch: Branch, waiting: Size = 0, skipped: Size = 0 }
 
 pub type Branches {
-  // The head of each post's branch.
-  pub readonly heads: List<Size>,
+  // The branch of each post.
+  pub readonly by_post: List<Branch>,
   // The first of the replies that lead to each post. That's its head, unless the head is missing.
   pub readonly firsts: List<Size>,
   // The branches that have posts waiting or skipped, with the most waiting first.
@@ -19,18 +30,23 @@ pub type Branches {
 
 // Whether these are the branches of the posts as they are now.
 pub spec fn Branches.describe(self, posts: [Post]) -> Bool {
-  are_heads_of(@heads, posts) and are_backlogs_of(@backlogs, posts, @heads)
+  are_branches_of(@by_post, posts) and are_backlogs_of(@backlogs, posts, @by_post)
+}
+
+// Whether a thread with this many posts could have this branch.
+pub spec fn Branch.is_within(self, post_count: Int) -> Bool {
+  if self is :headed_by(head) { head < post_count }
 }
 
 // A reply to a reply is in its parent's branch. Given an opening post, so is a reply to a missing
 // one. Any other post is the head of its own.
-spec fn are_heads_of(heads: [Size], posts: [Post]) -> Bool {
-  heads.size == posts.size and every at, post in posts {
-    heads[at] < posts.size
+spec fn are_branches_of(by_post: [Branch], posts: [Post]) -> Bool {
+  by_post.size == posts.size and every at, post in posts {
+    by_post[at].is_within(posts.size)
       and if post.parent is :post(parent) and (is_reply(posts, parent) or is_lost(posts, parent)) {
-        heads[at] == heads[parent]
+        by_post[at] == by_post[parent]
       } else {
-        heads[at] == at
+        by_post[at] is :headed_by(head) and head == at
       }
   }
 }
@@ -54,27 +70,27 @@ pub proof fn lost_post_has_one_branch(thread: Thread, branches: Branches, one: S
   claim if (thread.posts[one].parent, thread.posts[other].parent) is (:post(lost), :post(parent))
       and is_lost(thread.posts, lost)
       and not is_reply(thread.posts, parent) {
-    (branches.heads[one] == branches.heads[other]) == (parent == lost)
+    (branches.by_post[one] == branches.by_post[other]) == (parent == lost)
   }
 }
 
 // Each backlog has its branch's true counts, and no post that's waiting or skipped is left out.
-spec fn are_backlogs_of(backlogs: [Backlog], posts: [Post], heads: [Size]) -> Bool {
+spec fn are_backlogs_of(backlogs: [Backlog], posts: [Post], by_post: [Branch]) -> Bool {
   are_counted = every backlog in backlogs {
-    backlog.head < posts.size
-      and backlog.waiting == count_in_branch(posts, heads, backlog.head, :waiting)
-      and backlog.skipped == count_in_branch(posts, heads, backlog.head, :skipped)
+    backlog.branch.is_within(posts.size)
+      and backlog.waiting == count_in_branch(posts, by_post, backlog.branch, :waiting)
+      and backlog.skipped == count_in_branch(posts, by_post, backlog.branch, :skipped)
   }
 
   are_counted and every at, post in posts {
     if post.status() is :waiting | :skipped {
-      any backlog in backlogs { heads.get(at) == backlog.head }
+      any backlog in backlogs { by_post.get(at) == backlog.branch }
     }
   }
 }
 
-spec fn count_in_branch(posts: [Post], heads: [Size], head: Int, status: Status) -> Int {
-  range_list(0, posts.size).count(at => heads.get(at) == head and posts[at].status() == status)
+spec fn count_in_branch(posts: [Post], by_post: [Branch], branch: Branch, status: Status) -> Int {
+  range_list(0, posts.size).count(at => by_post.get(at) == branch and posts[at].status() == status)
 }
 
 pub fn Branches.of(thread: Thread) -> Branches {
@@ -84,13 +100,22 @@ pub fn Branches.of(thread: Thread) -> Branches {
   posts = thread.posts
   firsts = find_firsts(thread)
   has_opening = posts.any(post => post.arrival is not none and post.parent is :nothing)
-  heads =
-    firsts.map(first => if has_opening { missing_parent(posts, first) else first } else { first })
-  Branches { backlogs: count_backlogs(posts, heads), heads, firsts }
+  by_post = firsts.map(first => {
+    Branch.headed_by(if has_opening { missing_parent(posts, first) else first } else { first })
+  })
+
+  Branches { backlogs: count_backlogs(posts, by_post), by_post, firsts }
 }
 
-pub fn Branches.backlog(self, head: Size) -> Backlog {
-  @backlogs.first_where(backlog => backlog.head == head) else Backlog { head }
+// Returns what a branch has become, since a late parent can give it a new head.
+pub fn Branches.follow(self, earlier: Branch) -> Branch {
+  match earlier {
+    :headed_by(head) => @by_post[head]
+  }
+}
+
+pub fn Branches.backlog(self, branch: Branch) -> Backlog {
+  @backlogs.first_where(backlog => backlog.branch == branch) else Backlog { branch }
 }
 
 fn missing_parent(posts: [Post], at: Size) -> Size? {
@@ -164,28 +189,28 @@ fn find_firsts(thread: Thread) -> List<Size> {
   firsts
 }
 
-fn count_backlogs(posts: [Post], heads: [Size]) -> List<Backlog> {
-  claim are_backlogs_of(result, posts, heads)
+fn count_backlogs(posts: [Post], by_post: [Branch]) -> List<Backlog> {
+  claim are_backlogs_of(result, posts, by_post)
 
-  var backlogs = List.filled_by(posts.size, head => Backlog { head })
+  var backlogs = List.filled_by(posts.size, slot => Backlog { branch: Branch.in_slot(slot) })
   for at, post in posts {
-    invariant every head, backlog in backlogs {
-      backlog.head == head
-        and backlog.waiting == count_in_branch(posts[..at], heads, head, :waiting)
-        and backlog.skipped == count_in_branch(posts[..at], heads, head, :skipped)
+    invariant every slot, backlog in backlogs {
+      backlog.branch.slot() == slot
+        and backlog.waiting == count_in_branch(posts[..at], by_post, backlog.branch, :waiting)
+        and backlog.skipped == count_in_branch(posts[..at], by_post, backlog.branch, :skipped)
     }
 
     invariant every done in 0..at {
       if posts[done].status() is :waiting | :skipped {
-        heads.get(done) is some(head)
-          and backlogs.get(head) is some(backlog)
+        by_post.get(done) is some(branch)
+          and backlogs.get(branch.slot()) is some(backlog)
           and backlog.waiting + backlog.skipped > 0
       }
     }
 
     match post.status() {
-      :waiting => backlogs[heads[at]].waiting += 1
-      :skipped => backlogs[heads[at]].skipped += 1
+      :waiting => backlogs[by_post[at].slot()].waiting += 1
+      :skipped => backlogs[by_post[at].slot()].skipped += 1
       :absent | :shown | :deleted => {}
     }
   }

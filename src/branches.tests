@@ -1,10 +1,10 @@
-import ./samples { Change, add_to, index_of, thread_of }
+import ./samples { Change, add_to, index_of, name_of, thread_of }
 
 // Returns the id of the head of each of these posts' branches.
 fn heads_of(script: Str, ids: Str) -> Text {
   thread = thread_of(script)
   branches = Branches.of(thread)
-  ids.words().map(id => thread.posts[branches.heads[index_of(thread, id)]].id).join(" ")
+  ids.words().map(id => name_of(thread, branches.by_post[index_of(thread, id)])).join(" ")
 }
 
 test "each direct reply starts a branch, in whatever order the posts arrive" {
@@ -42,8 +42,10 @@ test "the longest backlog is listed first" {
   var thread = thread_of("r a>r b>r c>b d>b e>a")
   thread.show(0, 0s)
   expect thread.skip(index_of(thread, "e"))
-  expect Branches.of(thread).backlogs
-    == [Backlog { head: 2, waiting: 3 }, Backlog { head: 1, waiting: 1, skipped: 1 }]
+  expect Branches.of(thread).backlogs == [
+    Backlog { branch: :headed_by(2), waiting: 3 },
+    Backlog { branch: :headed_by(1), waiting: 1, skipped: 1 },
+  ]
 }
 
 test "a post's head is found by climbing to the last reply or lost post" (changes: List<Change>) {
@@ -59,7 +61,7 @@ test "a post's head is found by climbing to the last reply or lost post" (change
       at = up
     }
 
-    expect branches.heads[start] == at
+    expect branches.by_post[start] == :headed_by(at)
   }
 
   expect branches.backlogs.sum(backlog => backlog.waiting) == thread.counts.waiting

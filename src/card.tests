@@ -8,7 +8,7 @@ fn show(edit thread: Thread, ids: Str) {
 }
 
 fn last_card(thread: Thread) -> Card {
-  Card.of(thread, Branches.of(thread).heads, thread.history.size - 1, 44)
+  Card.of(thread, Branches.of(thread).firsts, thread.history.size - 1, 44)
 }
 
 fn lines(rows: [Row]) -> List<Text> {

@@ -2,6 +2,7 @@
 // the reading line, and the rest is laid out upward and downward from there. So when a post grows
 // or shrinks, it pushes other posts away from that line, and never moves what's on it.
 import extra/tui { Color, Frame, Style }
+import ./branches { Branch }
 import ./card { Card, Row }
 import ./reader { Page, Reader }
 
@@ -21,7 +22,8 @@ pub fn page_for(columns: Size, rows: Size) -> Page {
 }
 
 // Goes by the order of arrival, which is the same each time that a file is read.
-pub fn branch_color(reader: Reader, head: Size) -> Color {
+pub fn branch_color(reader: Reader, branch: Branch) -> Color {
+  :headed_by(head) = branch
   arrival = reader.thread.posts[head].arrival else return :usual
   branch_colors[arrival.number % branch_colors.size]
 }
@@ -63,7 +65,7 @@ pub fn draw(edit frame: Frame, reader: Reader) -> Bool {
 fn height(shown: Card) -> Size { shown.context.size + shown.body.size }
 
 fn draw_card(edit frame: Frame, reader: Reader, entry: Size, shown: Card, top: Int) {
-  color = branch_color(reader, reader.branches.heads[reader.thread.history[entry]])
+  color = branch_color(reader, reader.branches.by_post[reader.thread.history[entry]])
   is_current = reader.position?.entry == entry
   draw_rows(edit frame, shown.context, top, "┆", color, is_current)
   bar = if is_current { "┃" } else { "│" }

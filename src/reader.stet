@@ -1,6 +1,6 @@
 // One person's reading of a thread: where they are, and when they move on. The time and the size of
 // the page are passed in, so this module knows nothing about the terminal or the file.
-import ./branches { Branches }
+import ./branches { Branch, Branches }
 import ./card { Card }
 import ./event { Event }
 import ./pace { Speed }
@@ -26,10 +26,10 @@ pub type Reader {
   pub readonly waiting_edit: Text? = none,
   pub readonly is_paused: Bool = false,
   pub readonly speed: Speed = pace.usual_speed,
-  // These three name a branch by one of its posts, since a late parent can give it a new head.
-  favorite: Size? = none,
-  picked: Size? = none,
-  last_skipped: Size? = none,
+  // These three are branches as they were when they were chosen. `follow` gives what they are now.
+  favorite: Branch? = none,
+  picked: Branch? = none,
+  last_skipped: Branch? = none,
   // This is none while there's no room to read, and then nothing is released.
   page: Page? = none,
   // How much there was to read when the page appeared, or after the edit that made it longest. It
@@ -46,8 +46,8 @@ pub type Reader {
   } else {
     @thread.history.is_empty()
   }
-  claim if @favorite is some(at) { at < @thread.posts.size }
-  claim if @last_skipped is some(at) { at < @thread.posts.size }
+  claim if @favorite is some(branch) { branch.is_within(@thread.posts.size) }
+  claim if @last_skipped is some(branch) { branch.is_within(@thread.posts.size) }
   // The branches and their backlogs are never out of date.
   claim @branches.describe(@thread.posts)
   claim every method { takes_turns(old self, self) }
@@ -90,8 +90,13 @@ pub fn Reader.resumed(place: Place) -> Reader? {
 
   var thread = try Thread.resumed(place.shown, place.skipped)
   if place.entry >= max(place.shown.size, 1) { return none }
-  favorite = if place.favorite is some(id) { thread.mention(id) } else { none }
-  last_skipped = if place.last_skipped is some(id) { thread.mention(id) } else { none }
+  favorite = if place.favorite is some(id) { Branch.headed_by(thread.mention(id)) } else { none }
+  last_skipped = if place.last_skipped is some(id) {
+    Branch.headed_by(thread.mention(id))
+  } else {
+    none
+  }
+
   Reader {
     branches: Branches.of(thread),
     thread,
@@ -111,8 +116,8 @@ pub fn Reader.place(self) -> Place {
     shown,
     skipped,
     entry: @position?.entry else 0,
-    favorite: @favorite.map(at => @thread.posts[at].id),
-    last_skipped: @last_skipped.map(at => @thread.posts[at].id),
+    favorite: @favorite.map(branch => @thread.posts[branch.slot()].id),
+    last_skipped: @last_skipped.map(branch => @thread.posts[branch.slot()].id),
     speed: @speed,
     is_paused: @is_paused,
   }
@@ -362,7 +367,7 @@ pub fn Reader.next_post(edit self) {
 
 fn Reader.release(edit self) {
   if @thread.counts.waiting == 0 { return }
-  at = turns.next_post(@thread, @branches.heads, @favorite_head(), @now) else return
+  at = turns.next_post(@thread, @branches.by_post, @favorite_branch(), @now) else return
   @apply_waiting_edit()
   @thread.show(at, @now)
   @branches = Branches.of(@thread)
@@ -407,50 +412,51 @@ pub fn Reader.change_speed(edit self, steps: i8) {
   if Speed.of(@speed + Int(steps) * pace.speed_step) is some(speed) { @speed = speed }
 }
 
-fn Reader.head_of(self, post: Size?) -> Size? { @branches.heads[try post] }
+fn Reader.follow(self, chosen: Branch?) -> Branch? { @branches.follow(try chosen) }
 
-pub fn Reader.favorite_head(self) -> Size? { @head_of(@favorite) }
+pub fn Reader.favorite_branch(self) -> Branch? { @follow(@favorite) }
 
-pub fn Reader.picked_head(self) -> Size? { @head_of(@picked) }
+pub fn Reader.picked_branch(self) -> Branch? { @follow(@picked) }
 
 // The branch that favoring and skipping apply to: the one that's picked, or else that's being read.
-pub fn Reader.target_head(self) -> Size? {
-  @picked_head() else @head_of(@position.map(position => @thread.history[position.entry]))
+pub fn Reader.target_branch(self) -> Branch? {
+  @picked_branch()
+    else @position.map(position => @branches.by_post[@thread.history[position.entry]])
 }
 
 // Picks the next or the previous branch in the list of backlogs, which wraps around.
 pub fn Reader.pick(edit self, is_forward: Bool) {
   backlogs = @branches.backlogs
   if backlogs.is_empty() { return }
-  picked = @picked_head()
-  next = match backlogs.find_where(backlog => picked == backlog.head) {
+  picked = @picked_branch()
+  next = match backlogs.find_where(backlog => picked == backlog.branch) {
     some(at) => (at + if is_forward { 1 } else { -1 }).floor_mod(backlogs.size)
     none => if is_forward { 0 } else { backlogs.size - 1 }
   }
 
-  @picked = backlogs[next].head
+  @picked = backlogs[next].branch
 }
 
 pub fn Reader.unpick(edit self) { @picked = none }
 
 pub fn Reader.toggle_favorite(edit self) {
-  head = @target_head() else return
-  @favorite = if @favorite_head() == head { none } else { head }
+  branch = @target_branch() else return
+  @favorite = if @favorite_branch() == branch { none } else { branch }
   @picked = none
 }
 
 // Skips what's waiting in the branch now. Replies that arrive later take their turns as usual.
 pub fn Reader.skip_backlog(edit self) {
-  claim marks_branch(old self, @thread.posts, (old self).target_head(), :waiting, :skipped)
+  claim marks_branch(old self, @thread.posts, (old self).target_branch(), :waiting, :skipped)
 
   // If that skipped anything, it's what the next undo is for.
   claim if @thread.counts != old @thread.counts {
-    @last_skipped == (old self).target_head() and @picked is none
+    @last_skipped == (old self).target_branch() and @picked is none
   }
 
-  head = @target_head() else return
-  for at, post_head in @branches.heads {
-    if post_head == head and @thread.skip(at) { @last_skipped = head }
+  branch = @target_branch() else return
+  for at, own in @branches.by_post {
+    if own == branch and @thread.skip(at) { @last_skipped = branch }
   }
 
   @branches = Branches.of(@thread)
@@ -458,17 +464,17 @@ pub fn Reader.skip_backlog(edit self) {
 }
 
 // The page may have turned since a skip, so unless a branch is picked, it's the latest one skipped.
-fn Reader.head_to_unskip(self) -> Size? {
-  @picked_head() else @head_of(@last_skipped) else @target_head()
+fn Reader.branch_to_unskip(self) -> Branch? {
+  @picked_branch() else @follow(@last_skipped) else @target_branch()
 }
 
 pub fn Reader.unskip_backlog(edit self) {
-  claim marks_branch(old self, @thread.posts, (old self).head_to_unskip(), :skipped, :unread)
+  claim marks_branch(old self, @thread.posts, (old self).branch_to_unskip(), :skipped, :unread)
 
-  head = @head_to_unskip() else return
+  branch = @branch_to_unskip() else return
   if @picked is none { @last_skipped = none }
-  for at, post_head in @branches.heads {
-    if post_head == head { _ = @thread.unskip(at) }
+  for at, own in @branches.by_post {
+    if own == branch { _ = @thread.unskip(at) }
   }
 
   @branches = Branches.of(@thread)

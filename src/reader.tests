@@ -1,5 +1,5 @@
 import ./event { NewPost }
-import ./samples { Change, Id, events }
+import ./samples { Change, Id, events, name_of }
 import ./thread { Counts }
 
 fn reader_of(script: Str) -> Reader {
@@ -14,6 +14,8 @@ fn Reader.reading(self) -> Text {
   position = @position else return ""
   @thread.posts[@thread.history[position.entry]].id
 }
+
+fn Reader.name_of(self, branch: Branch?) -> Text? { name_of(@thread, try branch) }
 
 // With its heading, this post has a row more than it has lines.
 fn long_post(id: Str, lines: Size) -> Event {
@@ -266,7 +268,7 @@ test "a favorite stays one when a late parent joins it to another branch" {
   reader.pick(is_forward: false)
   reader.toggle_favorite()
   reader.receive(events("m>a"))
-  expect reader.favorite_head() == reader.thread.find("a")
+  expect reader.name_of(reader.favorite_branch()) == "a"
 }
 
 test "skipping drops one branch's backlog, and not its later replies" {
@@ -304,7 +306,7 @@ test "a pick stays on its branch when the list is reordered" {
   var reader = reader_of(loud)
   for _ in 0..2 { reader.pick(is_forward: true) }
   reader.receive(events("b2>b b3>b b4>b"))
-  expect reader.target_head() == reader.thread.find("b")
+  expect reader.name_of(reader.target_branch()) == "b"
 }
 
 // No screen gives a wider page than this.

@@ -5,10 +5,10 @@ part of reader
 spec fn takes_turns(before: Reader, after: Reader) -> Bool {
   if after.thread.history == before.thread.history { return true }
   chosen = after.thread.history.last() else return false
-  heads = before.branches.heads
-  favorite = if before.favorite is some(post) { heads.get(post) } else { none }
+  by_post = before.branches.by_post
+  favorite = if before.favorite is some(:headed_by(head)) { by_post.get(head) } else { none }
   after.thread.history == before.thread.history + [chosen]
-    and turns.is_fair_turn(before.thread, heads, favorite, after.now, chosen)
+    and turns.is_fair_turn(before.thread, by_post, favorite, after.now, chosen)
 }
 
 // The reader hasn't moved, and the page has just the time that it had.
@@ -134,9 +134,15 @@ spec fn keeps_skips(before: [Post], after: [Post]) -> Bool {
 }
 
 // This branch's posts that had the status `from` now have the mark `to`. No other post has changed.
-spec fn marks_branch(before: Reader, after: [Post], head: Size?, from: Status, to: Mark) -> Bool {
+spec fn marks_branch(
+  before: Reader,
+  after: [Post],
+  branch: Branch?,
+  from: Status,
+  to: Mark,
+) -> Bool {
   after.size == before.thread.posts.size and every at, post in before.thread.posts {
-    is_marked = head == before.branches.heads[at] and post.status() == from
+    is_marked = branch == before.branches.by_post[at] and post.status() == from
     after[at] == if is_marked { Post { ..post, mark: to } } else { post }
   }
 }
@@ -223,7 +229,7 @@ spec fn is_same_reading(one: Reader, other: Reader) -> Bool {
     and every id: Text { has_skipped(one.thread, id) == has_skipped(other.thread, id) }
 }
 
-spec fn Reader.id_of(self, at: Size?) -> Text? { @thread.posts.get(try at)?.id }
+spec fn Reader.id_of(self, branch: Branch?) -> Text? { @thread.posts.get((try branch).slot())?.id }
 
 spec fn has_skipped(thread: Thread, id: Str) -> Bool {
   any post in thread.posts { post.id == id and post.mark is :skipped }

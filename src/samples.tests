@@ -1,4 +1,5 @@
 // Conversations for the other tests, written in a shorthand.
+import ./branches { Branch }
 import ./event { Event, NewPost }
 import ./thread { Thread }
 
@@ -23,6 +24,13 @@ pub fn thread_of(script: Str) -> Thread {
 }
 
 pub fn index_of(thread: Thread, id: Str) -> Size { thread.find(id) else panic("no post {id}") }
+
+// Returns the id of a branch's head.
+pub fn name_of(thread: Thread, branch: Branch) -> Text {
+  match branch {
+    :headed_by(head) => thread.posts[head].id
+  }
+}
 
 // There are few ids, so that generated events often name the same post.
 pub type Id = Int where 0 <= it <= 11

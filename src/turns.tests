@@ -5,8 +5,9 @@ import ./samples { Change, add_to, index_of, thread_of }
 fn play(edit thread: Thread, count: Int, favorite: Str? = none, now: Duration = 0s) -> Text {
   var ids = List<Text>()
   for _ in 0..count {
-    heads = Branches.of(thread).heads
-    at = next_post(thread, heads, favorite.map(id => index_of(thread, id)), now) else break
+    by_post = Branches.of(thread).by_post
+    at = next_post(thread, by_post, favorite.map(id => by_post[index_of(thread, id)]), now)
+      else break
     thread.show(at, now)
     ids.push(thread.posts[at].id)
   }

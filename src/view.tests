@@ -131,7 +131,7 @@ test "a picked branch can be favored, skipped and brought back, on a narrow scre
   expect line_with(screen.press(left), "0 waiting,") == "★ @a 0 waiting, 3 skipped"
   expect screen.press("u").contains("4 waiting · 1 shown")
   _ = screen.press("{right}\x1b")
-  expect screen.reader.picked_head() is none
+  expect screen.reader.picked_branch() is none
 }
 
 test "a long list scrolls to the picked branch" {

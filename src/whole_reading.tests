@@ -1,7 +1,9 @@
 // Plays drawn feeds, keys, waits, resizes and new days, and holds every screen to the model.
+import ./branches { Branch }
 import ./event { Event, NewPost }
 import ./model { Model, deleted_rows }
 import ./reader { Reader }
+import ./samples { name_of }
 import ./view { Screen, page_at, page_of, pane_of }
 
 // There are few ids, so that steps often name the same post.
@@ -66,12 +68,15 @@ fn Pair.receive(edit self, events: [Event]) {
   @file.extend(events)
 }
 
-fn Pair.id_at(self, at: Size?) -> Text? { @screen.reader.thread.posts[try at].id }
+fn Pair.name_of(self, branch: Branch?) -> Text? { name_of(@screen.reader.thread, try branch) }
 
-fn Pair.newest_id(self) -> Text? { @id_at(@screen.reader.thread.history.last()) }
+fn Pair.newest_id(self) -> Text? {
+  thread = @screen.reader.thread
+  thread.posts[try thread.history.last()].id
+}
 
 fn Pair.press(edit self, key: Key) {
-  picked = @id_at(@screen.reader.picked_head())
+  picked = @name_of(@screen.reader.picked_branch())
   _ = @screen.press(key.typed)
   match key {
     :pause => @model.is_paused = not @model.is_paused
@@ -175,7 +180,7 @@ fn check_parent(model: Model, id: Str, above: [Text]) {
 
 fn Pair.check_branches(self) {
   for at, post in @screen.reader.thread.posts {
-    expect @id_at(@screen.reader.branches.heads[at]) == @model.head(post.id)
+    expect @name_of(@screen.reader.branches.by_post[at]) == @model.head(post.id)
   }
 }
 
