@@ -19,7 +19,7 @@
 ## Other rules
 - A reply waits 5 seconds for a parent that hasn't arrived, and is then shown under a notice. If the parent arrives, its replies belong where they would have if it had come first. A post whose edit or deletion is all that has arrived is still missing.
 - A reply that would close a loop of replies is shown as having a missing parent, and starts a branch of its own.
-- A lone reply is a direct reply to an opening post, to which no answer has been received, not even one that's since been skipped or deleted. All of them, under every opening post, are one branch, "(lone replies)". It's listed first among branches with as many waiting.
+- A lone reply is a direct reply to an opening post, to which no answer has been received, not even one that's since been skipped or deleted. All of them, under every opening post, are one branch, "(lone replies)". It has no color, and is listed first among branches with as many waiting.
 - At its first answer, a lone reply leaves and heads its own branch, still shown, waiting, skipped or deleted as it was. A past turn counts for the branch that its post is in now.
 - A star, pick or last skip that I put on "(lone replies)" stays there, even if every reply leaves. One that I put on a reply's own branch, before its opening post arrived or in an older saved place, goes wherever that reply goes.
 - If a missing post turns out to be an opening post, it keeps its star and its skip, and the replies that were in its branch don't.

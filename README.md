@@ -32,6 +32,9 @@ each reply needs and shows how much is waiting. Quit whenever you like: it keeps
 `f` and `s` apply to the branch that's named above the help: the one that you picked, or else the
 one that you're reading. A branch is a direct reply to the opening post, with everything below it.
 
+The direct replies that nobody has answered are one branch together, named "(lone replies)", with
+one turn and one row. When a reply gets its first answer, it leaves and heads its own branch.
+
 The replies to one missing post are a branch too, named "(missing)". That needs an opening post to
 have been received, even one that's since been deleted. Until then the missing post may be the
 opening one, so each reply to it is a branch of its own, and many of them can crowd out the others.

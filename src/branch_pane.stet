@@ -10,7 +10,7 @@ const quiet = Style { dim: true }
 // A branch is named for its first post. That's quoted only once it has been shown, or the list
 // would give away a reply ahead of its parent.
 fn name(reader: Reader, branch: Branch, columns: Size) -> Text {
-  :headed_by(head) = branch
+  :headed_by(head) = branch else return tui.truncate("(lone replies)", columns)
   post = reader.thread.posts[head]
   text = match post.status() {
     :shown => "{one_line(post.author, columns)}: {one_line(post.text, columns)}"

@@ -1,28 +1,32 @@
 // Divides a thread into branches. A branch is a direct reply to an opening post, or else a missing
 // post, with everything below it. It's known by that post, its head. An opening post is a branch by
-// itself. Until there is one, a missing post may be it, so each reply to that heads a branch.
+// itself. Until there is one, a missing post may be it, so each reply to that heads a branch. The
+// direct replies that have no answer are lone replies, and are one branch, which has no head.
 //
-// A parent that arrives late can join branches together, so they're worked out afresh after each
-// change, in time that's proportional to the number of posts.
+// A parent that arrives late can join branches together, and an answer can split one, so they're
+// worked out afresh after each change, in time that's proportional to the number of posts.
 import ./thread { Post, Status, Thread }
 
-pub type Branch = headed_by(Size)
+pub type Branch = lone_replies | headed_by(Size)
 
 // Its index in a list that has an item for every branch that there could be.
 pub fn Branch.slot(self) -> Int {
   match self {
-    :headed_by(head) => head
+    :lone_replies => 0
+    :headed_by(head) => head + 1
   }
 }
 
-fn Branch.in_slot(slot: Size) -> Branch { :headed_by(slot) }
+fn Branch.in_slot(slot: Size) -> Branch {
+  if slot == 0 { :lone_replies } else { :headed_by(slot - 1) }
+}
 
 pub data Backlog { branch: Branch, waiting: Size = 0, skipped: Size = 0 }
 
 pub type Branches {
   // The branch of each post.
   pub readonly by_post: List<Branch>,
-  // The first of the replies that lead to each post. That's its head, unless the head is missing.
+  // The first of the replies that lead to each post. That's its head, if it has one that's a reply.
   pub readonly firsts: List<Size>,
   // The branches that have posts waiting or skipped, with the most waiting first.
   pub readonly backlogs: List<Backlog>,
@@ -39,12 +43,14 @@ pub spec fn Branch.is_within(self, post_count: Int) -> Bool {
 }
 
 // A reply to a reply is in its parent's branch. Given an opening post, so is a reply to a missing
-// one. Any other post is the head of its own.
+// one. The lone replies are together. Any other post is the head of its own.
 spec fn are_branches_of(by_post: [Branch], posts: [Post]) -> Bool {
   by_post.size == posts.size and every at, post in posts {
     by_post[at].is_within(posts.size)
       and if post.parent is :post(parent) and (is_reply(posts, parent) or is_lost(posts, parent)) {
         by_post[at] == by_post[parent]
+      } else if is_lone(posts, at) {
+        by_post[at] is :lone_replies
       } else {
         by_post[at] is :headed_by(head) and head == at
       }
@@ -60,6 +66,15 @@ spec fn is_lost(posts: [Post], at: Size) -> Bool {
   at < posts.size
     and posts[at].arrival is none
     and any post in posts { post.arrival is not none and post.parent is :nothing }
+}
+
+// Whether a post is a direct reply to an opening post, and no post names it as its parent.
+pub spec fn is_lone(posts: [Post], at: Int) -> Bool {
+  posts.get(at)?.parent is some(:post(parent))
+    and posts.get(parent) is some(opening)
+    and opening.arrival is not none
+    and opening.parent is :nothing
+    and every post in posts { not (post.parent is :post(answered) and answered == at) }
 }
 
 // The replies to a lost post share a branch, so they can't multiply their turns, and no reply to
@@ -100,16 +115,15 @@ pub fn Branches.of(thread: Thread) -> Branches {
   posts = thread.posts
   firsts = find_firsts(thread)
   has_opening = posts.any(post => post.arrival is not none and post.parent is :nothing)
-  by_post = firsts.map(first => {
-    Branch.headed_by(if has_opening { missing_parent(posts, first) else first } else { first })
-  })
-
+  is_answered = find_answered(posts)
+  by_post = firsts.map(first => branch_from(posts, first, has_opening, is_answered[first]))
   Branches { backlogs: count_backlogs(posts, by_post), by_post, firsts }
 }
 
-// Returns what a branch has become, since a late parent can give it a new head.
+// Returns what a branch has become. One that has a head goes wherever that post goes.
 pub fn Branches.follow(self, earlier: Branch) -> Branch {
   match earlier {
+    :lone_replies => :lone_replies
     :headed_by(head) => @by_post[head]
   }
 }
@@ -118,9 +132,24 @@ pub fn Branches.backlog(self, branch: Branch) -> Backlog {
   @backlogs.first_where(backlog => backlog.branch == branch) else Backlog { branch }
 }
 
-fn missing_parent(posts: [Post], at: Size) -> Size? {
-  :post(parent) = posts[at].parent else return none
-  if posts[parent].status() is :absent { parent } else { none }
+// Returns the branch of the chains of replies that start with `first`.
+fn branch_from(posts: [Post], first: Size, has_opening: Bool, is_answered: Bool) -> Branch {
+  :post(parent) = posts[first].parent else return :headed_by(first)
+  if posts[parent].arrival is none {
+    return :headed_by(if has_opening { parent } else { first })
+  }
+
+  if is_answered { :headed_by(first) } else { :lone_replies }
+}
+
+// Returns whether an answer to each post has been received, whatever has become of it since.
+fn find_answered(posts: [Post]) -> List<Bool> {
+  var is_answered = List.filled(posts.size, false)
+  for post in posts {
+    if post.parent is :post(parent) { is_answered[parent] = true }
+  }
+
+  is_answered
 }
 
 // Returns a post's parent if that's a reply too.
@@ -192,7 +221,7 @@ fn find_firsts(thread: Thread) -> List<Size> {
 fn count_backlogs(posts: [Post], by_post: [Branch]) -> List<Backlog> {
   claim are_backlogs_of(result, posts, by_post)
 
-  var backlogs = List.filled_by(posts.size, slot => Backlog { branch: Branch.in_slot(slot) })
+  var backlogs = List.filled_by(posts.size + 1, slot => Backlog { branch: Branch.in_slot(slot) })
   for at, post in posts {
     invariant every slot, backlog in backlogs {
       backlog.branch.slot() == slot

@@ -7,12 +7,12 @@ fn heads_of(script: Str, ids: Str) -> Text {
   ids.words().map(id => name_of(thread, branches.by_post[index_of(thread, id)])).join(" ")
 }
 
-test "each direct reply starts a branch, in whatever order the posts arrive" {
+test "a direct reply with an answer starts a branch, in whatever order the posts arrive" {
   script = each("r a>r b>r c>a d>c", "d>c c>a b>r a>r r", "d>c a>r b>r c>a r")
-  expect heads_of(script, "r a b c d") == "r a b a a"
+  expect heads_of(script, "r a b c d") == "r a lone a a"
 }
 
-test "a file that lacks the opening post has the same branches" {
+test "a file that lacks the opening post has a branch for each direct reply" {
   expect heads_of("a>r b>r c>a d>c", "a b c d") == "a b a a"
 }
 
@@ -30,8 +30,17 @@ test "a missing post heads a branch once any opening post has been received" {
   for other in ["-r", "~r", "r>r"] { expect heads_of("{other} {replies}", "x y z w") == "x y y w" }
 }
 
-test "a missing post that arrives as an opening post has a branch for each reply" {
-  expect heads_of("r x>m y>m m" + each("", " -m"), "m x y") == "m x y"
+test "a missing post that arrives as an opening post lets go of its replies" {
+  expect heads_of("r x>m y>m z>y m" + each("", " -m"), "m x y") == "m lone y"
+}
+
+test "the lone replies to every opening post are one branch, deleted or not" {
+  expect heads_of("r s a>r b>r c>s" + each("", " -r", " -a"), "r s a b c") == "r s lone lone lone"
+}
+
+test "only an answer that has been received takes a reply from the lone ones" {
+  expect heads_of(each("r a>r x>a", "x>a a>r r", "r a>r x>a -x", "r a>r -x x>a"), "a") == "a"
+  expect heads_of(each("r a>r -x", "r a>r ~x", "r a>r x>r x>a"), "a") == "lone"
 }
 
 test "a deletion doesn't split a branch" { expect heads_of("r a>r b>a c>b -b -a", "c") == "a" }
@@ -48,7 +57,7 @@ test "the longest backlog is listed first" {
   ]
 }
 
-test "a post's head is found by climbing to the last reply or lost post" (changes: List<Change>) {
+test "a branch is found by climbing to the last reply or lost post" (changes: List<Change>) {
   var thread = Thread.new()
   for change in changes { add_to(edit thread, change.script()) }
   branches = Branches.of(thread)
@@ -61,7 +70,10 @@ test "a post's head is found by climbing to the last reply or lost post" (change
       at = up
     }
 
-    expect branches.by_post[start] == :headed_by(at)
+    is_lone = thread.posts[at].parent is :post(up)
+      and thread.posts[up].status() is not :absent
+      and not thread.posts.any(post => post.parent == :post(at))
+    expect branches.by_post[start] == if is_lone { :lone_replies } else { :headed_by(at) }
   }
 
   expect branches.backlogs.sum(backlog => backlog.waiting) == thread.counts.waiting

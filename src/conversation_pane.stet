@@ -23,7 +23,7 @@ pub fn page_for(columns: Size, rows: Size) -> Page {
 
 // Goes by the order of arrival, which is the same each time that a file is read.
 pub fn branch_color(reader: Reader, branch: Branch) -> Color {
-  :headed_by(head) = branch
+  :headed_by(head) = branch else return :usual
   arrival = reader.thread.posts[head].arrival else return :usual
   branch_colors[arrival.number % branch_colors.size]
 }

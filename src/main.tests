@@ -165,6 +165,32 @@ test "the last skip can be undone another day" with scenarios {
   })
 }
 
+test "an older place opens, and its star and last skip go with their replies" with scenarios {
+  scenarios.run(main, autostart: false, settings: home, () => {
+    quit(read_two_posts())
+    path = place_path()
+    write_file(
+      path,
+      (read_file(path) else "").cut_text(`"place":`).0
+        + `"place":{"shown":["r","a"],"skipped":["b"],"entry":1,"favorite":"a",`
+        + `"last_skipped":"b","speed":240,"is_paused":true}}`,
+    )
+
+    write_file("feed", three_posts + post("c", "r"))
+    first = start_command("feed", has_terminal: true)
+    expect shows(first, "★ (lone replies)") and screen(first).contains("┃ Text of a")
+    expect screen(first).contains("PAUSED   240 words/min\n1 waiting · 2 shown · 1 skipped")
+    quit(first)
+
+    write_file("feed", three_posts + post("c", "r") + post("x", "a") + post("y", "b"))
+    second = start_command("feed", has_terminal: true)
+    expect shows(second, "★ @a") and screen(second).contains("● (lone replies)")
+    second.type_text("u")
+    expect shows(second, "4 waiting · 2 shown · 0 skipped")
+    quit(second)
+  })
+}
+
 test "posts that share a line are still there another day" with scenarios {
   scenarios.run(main, autostart: false, settings: home, () => {
     write_file("feed", post("0").trim())

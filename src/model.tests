@@ -17,6 +17,9 @@ pub data Model {
   latest: Map<Text, List<Text>> = Map(),
   history: List<Text> = [],
   skipped: Set<Text> = Set(),
+  // These three are branches as they were when they were chosen.
+  favorite: Text? = none,
+  picked: Text? = none,
   last_skipped: Text? = none,
   entry: Size = 0,
   row: Size = 0,
@@ -46,7 +49,17 @@ fn Model.chain(self, id: Str) -> List<Text> {
 
 fn Arrived.is_reply(self) -> Bool { @parent is not none or @closes_loop }
 
+fn Model.is_lone(self, id: Str) -> Bool {
+  @posts.get(id)?.parent is some(parent)
+    and @posts.get(parent) is some(above)
+    and not above.is_reply()
+    and not @posts.any((_, post) => post.parent == id)
+}
+
+// A branch goes by the id of its head, or by "lone". This returns the one that a post is in, or
+// that a branch has become.
 pub fn Model.head(self, id: Str) -> Text {
+  if id == "lone" or @is_lone(id) { return "lone" }
   has_opening = @posts.any((_, post) => not post.is_reply())
   @chain(id).last_where(up => {
     if @posts.get(up) is some(post) { post.is_reply() } else { has_opening }
@@ -133,11 +146,19 @@ pub fn Model.resize(edit self, page: Page?) {
 
 pub fn Model.next_day(edit self) {
   for _, edit post in @posts { post.has_waited = false }
+  @picked = none
   @go_to(@entry, 0)
 }
 
-pub fn Model.skip(edit self, picked: Text?) {
-  head = @head(picked else @history.get(@entry) else return)
+pub fn Model.favor(edit self) {
+  head = @head(@picked.take() else @history.get(@entry) else return)
+  @favorite = if @is_favorite(head) { none } else { head }
+}
+
+fn Model.is_favorite(self, head: Str) -> Bool { @favorite is some(id) and @head(id) == head }
+
+pub fn Model.skip(edit self) {
+  head = @head(@picked.take() else @history.get(@entry) else return)
   for id in @posts.keys() {
     if @state(id) is not :waiting or @head(id) != head { continue }
     @skipped.add(id)
@@ -145,7 +166,8 @@ pub fn Model.skip(edit self, picked: Text?) {
   }
 }
 
-pub fn Model.unskip(edit self, picked: Text?) {
+pub fn Model.unskip(edit self) {
+  picked = @picked.take()
   head = @head(picked else @last_skipped else @history.get(@entry) else return)
   if picked is none { @last_skipped = none }
   @skipped = Set.of(@skipped.keys().filter(id => @head(id) != head))

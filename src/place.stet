@@ -3,11 +3,40 @@
 import json { Json }
 import ./pace { Speed }
 
+pub type SavedBranch = lone_replies | headed_by(Text)
+
 pub data Place {
   // In the order that they were shown.
   shown: List<Text> = [],
   skipped: List<Text> = [],
   // Which of `shown` is being read, or 0 if there are none.
+  entry: Size = 0,
+  favorite: SavedBranch? = none,
+  last_skipped: SavedBranch? = none,
+  speed: Speed = pace.usual_speed,
+  is_paused: Bool = false,
+}
+
+pub Place is Json {
+  version = 2
+
+  fn upgrade(take old: PlaceV1) -> Place {
+    Place {
+      shown: old.shown,
+      skipped: old.skipped,
+      entry: old.entry,
+      favorite: old.favorite.map(id => SavedBranch.headed_by(id)),
+      last_skipped: old.last_skipped.map(id => SavedBranch.headed_by(id)),
+      speed: old.speed,
+      is_paused: old.is_paused,
+    }
+  }
+}
+
+// A place as it was saved when every branch had a head.
+data PlaceV1 {
+  shown: List<Text> = [],
+  skipped: List<Text> = [],
   entry: Size = 0,
   favorite: Text? = none,
   last_skipped: Text? = none,
@@ -15,4 +44,4 @@ pub data Place {
   is_paused: Bool = false,
 }
 
-pub Place is Json
+pub PlaceV1 is Json

@@ -4,7 +4,7 @@ import ./branches { Branch, Branches }
 import ./card { Card }
 import ./event { Event }
 import ./pace { Speed }
-import ./place { Place }
+import ./place { Place, SavedBranch }
 import ./thread { Mark, Post, Status, Thread }
 import ./turns
 
@@ -90,13 +90,8 @@ pub fn Reader.resumed(place: Place) -> Reader? {
 
   var thread = try Thread.resumed(place.shown, place.skipped)
   if place.entry >= max(place.shown.size, 1) { return none }
-  favorite = if place.favorite is some(id) { Branch.headed_by(thread.mention(id)) } else { none }
-  last_skipped = if place.last_skipped is some(id) {
-    Branch.headed_by(thread.mention(id))
-  } else {
-    none
-  }
-
+  favorite = place.favorite.map(saved => recall_branch(edit thread, saved))
+  last_skipped = place.last_skipped.map(saved => recall_branch(edit thread, saved))
   Reader {
     branches: Branches.of(thread),
     thread,
@@ -108,6 +103,20 @@ pub fn Reader.resumed(place: Place) -> Reader? {
   }
 }
 
+fn recall_branch(edit thread: Thread, saved: SavedBranch) -> Branch {
+  match saved {
+    :lone_replies => :lone_replies
+    :headed_by(id) => :headed_by(thread.mention(id))
+  }
+}
+
+fn saved_branch(thread: Thread, branch: Branch) -> SavedBranch {
+  match branch {
+    :lone_replies => :lone_replies
+    :headed_by(head) => :headed_by(thread.posts[head].id)
+  }
+}
+
 pub fn Reader.place(self) -> Place {
   claim @is_at(result) and is_consistent(result)
 
@@ -116,8 +125,8 @@ pub fn Reader.place(self) -> Place {
     shown,
     skipped,
     entry: @position?.entry else 0,
-    favorite: @favorite.map(branch => @thread.posts[branch.slot()].id),
-    last_skipped: @last_skipped.map(branch => @thread.posts[branch.slot()].id),
+    favorite: @favorite.map(branch => saved_branch(@thread, branch)),
+    last_skipped: @last_skipped.map(branch => saved_branch(@thread, branch)),
     speed: @speed,
     is_paused: @is_paused,
   }

@@ -6,7 +6,7 @@ spec fn takes_turns(before: Reader, after: Reader) -> Bool {
   if after.thread.history == before.thread.history { return true }
   chosen = after.thread.history.last() else return false
   by_post = before.branches.by_post
-  favorite = if before.favorite is some(:headed_by(head)) { by_post.get(head) } else { none }
+  favorite = if before.favorite is some(:headed_by(at)) { by_post.get(at) } else { before.favorite }
   after.thread.history == before.thread.history + [chosen]
     and turns.is_fair_turn(before.thread, by_post, favorite, after.now, chosen)
 }
@@ -198,8 +198,8 @@ spec fn may_wait(text: Text?, held: Size?, thread: Thread) -> Bool {
 spec fn Reader.is_at(self, place: Place) -> Bool {
   @thread.has_marks(place.shown, place.skipped)
     and (@position?.entry else 0) == place.entry
-    and @id_of(@favorite) == place.favorite
-    and @id_of(@last_skipped) == place.last_skipped
+    and @as_saved(@favorite) == place.favorite
+    and @as_saved(@last_skipped) == place.last_skipped
     and @speed == place.speed
     and @is_paused == place.is_paused
 }
@@ -224,12 +224,17 @@ spec fn is_same_reading(one: Reader, other: Reader) -> Bool {
     })
     and one.speed == other.speed
     and one.is_paused == other.is_paused
-    and one.id_of(one.favorite) == other.id_of(other.favorite)
-    and one.id_of(one.last_skipped) == other.id_of(other.last_skipped)
+    and one.as_saved(one.favorite) == other.as_saved(other.favorite)
+    and one.as_saved(one.last_skipped) == other.as_saved(other.last_skipped)
     and every id: Text { has_skipped(one.thread, id) == has_skipped(other.thread, id) }
 }
 
-spec fn Reader.id_of(self, branch: Branch?) -> Text? { @thread.posts.get((try branch).slot())?.id }
+spec fn Reader.as_saved(self, branch: Branch?) -> SavedBranch? {
+  match try branch {
+    :lone_replies => :lone_replies
+    :headed_by(head) => :headed_by((try @thread.posts.get(head)).id)
+  }
+}
 
 spec fn has_skipped(thread: Thread, id: Str) -> Bool {
   any post in thread.posts { post.id == id and post.mark is :skipped }

@@ -25,9 +25,10 @@ pub fn thread_of(script: Str) -> Thread {
 
 pub fn index_of(thread: Thread, id: Str) -> Size { thread.find(id) else panic("no post {id}") }
 
-// Returns the id of a branch's head.
+// Returns the id of a branch's head, or "lone".
 pub fn name_of(thread: Thread, branch: Branch) -> Text {
   match branch {
+    :lone_replies => "lone"
     :headed_by(head) => thread.posts[head].id
   }
 }

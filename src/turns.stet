@@ -31,13 +31,13 @@ fn Queue.rank(self, branch: Branch, arrival: Arrival) -> Rank {
 // Returns the number of the latest turn in each branch's slot, counting from 1, or 0 if it has had
 // none.
 fn last_turns(history: [Size], by_post: [Branch]) -> List<Size> {
-  claim result.size == by_post.size
+  claim result.size == by_post.size + 1
   claim every turn, post in history { turn < result[by_post[post].slot()] }
   claim every slot, turn in result {
     turn == 0 or (turn <= history.size and by_post[history[turn - 1]].slot() == slot)
   }
 
-  var turns = List.filled(by_post.size, Size(0))
+  var turns = List.filled(by_post.size + 1, Size(0))
   for turn, post in history { turns[by_post[post].slot()] = turn + 1 }
   turns
 }

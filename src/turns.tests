@@ -37,10 +37,17 @@ test "a quiet branch goes ahead of a backlog as soon as it speaks" {
 test "a stream of new branches doesn't starve an old one" {
   var thread = thread_of("r a>r a1>a")
   expect play(edit thread, 2) == "r a"
-  add_to(edit thread, "b>r")
+  add_to(edit thread, "b>r b1>b -b1")
   expect play(edit thread, 1) == "b"
-  add_to(edit thread, "c>r d>r")
-  expect play(edit thread, 99) == "a1 c d"
+  add_to(edit thread, "c>r c1>c d>r d1>d")
+  expect play(edit thread, 99) == "a1 c d c1 d1"
+}
+
+test "a past turn counts for the branch that its post is in now" {
+  var thread = thread_of("r x>r y>r a>r a1>a")
+  expect play(edit thread, 2) == "r x"
+  add_to(edit thread, "x1>x")
+  expect play(edit thread, 99) == "y a x1 a1"
 }
 
 test "a file that's in reverse is shown from the top" {

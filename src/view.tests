@@ -119,7 +119,7 @@ fn line_with(screen: Str, text: Str) -> Text {
 }
 
 test "the list shows each branch's backlog, and quotes no post that's still waiting" {
-  var screen = Screen.of("r a>r a1>a a2>a b>r")
+  var screen = Screen.of("r a>r a1>a a2>a b>r b1>b -b1")
   text = screen.press("jj")
   expect line_with(text, "● @a") == "● @a: Text of a 2" and line_with(text, "● @b") == "● @b 1"
 }
@@ -135,7 +135,7 @@ test "a picked branch can be favored, skipped and brought back, on a narrow scre
 }
 
 test "a long list scrolls to the picked branch" {
-  var screen = Screen.of("r " + List.filled_by(40, n => "p{n}>r").join(" "))
+  var screen = Screen.of("r " + List.filled_by(40, n => "p{n}>r q{n}>p{n}").join(" "))
   expect screen.press("j").contains("and 24 more")
   text = screen.press(left)
   expect text.contains("● @p38") and not text.contains("● @p0 ")
@@ -207,6 +207,83 @@ test "a deep reply below a lost post has a quote of the first reply above it" {
   _ = screen.press("n ")
   screen.reader.tick(6s)
   expect screen.press("nnnnn").contains("⋮ @m2: Text of m2\n┆ ↱ @x: Text of x\n┃ @z")
+}
+
+// Fifty lone replies, a branch of four posts and a branch of two.
+const big_event =
+  "0 " + List.filled_by(50, at => "r{at + 1}>0").join(" ") + " a1>0 a2>a1 a3>a1 a4>a1 b1>0 b2>b1"
+
+// The reader has paused on the opening post.
+fn Screen.paused_on(script: Str) -> Screen {
+  var screen = Screen.of(script, (100, 30))
+  _ = screen.press("n ")
+  screen
+}
+
+// Presses `n` this many times, and returns the ids of the posts that it gave.
+fn Screen.read(edit self, count: Size) -> Text {
+  var ids = List<Text>()
+  for _ in 0..count {
+    ids.push(page_of(@press("n"), (100, 30))[0].trim_prefix("@"))
+  }
+
+  ids.join(" ")
+}
+
+test "the lone replies share one row and one turn" {
+  var screen = Screen.paused_on(big_event)
+  expect screen.list() == ["● (lone replies) 50", "● @a1 4", "● @b1 2"]
+  expect screen.read(11) == "r1 a1 b1 r2 a2 b2 r3 a3 r4 a4 r5"
+}
+
+test "the lone replies are skipped together, and one that leaves stays skipped" {
+  var screen = Screen.paused_on(big_event)
+  expect screen.press("ns").contains("\n6 waiting · 2 shown · 49 skipped · 0 deleted")
+  _ = screen.receive(events("x>r7"))
+  screen.start_again("{big_event} x>r7")
+  expect screen.press("u").contains("\n55 waiting · 2 shown · 1 skipped · 0 deleted")
+  expect screen.list() == ["● (lone replies) 48", "● @a1 4", "● @b1 2", "● @r7 1"]
+}
+
+test "the lone replies keep their star when the one that I was reading leaves" {
+  var screen = Screen.paused_on(big_event)
+  _ = screen.press("nf")
+  _ = screen.receive(events("x>r1"))
+  screen.start_again("{big_event} x>r1")
+  expect screen.list() == ["★ (lone replies) 49", "● @a1 4", "● @b1 2", "● @r1: Text of r1 1"]
+  expect screen.read(9) == "r2 r3 a1 r4 r5 b1 r6 r7 x"
+}
+
+test "replies become lone when their opening post arrives, unless they ever had an answer" {
+  replies = "r1>0 r2>0 r3>0 a1>0 a2>a1"
+  var screen = Screen.of(replies, (100, 30))
+  _ = screen.press(" ")
+  expect screen.list().size == 4
+  _ = screen.receive(events("0"))
+  expect screen.list() == ["● (lone replies) 3", "● @a1 2", "● @0 1"]
+  _ = screen.receive(events("-a2"))
+  if each(false, true) { screen.start_again("{replies} 0 -a2") }
+  expect screen.list().sorted() == ["● (lone replies) 3", "● @0 1", "● @a1 1"]
+}
+
+test "a star, a pick and a last skip stay on the lone replies when every one has left" {
+  var screen = Screen.paused_on("0 r1>0")
+  _ = screen.press("{right}f{right}s{right}")
+  expect line_with(screen.receive(events("x>r1")), "(lone") == "★ (lone replies) 0 waiting"
+  screen.start_again("0 r1>0 x>r1 r2>0")
+  expect screen.press("u").contains("\n2 waiting · 1 shown · 1 skipped")
+  expect screen.list() == ["★ (lone replies) 1", "● @r1 1"]
+}
+
+test "a star, a pick and a last skip on a reply's own branch go wherever that reply goes" {
+  var screen = Screen.of("r1>0 r2>0", (100, 30))
+  _ = screen.press(" {right}f{right}s{left}")
+  text = screen.receive(events("0"))
+  expect line_with(text, "waiting,") == "★ (lone replies) 1 waiting, 1 skipped"
+  expect line_with(screen.receive(events("x>r1")), "waiting,") == "★ @r1 1 waiting, 1 skipped"
+  screen.start_again("r1>0 r2>0 0 x>r1")
+  _ = screen.press("u")
+  expect screen.list() == ["★ @r1 2", "● (lone replies) 1", "● @0 1"]
 }
 
 // The lines "step 1", "step 2" and so on, between these two.

@@ -76,15 +76,20 @@ fn Pair.newest_id(self) -> Text? {
 }
 
 fn Pair.press(edit self, key: Key) {
-  picked = @name_of(@screen.reader.picked_branch())
   _ = @screen.press(key.typed)
   match key {
     :pause => @model.is_paused = not @model.is_paused
     :back => @model.back()
     :newest => @model.go_to_newest()
-    :skip => @model.skip(picked)
-    :unskip => @model.unskip(picked)
-    :right | :left | :unpick | :favor | :faster | :slower => {}
+    // The order of the list is the program's choice, and with no list the pick stays as it was.
+    :right | :left => if not @screen.reader.branches.backlogs.is_empty() {
+      @model.picked = @name_of(@screen.reader.picked_branch())
+    }
+    :unpick => @model.picked = none
+    :favor => @model.favor()
+    :skip => @model.skip()
+    :unskip => @model.unskip()
+    :faster | :slower => {}
   }
 }
 
@@ -182,6 +187,9 @@ fn Pair.check_branches(self) {
   for at, post in @screen.reader.thread.posts {
     expect @name_of(@screen.reader.branches.by_post[at]) == @model.head(post.id)
   }
+
+  expect @name_of(@screen.reader.favorite_branch()) == @model.favorite.map(id => @model.head(id))
+  expect @name_of(@screen.reader.picked_branch()) == @model.picked.map(id => @model.head(id))
 }
 
 fn Pair.check(edit self) {
@@ -210,7 +218,7 @@ fn play(size: (Int, Int), steps: [Step]) {
   }
 }
 
-// A deep branch of long posts, a short branch, a reply to a missing post and a loop.
+// A deep branch of long posts, two lone replies, a reply to a missing post and a loop.
 const conversation = Step.arrive([
   :post(:a, none, 12),
   :post(:b, :a, 25),
@@ -219,6 +227,7 @@ const conversation = Step.arrive([
   :post(:e, :a, 1),
   :post(:f, :l, 4),
   :post(:g, :g, 2),
+  :post(:i, :a, 1),
 ])
 
 // These let even a short run of drawn steps start somewhere hard.
@@ -247,12 +256,12 @@ test "whatever happens, the screen keeps the rules" (
 
 test "every kind of context fits, where the pane is smallest" {
   size = (each(44, 80), each(14, 15, 16))
-  to_the_end = [Step.wait(true)] + List.filled(8, Step.next_post)
+  to_the_end = [Step.wait(true)] + List.filled(9, Step.next_post)
   late = each(
     Step.press(:unskip),
     :arrive([:post(:l, :e, 1)]),
     :arrive([:delete(:b), :delete(:l)]),
     :next_day,
   )
-  play(size, steps_to(:after_skip) + to_the_end + [late] + List.filled(8, Step.press(:back)))
+  play(size, steps_to(:after_skip) + to_the_end + [late] + List.filled(9, Step.press(:back)))
 }
