@@ -25,7 +25,8 @@ each reply needs and shows how much is waiting. Quit whenever you like: it keeps
 | ← → | Picks a branch from the list. Esc drops the pick |
 | `f` | Favors a branch, which then has two turns in three, or stops favoring it |
 | `s` | Skips a branch's backlog |
-| `u` | Brings back the skipped posts of the picked branch, or else of the last one that you skipped |
+| `c` | Catches up, by skipping nearly all of the backlog |
+| `u` | Brings back the skipped posts of the picked branch, or else undoes your last `s` or `c` |
 | `+` `-` | Changes the reading speed |
 | `q` | Quits |
 
@@ -38,6 +39,14 @@ one turn and one row. When a reply gets its first answer, it leaves and heads it
 The replies to one missing post are a branch too, named "(missing)". That needs an opening post to
 have been received, even one that's since been deleted. Until then the missing post may be the
 opening one, so each reply to it is a branch of its own, and many of them can crowd out the others.
+
+## Catching up
+
+`c` keeps all of the favorite's waiting posts and any waiting opening post. Of the others, it keeps
+the twenty that arrived last, with at most three from a branch. The rest become ordinary skipped
+posts, so a reply to one appears under a quote of it. You stay where you are.
+
+If that skipped anything, `u` with no pick brings back just those posts, even on another day.
 
 ## Edits and deletions
 

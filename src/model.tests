@@ -8,6 +8,8 @@ pub type State = missing | waiting | shown | skipped | deleted
 // `has_waited` is whether its wait for a missing parent is over.
 pub data Arrived { parent: Text?, closes_loop: Bool, has_waited: Bool = false }
 
+pub type Skip = branch(Text) | catch_up(List<Text>)
+
 pub const deleted_rows: List<Text> = ["[This post was deleted]"]
 
 pub data Model {
@@ -17,10 +19,10 @@ pub data Model {
   latest: Map<Text, List<Text>> = Map(),
   history: List<Text> = [],
   skipped: Set<Text> = Set(),
-  // These three are branches as they were when they were chosen.
+  // These three have branches as they were when they were chosen.
   favorite: Text? = none,
   picked: Text? = none,
-  last_skipped: Text? = none,
+  last_skip: Skip? = none,
   entry: Size = 0,
   row: Size = 0,
   // The heading and lines of the post that's being read, as the reader should see them.
@@ -162,13 +164,30 @@ pub fn Model.skip(edit self) {
   for id in @posts.keys() {
     if @state(id) is not :waiting or @head(id) != head { continue }
     @skipped.add(id)
-    @last_skipped = head
+    @last_skip = :branch(head)
   }
 }
 
+pub fn Model.catch_up(edit self) {
+  @picked = none
+  var kept = Map<Text, Int>(), skipped = List<Text>()
+  for id in @posts.keys().reversed() {
+    head = @head(id)
+    if @state(id) is not :waiting or @is_favorite(head) or not @posts[id].is_reply() { continue }
+    is_full = kept.get(head) == 3 or kept.values().sum() == 20
+    if is_full { skipped.push(id) } else { kept.increment(head) }
+  }
+
+  @skipped.extend(skipped)
+  if not skipped.is_empty() { @last_skip = :catch_up(skipped) }
+}
+
 pub fn Model.unskip(edit self) {
-  picked = @picked.take()
-  head = @head(picked else @last_skipped else @history.get(@entry) else return)
-  if picked is none { @last_skipped = none }
-  @skipped = Set.of(@skipped.keys().filter(id => @head(id) != head))
+  skip = if @picked.take() is some(head) { Skip.branch(head) } else { @last_skip.take() }
+  undone = match skip else :branch(@history.get(@entry) else return) {
+    :branch(head) => @skipped.keys().filter(id => @head(id) == @head(head))
+    :catch_up(ids) => ids
+  }
+
+  @skipped.retain(id => not undone.has(id))
 }

@@ -5,6 +5,8 @@ import ./pace { Speed }
 
 pub type SavedBranch = lone_replies | headed_by(Text)
 
+pub type SavedSkip = branch(SavedBranch) | catch_up(List<Text>)
+
 pub data Place {
   // In the order that they were shown.
   shown: List<Text> = [],
@@ -12,7 +14,7 @@ pub data Place {
   // Which of `shown` is being read, or 0 if there are none.
   entry: Size = 0,
   favorite: SavedBranch? = none,
-  last_skipped: SavedBranch? = none,
+  last_skip: SavedSkip? = none,
   speed: Speed = pace.usual_speed,
   is_paused: Bool = false,
 }
@@ -26,7 +28,7 @@ pub Place is Json {
       skipped: old.skipped,
       entry: old.entry,
       favorite: old.favorite.map(id => SavedBranch.headed_by(id)),
-      last_skipped: old.last_skipped.map(id => SavedBranch.headed_by(id)),
+      last_skip: old.last_skipped.map(id => SavedSkip.branch(:headed_by(id))),
       speed: old.speed,
       is_paused: old.is_paused,
     }

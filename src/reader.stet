@@ -2,9 +2,10 @@
 // the page are passed in, so this module knows nothing about the terminal or the file.
 import ./branches { Branch, Branches }
 import ./card { Card }
+import ./catch_up
 import ./event { Event }
 import ./pace { Speed }
-import ./place { Place, SavedBranch }
+import ./place { Place, SavedBranch, SavedSkip }
 import ./thread { Mark, Post, Status, Thread }
 import ./turns
 
@@ -16,6 +17,9 @@ pub data Position { entry: Size, row: Size = 0 }
 // The room for the post that's being read. A longer post is read a page at a time.
 pub data Page { columns: Size, rows: Size } where columns > 0 and rows > 0
 
+// What can be undone: a skip of a branch, or a catch-up, which skipped just these posts.
+type Skip = branch(Branch) | catch_up(List<Size>)
+
 pub type Reader {
   pub readonly thread: Thread,
   pub readonly branches: Branches,
@@ -26,10 +30,10 @@ pub type Reader {
   pub readonly waiting_edit: Text? = none,
   pub readonly is_paused: Bool = false,
   pub readonly speed: Speed = pace.usual_speed,
-  // These three are branches as they were when they were chosen. `follow` gives what they are now.
+  // These three have branches as they were when they were chosen. `follow` gives what they are now.
   favorite: Branch? = none,
   picked: Branch? = none,
-  last_skipped: Branch? = none,
+  last_skip: Skip? = none,
   // This is none while there's no room to read, and then nothing is released.
   page: Page? = none,
   // How much there was to read when the page appeared, or after the edit that made it longest. It
@@ -47,7 +51,7 @@ pub type Reader {
     @thread.history.is_empty()
   }
   claim if @favorite is some(branch) { branch.is_within(@thread.posts.size) }
-  claim if @last_skipped is some(branch) { branch.is_within(@thread.posts.size) }
+  claim if @last_skip is some(skip) { skip.is_within(@thread.posts.size) }
   // The branches and their backlogs are never out of date.
   claim @branches.describe(@thread.posts)
   claim every method { takes_turns(old self, self) }
@@ -64,7 +68,7 @@ pub type Reader {
   claim every pub method except [change_speed] { @speed == old @speed }
   claim every pub method except [toggle_favorite] { @favorite == old @favorite }
   // Nothing else skips a post, or brings one back.
-  claim every method except [skip_backlog, unskip_backlog] {
+  claim every method except [skip_backlog, catch_up, unskip_backlog] {
     keeps_skips(old @thread.posts, @thread.posts)
   }
   claim every pub method { keeps_text(old self, self) }
@@ -91,7 +95,7 @@ pub fn Reader.resumed(place: Place) -> Reader? {
   var thread = try Thread.resumed(place.shown, place.skipped)
   if place.entry >= max(place.shown.size, 1) { return none }
   favorite = place.favorite.map(saved => recall_branch(edit thread, saved))
-  last_skipped = place.last_skipped.map(saved => recall_branch(edit thread, saved))
+  last_skip = place.last_skip.map(saved => recall_skip(edit thread, saved))
   Reader {
     branches: Branches.of(thread),
     thread,
@@ -99,7 +103,7 @@ pub fn Reader.resumed(place: Place) -> Reader? {
     is_paused: place.is_paused,
     speed: place.speed,
     favorite,
-    last_skipped,
+    last_skip,
   }
 }
 
@@ -110,10 +114,28 @@ fn recall_branch(edit thread: Thread, saved: SavedBranch) -> Branch {
   }
 }
 
+fn recall_skip(edit thread: Thread, saved: SavedSkip) -> Skip {
+  match saved {
+    :branch(branch) => :branch(recall_branch(edit thread, branch))
+    :catch_up(ids) => {
+      var posts = List<Size>()
+      for id in ids { posts.push(thread.mention(id)) }
+      :catch_up(posts)
+    }
+  }
+}
+
 fn saved_branch(thread: Thread, branch: Branch) -> SavedBranch {
   match branch {
     :lone_replies => :lone_replies
     :headed_by(head) => :headed_by(thread.posts[head].id)
+  }
+}
+
+fn saved_skip(thread: Thread, skip: Skip) -> SavedSkip {
+  match skip {
+    :branch(branch) => :branch(saved_branch(thread, branch))
+    :catch_up(posts) => :catch_up(posts.map(at => thread.posts[at].id))
   }
 }
 
@@ -126,7 +148,7 @@ pub fn Reader.place(self) -> Place {
     skipped,
     entry: @position?.entry else 0,
     favorite: @favorite.map(branch => saved_branch(@thread, branch)),
-    last_skipped: @last_skipped.map(branch => saved_branch(@thread, branch)),
+    last_skip: @last_skip.map(skip => saved_skip(@thread, skip)),
     speed: @speed,
     is_paused: @is_paused,
   }
@@ -456,34 +478,52 @@ pub fn Reader.toggle_favorite(edit self) {
 
 // Skips what's waiting in the branch now. Replies that arrive later take their turns as usual.
 pub fn Reader.skip_backlog(edit self) {
-  claim marks_branch(old self, @thread.posts, (old self).target_branch(), :waiting, :skipped)
+  claim marks_posts(old self, @thread.posts, (old self).target_skip(), :waiting, :skipped)
 
   // If that skipped anything, it's what the next undo is for.
   claim if @thread.counts != old @thread.counts {
-    @last_skipped == (old self).target_branch() and @picked is none
+    @last_skip == (old self).target_skip() and @picked is none
   }
 
   branch = @target_branch() else return
   for at, own in @branches.by_post {
-    if own == branch and @thread.skip(at) { @last_skipped = branch }
+    if own == branch and @thread.skip(at) { @last_skip = :branch(branch) }
   }
 
   @branches = Branches.of(@thread)
   @picked = none
 }
 
-// The page may have turned since a skip, so unless a branch is picked, it's the latest one skipped.
-fn Reader.branch_to_unskip(self) -> Branch? {
-  @picked_branch() else @follow(@last_skipped) else @target_branch()
+// Skips the backlog of every branch, but for the few posts that a catch-up keeps.
+pub fn Reader.catch_up(edit self) {
+  posts = catch_up.posts_to_skip(@thread.posts, @branches.by_post, @favorite_branch())
+  for at in posts { _ = @thread.skip(at) }
+  @branches = Branches.of(@thread)
+  if not posts.is_empty() { @last_skip = :catch_up(posts) }
+  @picked = none
+}
+
+fn Reader.target_skip(self) -> Skip? { :branch(try @target_branch()) }
+
+// The page may have turned since a skip, so unless a branch is picked, it's the latest one.
+fn Reader.skip_to_undo(self) -> Skip? {
+  (none, some(last)) = (@picked, @last_skip) else return @target_skip()
+  match last {
+    :branch(branch) => :branch(@branches.follow(branch))
+    :catch_up(_) => last
+  }
 }
 
 pub fn Reader.unskip_backlog(edit self) {
-  claim marks_branch(old self, @thread.posts, (old self).branch_to_unskip(), :skipped, :unread)
+  claim marks_posts(old self, @thread.posts, (old self).skip_to_undo(), :skipped, :unread)
 
-  branch = @branch_to_unskip() else return
-  if @picked is none { @last_skipped = none }
-  for at, own in @branches.by_post {
-    if own == branch { _ = @thread.unskip(at) }
+  skip = @skip_to_undo() else return
+  if @picked is none { @last_skip = none }
+  match skip {
+    :branch(branch) => for at, own in @branches.by_post {
+      if own == branch { _ = @thread.unskip(at) }
+    }
+    :catch_up(posts) => for at in posts { _ = @thread.unskip(at) }
   }
 
   @branches = Branches.of(@thread)

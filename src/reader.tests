@@ -302,6 +302,44 @@ test "once the latest skip is undone, an undo is for the branch that's being rea
   }
 }
 
+test "a catch-up drops the pick, and is the last skip only if it skipped something" {
+  var reader = reader_of(loud)
+  for _ in 0..2 { reader.next_post() }
+  reader.skip_backlog()
+  reader.pick(is_forward: true)
+  reader.catch_up()
+  expect reader.picked_branch() is none and reader.read_on() == "b c b1"
+  reader.unskip_backlog()
+  expect reader.read_on() == "a1 a2 a3"
+}
+
+test "with a pick, an undo is for all of that branch's skipped posts, however they were skipped" {
+  var reader = reader_of("r a>r a1>a")
+  for _ in 0..2 { reader.next_post() }
+  reader.skip_backlog()
+  reader.receive(events("a2>a a3>a a4>a a5>a w>r x>r y>r z>r"))
+  reader.catch_up()
+  reader.pick(is_forward: false)
+  reader.unskip_backlog()
+  expect reader.read_on() == "x a1 y a2 z a3 a4 a5"
+  reader.unskip_backlog()
+  expect reader.read_on() == "w"
+}
+
+test "undoing a catch-up uses it up, even if none of its posts is still skipped" {
+  var reader = reader_of("r a>r a1>a")
+  for _ in 0..2 { reader.next_post() }
+  reader.skip_backlog()
+  rest = "w>r x>r y>r z>r"
+  reader.receive(events(rest))
+  reader.catch_up()
+  var resumed = reader.next_day(events("r a>r a1>a {rest} -w"))
+  for skipped in [1, 0] {
+    resumed.unskip_backlog()
+    expect resumed.thread.counts.skipped == skipped
+  }
+}
+
 test "a pick stays on its branch when the list is reordered" {
   var reader = reader_of(loud)
   for _ in 0..2 { reader.pick(is_forward: true) }
@@ -326,6 +364,7 @@ type Step =
   | pick(Bool)
   | favor
   | skip
+  | catch_up
   | unskip
 
 fn Step.events(self) -> List<Event> {
@@ -349,6 +388,7 @@ fn Reader.apply(edit self, step: Step) {
     :pick(is_forward) => @pick(is_forward)
     :favor => @toggle_favorite()
     :skip => @skip_backlog()
+    :catch_up => @catch_up()
     :unskip => @unskip_backlog()
   }
 }

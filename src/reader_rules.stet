@@ -133,17 +133,23 @@ spec fn keeps_skips(before: [Post], after: [Post]) -> Bool {
   }
 }
 
-// This branch's posts that had the status `from` now have the mark `to`. No other post has changed.
-spec fn marks_branch(
-  before: Reader,
-  after: [Post],
-  branch: Branch?,
-  from: Status,
-  to: Mark,
-) -> Bool {
+// This skip's posts that had the status `from` now have the mark `to`. No other post has changed.
+spec fn marks_posts(before: Reader, after: [Post], skip: Skip?, from: Status, to: Mark) -> Bool {
   after.size == before.thread.posts.size and every at, post in before.thread.posts {
-    is_marked = branch == before.branches.by_post[at] and post.status() == from
-    after[at] == if is_marked { Post { ..post, mark: to } } else { post }
+    is_covered = match skip {
+      some(:branch(branch)) => branch == before.branches.by_post[at]
+      some(:catch_up(posts)) => posts.has(at)
+      none => false
+    }
+
+    after[at] == if is_covered and post.status() == from { Post { ..post, mark: to } } else { post }
+  }
+}
+
+spec fn Skip.is_within(self, post_count: Int) -> Bool {
+  match self {
+    :branch(branch) => branch.is_within(post_count)
+    :catch_up(posts) => every at in posts { at < post_count }
   }
 }
 
@@ -198,8 +204,7 @@ spec fn may_wait(text: Text?, held: Size?, thread: Thread) -> Bool {
 spec fn Reader.is_at(self, place: Place) -> Bool {
   @thread.has_marks(place.shown, place.skipped)
     and (@position?.entry else 0) == place.entry
-    and @as_saved(@favorite) == place.favorite
-    and @as_saved(@last_skipped) == place.last_skipped
+    and @has_choices(place)
     and @speed == place.speed
     and @is_paused == place.is_paused
 }
@@ -224,15 +229,31 @@ spec fn is_same_reading(one: Reader, other: Reader) -> Bool {
     })
     and one.speed == other.speed
     and one.is_paused == other.is_paused
-    and one.as_saved(one.favorite) == other.as_saved(other.favorite)
-    and one.as_saved(one.last_skipped) == other.as_saved(other.last_skipped)
+    and (any place: Place { one.has_choices(place) and other.has_choices(place) })
     and every id: Text { has_skipped(one.thread, id) == has_skipped(other.thread, id) }
 }
 
-spec fn Reader.as_saved(self, branch: Branch?) -> SavedBranch? {
-  match try branch {
-    :lone_replies => :lone_replies
-    :headed_by(head) => :headed_by((try @thread.posts.get(head)).id)
+// Whether the place names this reader's favorite and last skip.
+spec fn Reader.has_choices(self, place: Place) -> Bool {
+  is_saved_branch(@thread.posts, @favorite, place.favorite)
+    and is_saved_skip(@thread.posts, @last_skip, place.last_skip)
+}
+
+spec fn is_saved_branch(posts: [Post], branch: Branch?, saved: SavedBranch?) -> Bool {
+  match (branch, saved) {
+    (none, none) | (some(:lone_replies), some(:lone_replies)) => true
+    (some(:headed_by(head)), some(:headed_by(id))) => posts.get(head)?.id == id
+    else => false
+  }
+}
+
+spec fn is_saved_skip(posts: [Post], skip: Skip?, saved: SavedSkip?) -> Bool {
+  match (skip, saved) {
+    (none, none) => true
+    (some(:branch(branch)), some(:branch(named))) => is_saved_branch(posts, branch, named)
+    (some(:catch_up(skipped)), some(:catch_up(ids))) => skipped.size == ids.size
+      and every entry, at in skipped { posts.get(at)?.id == ids[entry] }
+    else => false
   }
 }
 

@@ -1,6 +1,7 @@
 // A Session runs the view with no terminal.
 import ./event { Event, NewPost }
 import ./samples { events }
+import ./thread { Status }
 
 const up = "\x1b[A"
 const down = "\x1b[B"
@@ -110,7 +111,7 @@ test "nothing is shown on a screen that's too small to read it" {
 test "any text can be drawn on a screen of any size" (columns: u8, rows: u8, text: Text) {
   var screen = Screen.of("a>r b>r", (Int(columns), Int(rows)))
   screen.reader.receive([:post(NewPost { id: "r", parent: none, author: text, text })])
-  _ = screen.press("jjjk{right}fsu")
+  _ = screen.press("jjjk{right}fsucu")
 }
 
 // Returns the row that holds this text, with single spaces between its words.
@@ -284,6 +285,58 @@ test "a star, a pick and a last skip on a reply's own branch go wherever that re
   screen.start_again("r1>0 r2>0 0 x>r1")
   _ = screen.press("u")
   expect screen.list() == ["★ @r1 2", "● (lone replies) 1", "● @0 1"]
+}
+
+test "catching up keeps the last three of each branch, and quotes a skipped parent" {
+  var screen = Screen.paused_on(big_event)
+  text = screen.press("c")
+  expect text.contains("PAUSED") and page_of(text, (100, 30)) == ["@0", "Text of 0"]
+  expect text.contains("\n8 waiting · 1 shown · 48 skipped · 0 deleted")
+  expect screen.read(2) == "r48 a2"
+  expect pane_of(screen.press(""), (100, 30))
+    .join("\n")
+    .contains("(skipped) @a1: Text of a1\n┃ @a2")
+  expect screen.read(6) == "b1 r49 a3 b2 r50 a4"
+}
+
+fn Screen.ids_that_are(self, status: Status) -> Text {
+  @reader.thread.posts.filter(post => post.status() == status).map(post => post.id).join(" ")
+}
+
+test "undoing a catch-up another day brings back just its own posts, wherever they are by then" {
+  var screen = Screen.paused_on(big_event)
+  expect screen.press("{left}scc").contains("\n6 waiting · 1 shown · 50 skipped · 0 deleted")
+  _ = screen.receive(events("-r5 x>r7"))
+  screen.start_again("{big_event} -r5 x>r7")
+  expect screen.press("u").contains("\n54 waiting · 1 shown · 2 skipped · 1 deleted")
+  expect screen.ids_that_are(:skipped) == "b1 b2" and screen.list().has("● @r7 2")
+}
+
+test "catching up keeps the favorite's posts, and twenty others" {
+  var script = "0"
+  for letter in "a b c d e f g h i j".words() {
+    script.add(" {letter}1>0")
+    for number in 2..=5 { script.add(" {letter}{number}>{letter}1") }
+  }
+
+  var screen = Screen.paused_on(script)
+  expect screen.press("nfc").contains("\n24 waiting · 2 shown · 25 skipped · 0 deleted")
+  expect screen.ids_that_are(:waiting)
+    == "a2 a3 a4 a5 d4 d5 e3 e4 e5 f3 f4 f5 g3 g4 g5 h3 h4 h5 i3 i4 i5 j3 j4 j5"
+}
+
+test "catching up and undoing it leave my page and a waiting edit alone" {
+  size = (44, 14)
+  var screen = Screen.of("", size)
+  opening = NewPost { id: "0", parent: none, author: "@0", text: steps(1, 20).join("\n") }
+  _ = screen.receive([Event.post(opening)] + events(big_event)[1..])
+  expect page_of(screen.press("n j"), size) == steps(2, 3)
+  _ = screen.receive(events("~0"))
+  for (key, waiting, skipped) in [("c", 8, 48), ("u", 56, 0)] {
+    text = screen.press(key)
+    expect page_of(text, size) == steps(2, 3) and text.contains("edit waiting")
+    expect text.contains("\n{waiting} waiting · 1 shown\n{skipped} skipped · 0 deleted")
+  }
 }
 
 // The lines "step 1", "step 2" and so on, between these two.

@@ -7,7 +7,7 @@ import ./samples { name_of }
 import ./view { Screen, page_at, page_of, pane_of }
 
 // There are few ids, so that steps often name the same post.
-type Id = a | b | c | d | e | f | g | h | i | j | k | l
+type Id = a | b | c | d | e | f | g | h | i | j | k | l | m
 type LineCount = Int where 1 <= it <= 25
 
 type Line = post(Id, parent: Id?, LineCount) | rewrite(Id, LineCount) | delete(Id)
@@ -31,18 +31,19 @@ fn Line.event(self, version: Size) -> Event {
   }
 }
 
-table Key | typed: Str {
-  pause   | " "
-  back    | "k"
-  newest  | "\x1b[F"
-  right   | "\x1b[C"
-  left    | "\x1b[D"
-  unpick  | "\x1b"
-  favor   | "f"
-  skip    | "s"
-  unskip  | "u"
-  faster  | "+"
-  slower  | "-"
+table Key  | typed: Str {
+  pause    | " "
+  back     | "k"
+  newest   | "\x1b[F"
+  right    | "\x1b[C"
+  left     | "\x1b[D"
+  unpick   | "\x1b"
+  favor    | "f"
+  skip     | "s"
+  catch_up | "c"
+  unskip   | "u"
+  faster   | "+"
+  slower   | "-"
 }
 
 // The least of each is too small for reading.
@@ -88,6 +89,7 @@ fn Pair.press(edit self, key: Key) {
     :unpick => @model.picked = none
     :favor => @model.favor()
     :skip => @model.skip()
+    :catch_up => @model.catch_up()
     :unskip => @model.unskip()
     :faster | :slower => {}
   }
@@ -186,6 +188,7 @@ fn check_parent(model: Model, id: Str, above: [Text]) {
 fn Pair.check_branches(self) {
   for at, post in @screen.reader.thread.posts {
     expect @name_of(@screen.reader.branches.by_post[at]) == @model.head(post.id)
+    expect (post.status() is :skipped) == (@model.state(post.id) is :skipped)
   }
 
   expect @name_of(@screen.reader.favorite_branch()) == @model.favorite.map(id => @model.head(id))
@@ -230,8 +233,11 @@ const conversation = Step.arrive([
   :post(:i, :a, 1),
 ])
 
+// More than a catch-up keeps, in the deep branch and among the lone replies.
+const flood = Step.arrive([:post(:h, :b, 1), :post(:j, :a, 1), :post(:k, :a, 1), :post(:m, :a, 1)])
+
 // These let even a short run of drawn steps start somewhere hard.
-type Start = empty | unread | edit_waiting | after_skip | looking_back
+type Start = empty | unread | edit_waiting | after_skip | looking_back | flooded | caught_up
 
 table steps_to(start: Start) -> List<Step> {
   :empty        => []
@@ -239,6 +245,8 @@ table steps_to(start: Start) -> List<Step> {
   :edit_waiting => [conversation, :next_post, :next_post, :forward, :rewrite_current(9)]
   :after_skip   => [conversation, :next_post, :next_post, :press(:skip), :arrive([:post(:h, :d, 9)])]
   :looking_back => [conversation, :next_post, :next_post, :next_post, :press(:back), :forward]
+  :flooded      => [conversation, flood, :next_post]
+  :caught_up    => [conversation, flood, :next_post, :press(:catch_up)]
 }
 
 test "whatever happens, the screen keeps the rules" (
