@@ -13,7 +13,21 @@ const wide_columns = 80
 const max_list_columns = 44
 
 const quiet = Style { dim: true }
-const help = ["space pause  ↑↓ scroll  ←→ branch", "f favor  s skip  u unskip  +- speed  q quit"]
+
+const help: List<(Text, Text)> = [
+  ("space", "pause"),
+  ("↑↓", "scroll"),
+  ("←→", "branch"),
+  ("f", "favor"),
+  ("s", "skip"),
+  ("c", "catch up"),
+  ("u", "undo"),
+  ("+-", "speed"),
+  ("q", "quit"),
+]
+
+// How many keys are on the first row of the help, when it takes two.
+const keys_on_first_row = 4
 
 // Where things go. This depends only on the screen's size, so nothing that arrives can shift them.
 data Layout { is_wide: Bool, pane_top: Size, pane_rows: Size, pane_columns: Size }
@@ -89,10 +103,20 @@ fn draw(edit frame: Frame, layout: Layout, reader: Reader, title: Str, warning: 
     var list = Frame.new((frame.columns - left, layout.pane_rows))
     branch_pane.draw(edit list, reader)
     frame.put_frame(left, layout.pane_top, list)
-    frame.put(0, frame.rows - 1, help.join("  "), quiet)
+    draw_help(edit frame, frame.rows - 1, help)
   } else {
-    for row, keys in help { frame.put(0, frame.rows - 2 + row, keys, quiet) }
+    draw_help(edit frame, frame.rows - 2, help[..keys_on_first_row])
+    draw_help(edit frame, frame.rows - 1, help[keys_on_first_row..])
   }
+}
+
+// The keys are brighter than their words, since there may be room for only one space between them.
+fn draw_help(edit frame: Frame, row: Size, keys: [(Text, Text)]) {
+  spread = keys.map(((key, action)) => "{key} {action}").join("  ")
+  gap = if tui.display_width(spread) <= frame.columns { "  " } else { " " }
+  frame.put_row(0, row, keys.flat_map(((key, action)) => {
+    [Run { text: key }, Run { text: " {action}{gap}", style: quiet }]
+  }))
 }
 
 fn draw_title(edit frame: Frame, reader: Reader, title: Str) {

@@ -37,6 +37,15 @@ test "the screen shows the counts, the post and the keys, at its smallest too" {
   expect not text.contains("Text of b")
 }
 
+test "the help names every key, at every width" {
+  var screen = Screen.of("r", (each(44..=100), each(14, 30)))
+  expect screen.press("")
+    .words()
+    .list()
+    .join(" ")
+    .ends_with("space pause ↑↓ scroll ←→ branch f favor s skip c catch up u undo +- speed q quit")
+}
+
 test "the keys pause, scroll and change the speed" {
   var screen = Screen.of("r a>r b>r")
   expect screen.press(" ").contains("PAUSED") and screen.press(" ").contains("reading")
@@ -335,6 +344,7 @@ test "catching up and undoing it leave my page and a waiting edit alone" {
   for (key, waiting, skipped) in [("c", 8, 48), ("u", 56, 0)] {
     text = screen.press(key)
     expect page_of(text, size) == steps(2, 3) and text.contains("edit waiting")
+    expect text.contains("c catch up")
     expect text.contains("\n{waiting} waiting · 1 shown\n{skipped} skipped · 0 deleted")
   }
 }
