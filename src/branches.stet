@@ -115,7 +115,7 @@ pub fn Branches.of(thread: Thread) -> Branches {
   posts = thread.posts
   firsts = find_firsts(thread)
   has_opening = posts.any(post => post.arrival is not none and post.parent is :nothing)
-  is_answered = find_answered(posts)
+  is_answered = find_answered(firsts)
   by_post = firsts.map(first => branch_from(posts, first, has_opening, is_answered[first]))
   Branches { backlogs: count_backlogs(posts, by_post), by_post, firsts }
 }
@@ -142,11 +142,12 @@ fn branch_from(posts: [Post], first: Size, has_opening: Bool, is_answered: Bool)
   if is_answered { :headed_by(first) } else { :lone_replies }
 }
 
-// Returns whether an answer to each post has been received, whatever has become of it since.
-fn find_answered(posts: [Post]) -> List<Bool> {
-  var is_answered = List.filled(posts.size, false)
-  for post in posts {
-    if post.parent is :post(parent) { is_answered[parent] = true }
+// Returns whether each post starts a chain that has an answer, whatever has become of that since.
+// `firsts` is much quicker to go through than the posts.
+fn find_answered(firsts: [Size]) -> List<Bool> {
+  var is_answered = List.filled(firsts.size, false)
+  for at, first in firsts {
+    if first != at { is_answered[first] = true }
   }
 
   is_answered
