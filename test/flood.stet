@@ -1,5 +1,5 @@
 // The built program reads a million posts, skips half of them and resumes. That half is one chain
-// of replies, written from its far end, and the other half is a branch each.
+// of replies, written from its far end, and the other half is lone replies.
 import io
 import ./viewer { Viewer, feed }
 
