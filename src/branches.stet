@@ -68,13 +68,17 @@ spec fn is_lost(posts: [Post], at: Size) -> Bool {
     and any post in posts { post.arrival is not none and post.parent is :nothing }
 }
 
-// Whether a post is a direct reply to an opening post, and no post names it as its parent.
+// Whether a post is a direct reply to an opening post, and has no answer.
 pub spec fn is_lone(posts: [Post], at: Int) -> Bool {
   posts.get(at)?.parent is some(:post(parent))
     and posts.get(parent) is some(opening)
     and opening.arrival is not none
     and opening.parent is :nothing
-    and every post in posts { not (post.parent is :post(answered) and answered == at) }
+    and not has_answer(posts, at)
+}
+
+spec fn has_answer(posts: [Post], at: Int) -> Bool {
+  any post in posts { post.parent is :post(parent) and parent == at }
 }
 
 // The replies to a lost post share a branch, so they can't multiply their turns, and no reply to
@@ -116,6 +120,10 @@ pub fn Branches.of(thread: Thread) -> Branches {
   firsts = find_firsts(thread)
   has_opening = posts.any(post => post.arrival is not none and post.parent is :nothing)
   is_answered = find_answered(firsts)
+  prove every at in 0..posts.size {
+    if firsts[at] == at and is_reply(posts, at) { is_answered[at] == has_answer(posts, at) }
+  }
+
   by_post = firsts.map(first => branch_from(posts, first, has_opening, is_answered[first]))
   Branches { backlogs: count_backlogs(posts, by_post), by_post, firsts }
 }
@@ -145,6 +153,11 @@ fn branch_from(posts: [Post], first: Size, has_opening: Bool, is_answered: Bool)
 // Returns whether each post starts a chain that has an answer, whatever has become of that since.
 // `firsts` is much quicker to go through than the posts.
 fn find_answered(firsts: [Size]) -> List<Bool> {
+  claim result.size == firsts.size
+  claim every post, is_answered in result {
+    is_answered == any at, first in firsts { first == post and at != post }
+  }
+
   var is_answered = List.filled(firsts.size, false)
   for at, first in firsts {
     if first != at { is_answered[first] = true }
@@ -162,6 +175,7 @@ fn parent_reply(posts: [Post], at: Size) -> Size? {
 // Climbs to a post's first reply a step at a time.
 spec fn first_above(thread: Thread, at: Int) -> Int {
   claim result == at or thread.depth(result) < thread.depth(at)
+  claim result == at or has_answer(thread.posts, result)
   decreases thread.depth(at)
 
   post = thread.posts.get(at) else return at

@@ -108,6 +108,8 @@ pub fn Reader.resumed(place: Place) -> Reader? {
 }
 
 fn recall_branch(edit thread: Thread, saved: SavedBranch) -> Branch {
+  claim is_saved_branch(thread.posts, result, saved) and only_mentions(old thread, thread)
+
   match saved {
     :lone_replies => :lone_replies
     :headed_by(id) => :headed_by(thread.mention(id))
@@ -115,11 +117,19 @@ fn recall_branch(edit thread: Thread, saved: SavedBranch) -> Branch {
 }
 
 fn recall_skip(edit thread: Thread, saved: SavedSkip) -> Skip {
+  claim is_saved_skip(thread.posts, result, saved) and only_mentions(old thread, thread)
+
   match saved {
     :branch(branch) => :branch(recall_branch(edit thread, branch))
     :catch_up(ids) => {
       var posts = List<Size>()
-      for id in ids { posts.push(thread.mention(id)) }
+      for done, id in ids {
+        invariant posts.size == done and only_mentions(old thread, thread)
+        invariant every entry, at in posts { thread.posts.get(at)?.id == ids[entry] }
+
+        posts.push(thread.mention(id))
+      }
+
       :catch_up(posts)
     }
   }
@@ -523,7 +533,11 @@ pub fn Reader.unskip_backlog(edit self) {
     :branch(branch) => for at, own in @branches.by_post {
       if own == branch { _ = @thread.unskip(at) }
     }
-    :catch_up(posts) => for at in posts { _ = @thread.unskip(at) }
+    :catch_up(posts) => for done, at in posts {
+      invariant marks_listed(old @thread.posts, @thread.posts, posts[..done], :skipped, :unread)
+
+      _ = @thread.unskip(at)
+    }
   }
 
   @branches = Branches.of(@thread)

@@ -146,6 +146,20 @@ spec fn marks_posts(before: Reader, after: [Post], skip: Skip?, from: Status, to
   }
 }
 
+// The same, for a list of posts.
+spec fn marks_listed(
+  before: [Post],
+  after: [Post],
+  listed: [Size],
+  from: Status,
+  to: Mark,
+) -> Bool {
+  after.size == before.size and every at, post in before {
+    after[at]
+      == if listed.has(at) and post.status() == from { Post { ..post, mark: to } } else { post }
+  }
+}
+
 spec fn Skip.is_within(self, post_count: Int) -> Bool {
   match self {
     :branch(branch) => branch.is_within(post_count)
@@ -255,6 +269,15 @@ spec fn is_saved_skip(posts: [Post], skip: Skip?, saved: SavedSkip?) -> Bool {
       and every entry, at in skipped { posts.get(at)?.id == ids[entry] }
     else => false
   }
+}
+
+// The posts that were there are as they were, and any new ones are unread.
+spec fn only_mentions(before: Thread, after: Thread) -> Bool {
+  after.history == before.history
+    and after.posts.size >= before.posts.size
+    and every at, post in after.posts {
+      if at < before.posts.size { post == before.posts[at] } else { post.mark is :unread }
+    }
 }
 
 spec fn has_skipped(thread: Thread, id: Str) -> Bool {
