@@ -81,6 +81,17 @@ spec fn has_answer(posts: [Post], at: Int) -> Bool {
   any post in posts { post.parent is :post(parent) and parent == at }
 }
 
+// The lone replies' branch has every lone reply, and no other post.
+pub proof fn lone_replies_have_one_branch(thread: Thread, branches: Branches, at: Size) {
+  require branches.describe(thread.posts) and at < thread.posts.size
+  claim (branches.by_post[at] is :lone_replies) == is_lone(thread.posts, at)
+  decreases thread.depth(at)
+
+  if thread.posts[at].parent is :post(parent) {
+    lone_replies_have_one_branch(thread, branches, parent)
+  }
+}
+
 // The replies to a lost post share a branch, so they can't multiply their turns, and no reply to
 // another missing post or to an opening post is in it.
 pub proof fn lost_post_has_one_branch(thread: Thread, branches: Branches, one: Size, other: Size) {

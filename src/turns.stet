@@ -1,6 +1,6 @@
 // Chooses the next post to show. Branches stand in one queue. A branch joins the back of it when a
 // reply arrives, and again after each turn. A favorite goes ahead of the queue, two turns in three.
-import ./branches { Branch }
+import ./branches { Branch, Branches, is_lone, lone_replies_have_one_branch }
 import ./thread { Arrival, Thread }
 
 // The least of these goes first, comparing the fields in order.
@@ -177,5 +177,48 @@ spec fn waits_in_line(
 spec fn has_had_two_turns(thread: Thread, by_post: [Branch], favorite: Branch?) -> Bool {
   thread.history.size >= 2 and every turn in thread.history.size - 2..thread.history.size {
     by_post.get(thread.history[turn]) == favorite
+  }
+}
+
+// However many lone replies there are, they have one branch's share. One of them is `chosen` here,
+// while some other post is ready too.
+pub proof fn lone_replies_have_one_share(
+  thread: Thread,
+  branches: Branches,
+  favorite: Branch?,
+  now: Duration,
+  chosen: Size,
+  other: Size,
+) {
+  require branches.describe(thread.posts)
+  require is_fair_turn(thread, branches.by_post, favorite, now, chosen)
+  require is_lone(thread.posts, chosen)
+  require other < thread.posts.size and thread.is_ready(other, now)
+  require not is_lone(thread.posts, other)
+
+  // As the favorite, they don't have three turns in a row.
+  claim if favorite is some(:lone_replies) and thread.history.size >= 2 {
+    any turn in thread.history.size - 2..thread.history.size {
+      not is_lone(thread.posts, thread.history[turn])
+    }
+  }
+
+  // Favorites aside, they don't have a second turn before the other post's branch has had one.
+  claim if favorite is not some(:lone_replies)
+      and favorite != branches.by_post[other]
+      and thread.posts[other].arrival is some(arrival) {
+    every turn, shown in thread.history {
+      if is_lone(thread.posts, shown) and arrival.turn <= turn + 1 {
+        any later in turn + 1..thread.history.size {
+          branches.by_post[thread.history[later]] == branches.by_post[other]
+        }
+      }
+    }
+  }
+
+  prove every at in 0..thread.posts.size {
+    (branches.by_post[at] is :lone_replies) == is_lone(thread.posts, at)
+  } by {
+    lone_replies_have_one_branch(thread, branches, at)
   }
 }
