@@ -67,6 +67,9 @@ pub type Reader {
   claim every pub method except [toggle_pause, back] { @is_paused == old @is_paused }
   claim every pub method except [change_speed] { @speed == old @speed }
   claim every pub method except [toggle_favorite] { @favorite == old @favorite }
+  claim every pub method except [skip_backlog, catch_up, unskip_backlog] {
+    @last_skip == old @last_skip
+  }
   // Nothing else skips a post, or brings one back.
   claim every method except [skip_backlog, catch_up, unskip_backlog] {
     keeps_skips(old @thread.posts, @thread.posts)
@@ -506,8 +509,30 @@ pub fn Reader.skip_backlog(edit self) {
 
 // Skips the backlog of every branch, but for the few posts that a catch-up keeps.
 pub fn Reader.catch_up(edit self) {
+  claim if catch_up.posts_to_skip(
+    old @thread.posts,
+    old @branches.by_post,
+    (old self).favorite_branch(),
+  ) returns posts {
+    marks_listed(old @thread.posts, @thread.posts, posts, :waiting, :skipped)
+  }
+
+  // If that skipped anything, the next undo is for just what it skipped.
+  claim @picked is none
+  claim if @thread.posts == old @thread.posts {
+    @last_skip == old @last_skip
+  } else {
+    @last_skip is some(:catch_up(posts))
+      and every at, post in old @thread.posts { posts.has(at) == (@thread.posts[at] != post) }
+  }
+
   posts = catch_up.posts_to_skip(@thread.posts, @branches.by_post, @favorite_branch())
-  for at in posts { _ = @thread.skip(at) }
+  for done, at in posts {
+    invariant marks_listed(old @thread.posts, @thread.posts, posts[..done], :waiting, :skipped)
+
+    _ = @thread.skip(at)
+  }
+
   @branches = Branches.of(@thread)
   if not posts.is_empty() { @last_skip = :catch_up(posts) }
   @picked = none
@@ -526,6 +551,7 @@ fn Reader.skip_to_undo(self) -> Skip? {
 
 pub fn Reader.unskip_backlog(edit self) {
   claim marks_posts(old self, @thread.posts, (old self).skip_to_undo(), :skipped, :unread)
+  claim @last_skip == if old @picked is none { none } else { old @last_skip }
 
   skip = @skip_to_undo() else return
   if @picked is none { @last_skip = none }
@@ -542,4 +568,16 @@ pub fn Reader.unskip_backlog(edit self) {
 
   @branches = Branches.of(@thread)
   @picked = none
+}
+
+// Catching up changes only waiting posts, and never the favorite's. If it changed any, undoing it
+// at once leaves every post as it was. This is here to be proved, and nothing calls it.
+pub fn catching_up_loses_nothing(before: Reader) -> ProofOnly<Bool> {
+  claim result
+
+  var caught_up = copy before
+  caught_up.catch_up()
+  var undone = copy caught_up
+  undone.unskip_backlog()
+  proof_only(loses_nothing(before, caught_up.thread.posts, undone.thread.posts))
 }

@@ -160,6 +160,16 @@ spec fn marks_listed(
   }
 }
 
+spec fn loses_nothing(before: Reader, caught_up: [Post], undone: [Post]) -> Bool {
+  caught_up.size == before.thread.posts.size and every at, post in before.thread.posts {
+    if caught_up[at] != post {
+      post.status() is :waiting
+        and before.favorite_branch() != before.branches.by_post[at]
+        and undone == before.thread.posts
+    }
+  }
+}
+
 spec fn Skip.is_within(self, post_count: Int) -> Bool {
   match self {
     :branch(branch) => branch.is_within(post_count)
