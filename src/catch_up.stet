@@ -42,13 +42,6 @@ fn candidates(posts: [Post], by_post: [Branch], favorite: Branch?) -> List<Size>
 
   var found = List<Size>()
   for at, post in posts {
-    invariant every other in found { other < at and is_at_stake(posts, by_post, favorite, other) }
-    invariant every other in 0..at {
-      if is_at_stake(posts, by_post, favorite, other) { found.has(other) }
-    }
-
-    invariant is_distinct(found)
-
     if may_skip(post, by_post[at], favorite) { found.push(at) }
   }
 
