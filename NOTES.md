@@ -1,7 +1,7 @@
 # Notes
 
 ## Open questions
-- **Should "(lone replies)" still be charged for the turn of a reply that has since left it?** Here it isn't, since the owner counts a past turn for the branch that its post is in now. So if each lone reply is answered while I'm reading it, the older lone replies can come one after another, ahead of the other branches.
+- **Should "(lone replies)" still be charged for the turn of a reply that has since left it?** Here it isn't, since the owner counts a past turn for the branch that its post is in now. So if each lone reply is answered while I'm reading it, the lone replies can come one after another, ahead of other branches: the older ones do, and with the star all do, for as long as that goes on.
 
 ## Rules that must always hold
 1. I never see a reply before its parent, or a clear notice that the parent is missing.
@@ -39,6 +39,7 @@
 - There's one favorite at a time, and it follows its branch when branches join. Skipping covers what's waiting at that moment, and later replies take their turns as usual.
 - `c` keeps the favorite's waiting posts and any waiting opening post. Of the other waiting posts, from the latest arrival to the earliest, it keeps each one unless its branch has three kept already, until twenty are kept. It skips the rest, and drops the pick.
 - A `c` that skips anything is my last skip, and one that doesn't leaves the last skip as it was. With no pick, `u` brings back just those of its posts that are still skipped, whatever their branches are by then, and uses up the last skip even if there are none. With a pick, `u` brings back all of that branch's skipped posts.
+- A place that this version has saved doesn't open in an older one.
 - With a million posts, `c` and its undo each take under a second.
 - An event is taken as soon as it's whole, without waiting for a newline. A byte-order mark may start a line, but isn't white space between events. A bad line's warning counts bytes from the start of what was left.
 - If the file can't be read or the place can't be saved while the viewer runs, that's a warning, and it keeps trying.

@@ -82,7 +82,7 @@ The file is only read. Your place is kept in `$XDG_STATE_HOME/calm-thread`, or e
 `~/.local/state/calm-thread`. It has the posts' ids, and none of their text.
 
 A file of a million posts opens in about 3 seconds and takes about 400 MB, or 500 MB if it's then
-rewritten.
+rewritten. Catching up on it takes about a quarter of a second, and brings that 400 MB to 550.
 
 ## What's proved
 
@@ -98,22 +98,32 @@ you're on. They don't rule out a crash. Each rule below ends with where its proo
   seconds for a missing parent. The quote or the notice above it is only tested.
 - **Branches.** A reply to a reply is in its parent's branch. Once an opening post has been
   received, the replies to one missing post are one branch, and different missing posts make
-  different ones. Any other post starts its own. A branch's name and row are only tested.
+  different ones. The lone replies are one branch, which has no other post. Any other post starts
+  its own. A branch's name and row are only tested.
 - **Turns.** Every post that's released is a fair turn among the real branches, which are never out
   of date. Favorites aside, no branch has two turns while a reply that's ready has waited in a
   branch that had none, and nor does a post that arrived in a later turn go ahead of that reply.
   Within a branch, no post goes ahead of one that's ready and arrived earlier. A favorite has the
-  turns that it can use, but never a third in a row while another branch is ready. Only `f` changes
-  the favorite, and that it does is only tested. On another day, the proof counts a reply's wait
-  from that day's start.
+  turns that it can use, but never a third in a row while another branch is ready. All of that
+  holds for the lone replies as one branch, however many there are. A past turn counts for the
+  branch that its post is in now, so that of a reply that has since been answered isn't theirs.
+  Only `f` changes the favorite, and that it does is only tested. On another day, the proof counts
+  a reply's wait from that day's start.
 - **Your position.** Nothing that arrives, edits and deletions included, changes which post you're
   reading or your row in it, or cuts the time that's left for it. Picking, favoring, skipping,
-  undoing a skip, pausing and changing the speed leave your post, your row and the time that you've
-  spent on the page alone. ↑ pauses, on the page above or else at the top of the post before, and a
-  deleted post has no page above. End goes to the top of the newest post, unless you're in that one.
+  catching up, undoing, pausing and changing the speed leave your post, your row and the time that
+  you've spent on the page alone. ↑ pauses, on the page above or else at the top of the post before,
+  and a deleted post has no page above. End goes to the top of the newest post, unless you're in
+  that one.
 - **Skips.** A skip changes just the waiting posts of one branch, and all of them. Undoing it
-  changes just that branch's skipped posts, and all of them. Nothing else skips a post or brings one
-  back. Which branch `f`, `s` and `u` apply to is only tested.
+  changes just that branch's skipped posts, and all of them. Only `s`, `c` and `u` skip a post,
+  bring one back or change the last skip. Which branch `f`, `s` and `u` apply to is only tested, as
+  is where a pick or a last skip goes when a reply changes branch.
+- **Catching up.** It changes only waiting posts, and never the favorite's or an opening post. Of
+  the others it keeps at most twenty, and three from a branch, and skips one only if later arrivals
+  have used up that room. If it skipped any, just those are the last skip, and undoing it at once
+  leaves every post as it was. Otherwise the last skip stays. A later undo brings back just those
+  of its posts that are still skipped. Its speed is only tested.
 - **Time.** Each page starts with all of its time, which is enough for its length, and a pause uses
   none of that. Time alone doesn't turn the page while you've paused, or before the page's time is
   up. If an edit lengthens a first page whose time isn't up, the page's time becomes what it would
@@ -131,17 +141,19 @@ you're on. They don't rule out a crash. Each rule below ends with where its proo
   waiting edit.
 - **Resuming.** Your place reads back from its JSON as it was written, and is never refused as
   damaged. Resuming from it gives the same post, history, skipped posts, last skip, favorite, speed
-  and pause, whatever events are then received. Getting it to the disk and back is only tested.
+  and pause, whatever events are then received. Getting it to the disk and back is only tested, as
+  is opening a place that an older version saved.
 
 ## What's only tested
 
 - **Everything that's drawn, and what each key does.** Generated feeds, keys, waits, resizes and new
   days are played against a plain model. Each screen has to have the right lines on the right rows,
   the right counts, a parent or a notice above each reply, "edit waiting" just when one is, and no
-  text of a post that's deleted or hasn't had its turn.
+  text of a post that's deleted or hasn't had its turn. The branches, the star, the pick and the
+  skipped posts have to be the model's too.
 - **Reading the file,** with half lines, bad lines and rewrites. Generated files are written in
   generated steps, and have to give the same events and bad lines as when they're read all at once.
 - **Saving your place,** through signals, power cuts, a failing disk and a second viewer.
 
-A saved place is checked each time that it's loaded: that it lists no id twice, that it points at a
-post that was shown, and that it belongs to this conversation.
+A saved place is checked each time that it's loaded: that no id is among its shown and skipped posts
+twice, that it points at a post that was shown, and that it belongs to this conversation.
