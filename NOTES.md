@@ -1,7 +1,7 @@
 # Notes
 
 ## Open questions
-- **Should "(lone replies)" still be charged for the turn of a reply that has since left it?** Here it isn't, since the owner counts a past turn for the branch that its post is in now. So if each lone reply is answered while I'm reading it, the lone replies can come one after another, ahead of other branches: the older ones do, and with the star all do, for as long as that goes on.
+- **Should a preview show a reply whose parent is still waiting?** Here it doesn't, since rule 1 outranks "as recent an arrival as possible", and such a parent isn't missing. So in a chain of unread replies, the preview is of the oldest. Nor does it cut short a reply's 5 seconds of waiting for its parent.
 
 ## Rules that must always hold
 1. I never see a reply before its parent, or a clear notice that the parent is missing.
@@ -15,12 +15,15 @@
 9. A file that only grows gives the same events and bad lines, whether it was read all at once or as it grew, however its writes were split.
 10. However many lone replies there are, they get only one branch's share of the turns.
 11. Catching up loses nothing: it changes only waiting posts, never the favorite's, and if it skipped any, undoing it at once leaves every post as it was.
+12. A preview is always of a post that's waiting in the picked branch now, with its latest text.
+13. Looking at a preview changes no count, no turn and no page's time.
 
 ## Other rules
 - A reply waits 5 seconds for a parent that hasn't arrived, and is then shown under a notice. If the parent arrives, its replies belong where they would have if it had come first. A post whose edit or deletion is all that has arrived is still missing.
 - A reply that would close a loop of replies is shown as having a missing parent, and starts a branch of its own.
 - A lone reply is a direct reply to an opening post, to which no answer has been received, not even one that's since been skipped or deleted. All of them, under every opening post, are one branch, "(lone replies)". It has no color, and is listed first among branches with as many waiting.
-- At its first answer, a lone reply leaves and heads its own branch, still shown, waiting, skipped or deleted as it was. A past turn counts for the branch that its post is in now.
+- At its first answer, a lone reply leaves and heads its own branch, still shown, waiting, skipped or deleted as it was.
+- A past turn counts for the branch that its post is in now, so "(lone replies)" isn't charged for the turn of a reply that has since left it.
 - A star, pick or last skip that I put on "(lone replies)" stays there, even if every reply leaves. One that I put on a reply's own branch, before its opening post arrived or in an older saved place, goes wherever that reply goes.
 - If a missing post turns out to be an opening post, it keeps its star and its skip, and the replies that were in its branch don't.
 - A reply is shown with a quote of its parent, unless that's the post just above it, and a deep reply with a quote of its branch's first post too. If that's missing, it's the first reply on the way down from it.
@@ -39,8 +42,11 @@
 - There's one favorite at a time, and it follows its branch when branches join. Skipping covers what's waiting at that moment, and later replies take their turns as usual.
 - `c` keeps the favorite's waiting posts and any waiting opening post. Of the other waiting posts, from the latest arrival to the earliest, it keeps each one unless its branch has three kept already, until twenty are kept. It skips the rest, and drops the pick.
 - A `c` that skips anything is my last skip, and one that doesn't leaves the last skip as it was. With no pick, `u` brings back just those of its posts that are still skipped, whatever their branches are by then, and uses up the last skip even if there are none. With a pick, `u` brings back all of that branch's skipped posts.
+- A preview is of the picked branch's latest arrival that could be released now, so not of a reply whose parent is waiting, or that's still waiting for its parent to arrive.
+- A preview has no room for a quote, so it says "[Parent missing]" if the parent was skipped, as it does if that was deleted, hasn't arrived or would close a loop.
+- If a preview's author and text don't both fit, the author is cut too, but not to less than half of the room.
 - A place that this version has saved doesn't open in an older one.
-- With a million posts, `c` and its undo each take under a second.
+- With a million posts, `c` and its undo each take under a second, and picking a branch under half a second.
 - An event is taken as soon as it's whole, without waiting for a newline. A byte-order mark may start a line, but isn't white space between events. A bad line's warning counts bytes from the start of what was left.
 - If the file can't be read or the place can't be saved while the viewer runs, that's a warning, and it keeps trying.
 - A file that's rewritten is read again from the top, and its events apply together once the end is reached. A change that keeps the length, more than 4 MB from the end, isn't noticed until another day.
