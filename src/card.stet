@@ -59,20 +59,12 @@ fn parent_context(thread: Thread, at: Size, columns: Size) -> List<Row> {
     :shown => quote(parent, "↱", columns, if parent.parent is :nothing { 1 } else { reminder_rows })
     :skipped => {
       var rows = quote(parent, "↱ (skipped)", columns, unread_quote_rows)
-      if has_unseen_parent(thread, parent) {
+      if thread.has_unseen_parent(parent) {
         rows.insert(0, notice("Earlier posts are missing from view"))
       }
 
       rows
     }
-  }
-}
-
-fn has_unseen_parent(thread: Thread, post: Post) -> Bool {
-  match post.parent {
-    :nothing => false
-    :post(parent) => thread.posts[parent].status() is not :shown
-    :circular => true
   }
 }
 

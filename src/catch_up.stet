@@ -10,11 +10,6 @@ fn may_skip(post: Post, branch: Branch, favorite: Branch?) -> Bool {
   post.status() is :waiting and post.parent is not :nothing and favorite != branch
 }
 
-// A post that was mentioned before it arrived has an earlier index than its arrival would give it.
-fn arrival_number(post: Post) -> Size {
-  (post.arrival else panic("a post that's waiting has arrived")).number
-}
-
 // `by_post` has each post's branch.
 pub fn posts_to_skip(posts: [Post], by_post: [Branch], favorite: Branch?) -> List<Size> {
   require by_post.size == posts.size
@@ -59,7 +54,7 @@ fn latest_to_keep(posts: [Post], by_post: [Branch], favorite: Branch?) -> List<S
   }
 
   var latest_first = candidates(posts, by_post, favorite)
-  latest_first.sort_by_int(at => -arrival_number(posts[at]))
+  latest_first.sort_by_int(at => -posts[at].arrival_number())
   prove is_distinct(latest_first)
 
   var kept = List<Size>()

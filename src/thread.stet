@@ -42,6 +42,9 @@ pub fn Post.status(self) -> Status {
   }
 }
 
+// A post that was mentioned before it arrived has an earlier index than its arrival would give it.
+pub fn Post.arrival_number(self) -> Size { (@arrival else panic("the post hasn't arrived")).number }
+
 // What a post that has been received should be after an event. Sending it again changes nothing.
 pub spec fn Post.after(self, event: Event) -> Post {
   match event {
@@ -286,6 +289,14 @@ fn Thread.delete(edit self, id: Str) {
   post.author = ""
   post.text = ""
   @counts.transfer(before, post.status())
+}
+
+pub fn Thread.has_unseen_parent(self, post: Post) -> Bool {
+  match post.parent {
+    :nothing => false
+    :post(parent) => @posts[parent].status() is not :shown
+    :circular => true
+  }
 }
 
 // Returns whether it's all right to show this post now. A parent that was skipped or deleted will

@@ -1,0 +1,53 @@
+import ./branches { Branches }
+import ./samples { add_to, index_of, thread_of }
+
+// The posts in `shown` have been shown.
+fn read_so_far(script: Str, shown: Str) -> Thread {
+  var thread = thread_of(script)
+  for id in shown.words() { thread.show(index_of(thread, id), 0s) }
+  thread
+}
+
+// Returns the id of the post that's previewed in the branch of `member`, or "" if there's none.
+fn previewed(thread: Thread, member: Str, now: Duration = 0s) -> Text {
+  by_post = Branches.of(thread).by_post
+  preview = Preview.of(thread, by_post, by_post[index_of(thread, member)], now) else return ""
+  thread.posts[preview.post].id + if preview.needs_notice { " with a notice" } else { "" }
+}
+
+test "the preview is the branch's latest arrival that's waiting" {
+  thread = read_so_far("r a>r a1>a a2>a a3>a x>r y>r ~a1 -a3", "r a y")
+  expect previewed(thread, "a") == "a2" and previewed(thread, "y") == "x"
+  expect previewed(thread, "r") == ""
+}
+
+test "a post that was mentioned early counts from when it arrived" {
+  expect previewed(read_so_far("r a>r ~a2 a1>a a2>a", "r a"), "a") == "a2"
+}
+
+test "an opening post needs no notice" { expect previewed(thread_of("r"), "r") == "r" }
+
+test "no reply is previewed while its parent is waiting" {
+  script = "r a>r a1>a a2>a1 a3>a2"
+  expect previewed(read_so_far(script, ""), "a") == ""
+  expect previewed(read_so_far(script, "r"), "a") == "a"
+  expect previewed(read_so_far(script, "r a a1"), "a") == "a2"
+}
+
+test "a reply to a lost post is previewed with a notice, once it has waited for it" {
+  var thread = read_so_far("r m1>lost", "r")
+  add_to(edit thread, "m2>lost", 1s)
+  expect previewed(thread, "m1", 5s - 1ms) == ""
+  expect previewed(thread, "m1", 5s) == "m1 with a notice"
+  expect previewed(thread, "m1", 6s) == "m2 with a notice"
+  add_to(edit thread, "lost>r", 6s)
+  expect previewed(thread, "m1", 6s) == "lost"
+}
+
+test "a reply needs a notice if its parent was skipped or deleted, or would close a loop" {
+  var thread = read_so_far("r a>r a1>a b>r b1>b c>c", "r b")
+  _ = thread.skip(index_of(thread, "a"))
+  add_to(edit thread, "-b")
+  id = each("a1", "b1", "c")
+  expect previewed(thread, id) == "{id} with a notice"
+}
