@@ -1,4 +1,6 @@
-// Chooses the post that gives a glimpse of a branch.
+// Chooses the post that gives a glimpse of a branch, and puts it on one line.
+import unicode
+import extra/tui
 import ./branches { Branch }
 import ./thread { Thread }
 
@@ -28,4 +30,32 @@ fn latest_ready(thread: Thread, by_post: [Branch], branch: Branch, now: Duration
   }
 
   latest
+}
+
+// The notice comes first, so that it's never what gets cut.
+pub fn Preview.line(self, thread: Thread, columns: Size) -> Text {
+  post = thread.posts[@post]
+  label = if @needs_notice { "preview [Parent missing]" } else { "preview" }
+  room = columns - tui.display_width("{label} : ")
+  text = start_of(post.text, room)
+  author = start_of(post.author, max(room.ceil_div(2), room - tui.display_width(text)))
+  tui.truncate("{label} {author}: {text}", columns)
+}
+
+// Unlike `card.one_line`, this makes a single space of Unicode's gaps too. It runs for each frame,
+// so it reads no further than it needs to, even in one long word.
+fn start_of(text: Str, max_columns: Size) -> Text {
+  var line = "", width = 0, is_after_gap = false
+  for grapheme in unicode.graphemes(text) {
+    ink = unicode.trim(grapheme)
+    if ink != grapheme { is_after_gap = true }
+    if tui.display_width(ink) == 0 { continue }
+
+    gap = if replace(edit is_after_gap, false) and width > 0 { " " } else { "" }
+    line.add("{gap}{ink}")
+    width += gap.size + tui.display_width(ink)
+    if width > max_columns { break }
+  }
+
+  tui.truncate(line, max_columns)
 }

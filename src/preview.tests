@@ -1,4 +1,5 @@
 import ./branches { Branches }
+import ./event { NewPost }
 import ./samples { add_to, index_of, thread_of }
 
 // The posts in `shown` have been shown.
@@ -50,4 +51,36 @@ test "a reply needs a notice if its parent was skipped or deleted, or would clos
   add_to(edit thread, "-b")
   id = each("a1", "b1", "c")
   expect previewed(thread, id) == "{id} with a notice"
+}
+
+// The smallest screen has 40 columns for the line.
+fn line_for(author: Str, text: Str, needs_notice: Bool = false) -> Text {
+  var thread = Thread.new()
+  thread.receive(:post(NewPost { id: "r", parent: none, author, text }), 0s)
+  Preview { post: 0, needs_notice }.line(thread, 40)
+}
+
+test "every kind of gap becomes one space" {
+  gap = each("\n", "\r\n\r\n", " \t ", "\x0b", "\u{85}", "\u{2028}", "\u{a0}\u{3000}", " \u{200b} ")
+  expect line_for("al{gap}b", "{gap}one{gap.repeat(100)}two{gap}") == "preview al b: one two"
+}
+
+test "a text is cut only if it doesn't fit, and between its characters" {
+  (letter, fitting) = each(("x", 28), ("e\u{301}", 28), ("語", 14), ("👩‍👩‍👧", 14))
+  expect line_for("al", letter.repeat(fitting) + "\n") == "preview al: {letter.repeat(fitting)}"
+  expect line_for("al", letter.repeat(fitting + each(1, 1000)))
+    == "preview al: {letter.repeat(fitting - 1)}…"
+}
+
+test "a long author leaves room for the notice, the colon and the text" {
+  (author, text) = ("a".repeat(28), "x".repeat(100))
+  expect line_for(author, "Hi") == "preview {author}: Hi"
+  expect line_for(author, text) == "preview aaaaaaaaaaaaaa…: xxxxxxxxxxxxxx…"
+  expect line_for(author, text, needs_notice: true) == "preview [Parent missing] aaaaaa…: xxxxx…"
+}
+
+test "any author and text fit on the line" (author: Text, text: Text, needs_notice: Bool) {
+  line = line_for(author, text, needs_notice)
+  expect tui.display_width(line) <= 40 and line.contains(": ")
+  expect line.char_list().all(letter => letter == ' ' or not letter.is_space())
 }
