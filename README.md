@@ -22,7 +22,7 @@ each reply needs and shows how much is waiting. Quit whenever you like: it keeps
 | ↓ or `j` | Goes on a page now, without waiting |
 | `n` | Goes on to the next post, even in the middle of a long one |
 | End or `G` | Goes to the newest post that has been shown |
-| ← → | Picks a branch from the list. Esc drops the pick |
+| ← → | Picks a branch from the list, and previews it. Esc drops the pick |
 | `f` | Favors a branch, which then has two turns in three, or stops favoring it |
 | `s` | Skips a branch's backlog |
 | `c` | Catches up, by skipping nearly all of the backlog |
@@ -39,6 +39,21 @@ one turn and one row. When a reply gets its first answer, it leaves and heads it
 The replies to one missing post are a branch too, named "(missing)". That needs an opening post to
 have been received, even one that's since been deleted. Until then the missing post may be the
 opening one, so each reply to it is a branch of its own, and many of them can crowd out the others.
+
+## Previewing a branch
+
+While you have a branch picked, the ruled line above its name gives a glimpse of one of its waiting
+posts, in place of that line's usual hint. Gaps become single spaces, and what doesn't fit is cut.
+
+    ─ preview bo: The clouds are clearing, an… ─
+
+It's the latest arrival that could be released now, so a reply isn't previewed while its parent is
+waiting, or during its own five seconds of waiting for a parent to arrive. If the parent was skipped
+or deleted, or is missing, the line starts "preview [Parent missing]". If the branch has no such
+post, the line has its usual hint.
+
+The preview keeps up with arrivals, edits, deletions and releases, paused or not. The post is still
+waiting, and gets its usual turn and its full time.
 
 ## Catching up
 

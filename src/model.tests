@@ -74,6 +74,12 @@ fn Model.is_ready(self, id: Str) -> Bool {
   if @state(parent) is :missing { @posts[id].has_waited } else { @state(parent) is not :waiting }
 }
 
+// Returns the id of the post that's previewed.
+pub fn Model.previewed(self) -> Text? {
+  head = @head(try @picked)
+  @posts.keys().last_where(id => @head(id) == head and @is_ready(id))
+}
+
 fn rows_of(take heading: Text, text: Str) -> List<Text> {
   [heading] + text.lines().map(line => copy line)
 }

@@ -6,6 +6,7 @@ import ./catch_up
 import ./event { Event }
 import ./pace { Speed }
 import ./place { Place, SavedBranch, SavedSkip }
+import ./preview { Preview }
 import ./thread { Mark, Post, Status, Thread }
 import ./turns
 
@@ -461,6 +462,10 @@ fn Reader.follow(self, chosen: Branch?) -> Branch? { @branches.follow(try chosen
 pub fn Reader.favorite_branch(self) -> Branch? { @follow(@favorite) }
 
 pub fn Reader.picked_branch(self) -> Branch? { @follow(@picked) }
+
+pub fn Reader.preview(self) -> Preview? {
+  Preview.of(@thread, @branches.by_post, try @picked_branch(), @now)
+}
 
 // The branch that favoring and skipping apply to: the one that's picked, or else that's being read.
 pub fn Reader.target_branch(self) -> Branch? {

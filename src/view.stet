@@ -92,10 +92,12 @@ fn draw(edit frame: Frame, layout: Layout, reader: Reader, title: Str, warning: 
   var pane = Frame.new((layout.pane_columns, layout.pane_rows))
   goes_on = conversation_pane.draw(edit pane, reader)
   frame.put_frame(0, layout.pane_top, pane)
-  draw_rule(edit frame, layout.pane_top + layout.pane_rows, Run {
-    text: whats_below(reader, goes_on),
-  })
+  label = match reader.preview() {
+    some(preview) => preview.line(reader.thread, label_columns(frame))
+    none => whats_below(reader, goes_on)
+  }
 
+  draw_rule(edit frame, layout.pane_top + layout.pane_rows, Run { text: label })
   branch_pane.draw_target(edit frame, reader, layout.pane_top + layout.pane_rows + 1)
 
   if layout.is_wide {
@@ -152,8 +154,10 @@ fn whats_below(reader: Reader, goes_on: Bool) -> Text {
   "↓ {reader.posts_ahead().with_commas()} more shown · End for the newest"
 }
 
+fn label_columns(frame: Frame) -> Size { frame.columns - 4 }
+
 fn draw_rule(edit frame: Frame, row: Size, label: Run) {
   frame.put(0, row, "─".repeat(frame.columns), quiet)
   if label.text.is_empty() { return }
-  frame.put(1, row, " {tui.truncate(label.text, frame.columns - 4)} ", label.style)
+  frame.put(1, row, " {tui.truncate(label.text, label_columns(frame))} ", label.style)
 }

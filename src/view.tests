@@ -349,6 +349,110 @@ test "catching up and undoing it leave my page and a waiting edit alone" {
   }
 }
 
+// Post r5 has the text "Tr5." here, and so on.
+fn terse_events(script: Str) -> List<Event> {
+  events(script).map(event => {
+    if event is :post(new) { Event.post(NewPost { ..new, text: "T{new.id}." }) } else { event }
+  })
+}
+
+// The reader has paused on a1, with four lone replies and three replies to a1 waiting.
+fn Screen.on_a1(size: (Int, Int) = (100, 30)) -> Screen {
+  var screen = Screen.of("", size)
+  _ = screen.receive(terse_events("0 r1>0 r2>0 r3>0 r4>0 r5>0 a1>0 a2>a1 a3>a1 a4>a1"))
+  expect page_of(screen.press("n nn"), size) == ["@a1", "Ta1."]
+  screen
+}
+
+// Returns the row of the ruled line that's above the branch's name.
+pub fn hint_row(size: (Int, Int)) -> Size {
+  layout = layout_for(size)
+  layout.pane_top + layout.pane_rows
+}
+
+pub fn hint_of(screen: Str, size: (Int, Int) = (100, 30)) -> Text {
+  screen.lines()[hint_row(size)].replace("─", "").trim()
+}
+
+test "a pick previews its branch, and changes no count and no turn" {
+  var screen = Screen.on_a1()
+  for (key, hint) in [
+    ("", ""),
+    (right, "preview @r5: Tr5."),
+    (right, "preview @a4: Ta4."),
+    ("\x1b", ""),
+  ] {
+    text = screen.press(key)
+    expect hint_of(text) == hint and text.contains("\n7 waiting · 3 shown · 0 skipped · 0 deleted")
+  }
+
+  expect screen.read(7) == "r2 a2 r3 a3 r4 a4 r5"
+}
+
+test "the preview keeps up with arrivals, edits and deletions, paused or not" {
+  var screen = Screen.on_a1()
+  _ = screen.press(left + each("", " "))
+  expect hint_of(screen.receive(terse_events("a5>a1"))) == "preview @a5: Ta5."
+  expect hint_of(screen.receive([:edited("a5", "Clouds!")])) == "preview @a5: Clouds!"
+  expect hint_of(screen.receive(events("~a2"))) == "preview @a5: Clouds!"
+  text = screen.receive(events("-a5"))
+  expect hint_of(text) == "preview @a4: Ta4."
+  expect text.contains("\n7 waiting · 3 shown · 0 skipped · 1 deleted")
+}
+
+test "a post is previewed until it's released" {
+  var screen = Screen.on_a1()
+  _ = screen.press(left)
+  expect screen.read(5) == "r2 a2 r3 a3 r4" and hint_of(screen.press("")) == "preview @a4: Ta4."
+  expect screen.read(1) == "a4" and hint_of(screen.press("")) == ""
+  expect hint_of(screen.press("k")) == "↓ 1 more shown · End for the newest"
+}
+
+test "a skipped branch has no preview until it's brought back" {
+  var screen = Screen.on_a1()
+  expect hint_of(screen.press("{left}s")) == ""
+  text = screen.press(left)
+  expect hint_of(text) == "" and text.contains("0 waiting, 3 skipped")
+  expect hint_of(screen.press("u{left}")) == "preview @a4: Ta4."
+}
+
+test "a preview takes the hint's place, and moves nothing else, at any size" {
+  size = (each(44, 79, 80, 200), each(14, 15, 30))
+  var screen = Screen.on_a1(size)
+  _ = screen.receive([
+    :edited("a1", steps(1, 20).join("\n")),
+    :edited("a4", "one\ntwo" + " more".repeat(100)),
+  ])
+
+  before = screen.press("j")
+  expect hint_of(before, size).contains("this post goes on")
+  after = screen.press(left)
+  hint = hint_of(after, size)
+  expect hint.starts_with("preview @a4: one two more") and hint.ends_with("…")
+  for row, line in before.lines() { expect row == hint_row(size) or after.lines()[row] == line }
+  expect screen.press("\x1b") == before
+}
+
+test "a preview gives away no reply ahead of its parent, or of a notice" {
+  size = each((44, 14), (100, 30))
+  var screen = Screen.on_a1(size)
+  _ = screen.press(left)
+  expect hint_of(screen.receive(terse_events("a5>a4")), size) == "preview @a4: Ta4."
+  expect hint_of(screen.receive(events("-a4")), size) == "preview [Parent missing] @a5: Ta5."
+}
+
+test "the pages turn just when they would have with no preview" {
+  var screen = Screen.on_a1(), untouched = Screen.on_a1()
+  expect screen.press(" ") == untouched.press(" ")
+  for _ in 0..7 {
+    screen.reader.tick(500ms)
+    untouched.reader.tick(500ms)
+    expect hint_of(screen.press(right)).starts_with("preview")
+    expect screen.wait_for_turn() == untouched.wait_for_turn()
+    expect page_of(screen.press(""), (100, 30)) == page_of(untouched.press(""), (100, 30))
+  }
+}
+
 // The lines "step 1", "step 2" and so on, between these two.
 fn steps(first: Size, last: Size) -> List<Text> {
   List.filled_by(last - first + 1, offset => "step {first + offset}")

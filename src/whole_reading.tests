@@ -4,7 +4,7 @@ import ./event { Event, NewPost }
 import ./model { Model, deleted_rows }
 import ./reader { Reader }
 import ./samples { name_of }
-import ./view { Screen, page_at, page_of, pane_of }
+import ./view { Screen, hint_of, hint_row, page_at, page_of, pane_of }
 
 // There are few ids, so that steps often name the same post.
 type Id = a | b | c | d | e | f | g | h | i | j | k | l | m
@@ -144,10 +144,26 @@ fn check_page(model: Model, screen: Str, size: (Int, Int)) {
   expect not (is_edit_waiting and screen.contains(model.latest[id][1]))
 }
 
-fn check_nothing_is_given_away(model: Model, screen: Str) {
+fn check_preview(model: Model, screen: Str, size: (Int, Int)) {
+  id = model.previewed() else {
+    expect not screen.contains("preview")
+    return
+  }
+
+  notice = if notice_for(model, id) is none { "" } else { "[Parent missing] " }
+  whole = "preview {notice}@{id}: {model.latest[id][1..].join(" ")}"
+  room = size.0 - 4
+  expect hint_of(screen, size) == if whole.size <= room { whole } else { "{whole[..room - 1]}…" }
+}
+
+fn check_nothing_is_given_away(model: Model, screen: Str, size: (Int, Int)) {
+  // A preview's row has to be just what `check_preview` says.
+  var rows = screen.lines()
+  if model.previewed() is not none { _ = rows.remove(hint_row(size)) }
+  rest = rows.join("\n")
   for id, _ in model.latest {
     if model.is_deleted(id) { expect not screen.contains("@{id}") }
-    if model.state(id) is not :shown | :skipped { expect not screen.contains("<{id}") }
+    if model.state(id) is not :shown | :skipped { expect not rest.contains("<{id}") }
   }
 }
 
@@ -205,7 +221,8 @@ fn Pair.check(edit self) {
   @check_branches()
   check_counts(@model, screen)
   check_page(@model, screen, @size)
-  check_nothing_is_given_away(@model, screen)
+  check_preview(@model, screen, @size)
+  check_nothing_is_given_away(@model, screen, @size)
   pane = pane_of(screen, @size)
   for at, row in pane {
     heading = row.strip_prefix("┃ @") else row.strip_prefix("│ @") else continue
@@ -237,7 +254,15 @@ const conversation = Step.arrive([
 const flood = Step.arrive([:post(:h, :b, 1), :post(:j, :a, 1), :post(:k, :a, 1), :post(:m, :a, 1)])
 
 // These let even a short run of drawn steps start somewhere hard.
-type Start = empty | unread | edit_waiting | after_skip | looking_back | flooded | caught_up
+type Start =
+  | empty
+  | unread
+  | edit_waiting
+  | after_skip
+  | looking_back
+  | flooded
+  | caught_up
+  | previewing
 
 table steps_to(start: Start) -> List<Step> {
   :empty        => []
@@ -247,6 +272,7 @@ table steps_to(start: Start) -> List<Step> {
   :looking_back => [conversation, :next_post, :next_post, :next_post, :press(:back), :forward]
   :flooded      => [conversation, flood, :next_post]
   :caught_up    => [conversation, flood, :next_post, :press(:catch_up)]
+  :previewing   => [conversation, flood, :next_post, :next_post, :press(:right), :press(:right)]
 }
 
 test "whatever happens, the screen keeps the rules" (
@@ -272,4 +298,10 @@ test "every kind of context fits, where the pane is smallest" {
     :next_day,
   )
   play(size, steps_to(:after_skip) + to_the_end + [late] + List.filled(9, Step.press(:back)))
+}
+
+test "every branch has the right preview, whatever has become of its parents" {
+  around_the_list = List.filled(5, Step.press(:right))
+  late = each(Step.wait(true), :arrive([:post(:l, :e, 1)]), :arrive([:delete(:b)]), :next_day)
+  play((44, 14), steps_to(each(Start.all)) + around_the_list + [late] + around_the_list)
 }
