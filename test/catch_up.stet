@@ -12,13 +12,6 @@ fn reply(id: Int, parent: Int) -> Text {
   "\{\"id\":{id},\"parent\":{parent},\"text\":\"Reply {id}\"}\n"
 }
 
-fn time_key(edit running: Viewer, key: Str, outcome: Str) -> Duration {
-  start = Clock.monotonic()
-  running.press(key)
-  running.wait_for(outcome)
-  Clock.monotonic() - start
-}
-
 fn main() {
   io.save_with(feed, add => {
     add(`{"id":0,"text":"` + "Look up! ".repeat(10_000) + "\"}\n")
@@ -34,8 +27,8 @@ fn main() {
   // The best of three counts, since the machine may be busy with other work.
   var to_catch_up = 1h, to_undo = 1h
   for _ in 0..3 {
-    to_catch_up = min(to_catch_up, time_key(edit first, "c", caught_up))
-    to_undo = min(to_undo, time_key(edit first, "u", behind))
+    to_catch_up = min(to_catch_up, first.time_key("c", caught_up))
+    to_undo = min(to_undo, first.time_key("u", behind))
   }
 
   if max(to_catch_up, to_undo) >= 1s { panic("c took {to_catch_up}, and u took {to_undo}") }

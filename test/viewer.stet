@@ -39,6 +39,13 @@ pub fn Viewer.wait_for(edit self, text: Str) {
   }
 }
 
+pub fn Viewer.time_key(edit self, key: Str, outcome: Str) -> Duration {
+  start = Clock.monotonic()
+  @press(key)
+  @wait_for(outcome)
+  Clock.monotonic() - start
+}
+
 pub fn Viewer.quit(take self) {
   terminal = Exec.stream(@child, :input) else panic("it has no terminal")
   terminal.add("q".bytes)
