@@ -45,17 +45,20 @@ pub fn Preview.line(self, thread: Thread, columns: Size) -> Text {
 // Unlike `card.one_line`, this makes a single space of Unicode's gaps too. It runs for each frame,
 // so it reads no further than it needs to, even in one long word.
 fn start_of(text: Str, max_columns: Size) -> Text {
-  var line = "", width = 0, is_after_gap = false
-  for grapheme in unicode.graphemes(text) {
-    ink = unicode.trim(grapheme)
-    if ink != grapheme { is_after_gap = true }
-    if tui.display_width(ink) == 0 { continue }
+  var line = "", width = 0, rest = text
+  while width <= max_columns {
+    (blank, after) = unicode.split_prefix_where(rest, is_blank)
+    if after.is_empty() { break }
 
-    gap = if replace(edit is_after_gap, false) and width > 0 { " " } else { "" }
+    gap = if width > 0 and blank.chars.any(letter => letter.is_space()) { " " } else { "" }
+    grapheme = unicode.first_graphemes(after, 1)
+    (ink, _) = unicode.split_prefix_where(grapheme, letter => not letter.is_space())
     line.add("{gap}{ink}")
     width += gap.size + tui.display_width(ink)
-    if width > max_columns { break }
+    rest = after[ink.size..]
   }
 
   tui.truncate(line, max_columns)
 }
+
+fn is_blank(letter: Char) -> Bool { letter.is_space() or unicode.is_default_ignorable(letter) }
