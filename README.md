@@ -98,6 +98,7 @@ The file is only read. Your place is kept in `$XDG_STATE_HOME/calm-thread`, or e
 
 A file of a million posts opens in about 3 seconds and takes about 400 MB, or 500 MB if it's then
 rewritten. Catching up on it takes about a quarter of a second, and brings that 400 MB to 550.
+Picking a branch and previewing it takes about a fiftieth of a second at most.
 
 ## What's proved
 
@@ -139,6 +140,11 @@ you're on. They don't rule out a crash. Each rule below ends with where its proo
   have used up that room. If it skipped any, just those are the last skip, and undoing it at once
   leaves every post as it was. Otherwise the last skip stays. A later undo brings back just those
   of its posts that are still skipped. Its speed is only tested.
+- **Previews.** A preview is of a post that's waiting in the picked branch as that is now, and no
+  edit of it is held back. It's the latest arrival there that's ready, and there's one whenever any
+  is ready. Its parent is never waiting, and it's marked as needing a notice just when that parent
+  is skipped, deleted or missing, or would close a loop. Picking and Esc change nothing but the
+  pick, so no count, turn or page's time. The line's words and its speed are only tested.
 - **Time.** Each page starts with all of its time, which is enough for its length, and a pause uses
   none of that. Time alone doesn't turn the page while you've paused, or before the page's time is
   up. If an edit lengthens a first page whose time isn't up, the page's time becomes what it would
@@ -164,8 +170,8 @@ you're on. They don't rule out a crash. Each rule below ends with where its proo
 - **Everything that's drawn, and what each key does.** Generated feeds, keys, waits, resizes and new
   days are played against a plain model. Each screen has to have the right lines on the right rows,
   the right counts, a parent or a notice above each reply, "edit waiting" just when one is, and no
-  text of a post that's deleted or hasn't had its turn. The branches, the star, the pick and the
-  skipped posts have to be the model's too.
+  text of a post that's deleted or, outside the preview, hasn't had its turn. The branches, the
+  star, the pick, its preview and the skipped posts have to be the model's too.
 - **Reading the file,** with half lines, bad lines and rewrites. Generated files are written in
   generated steps, and have to give the same events and bad lines as when they're read all at once.
 - **Saving your place,** through signals, power cuts, a failing disk and a second viewer.

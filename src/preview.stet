@@ -18,9 +18,12 @@ pub fn Preview.of(thread: Thread, by_post: [Branch], branch: Branch, now: Durati
 
 fn latest_ready(thread: Thread, by_post: [Branch], branch: Branch, now: Duration) -> Size? {
   require by_post.size == thread.posts.size
+  claim is_latest_ready(thread, by_post, branch, now, result)
 
   var latest: Size? = none
   for at, post in thread.posts {
+    invariant is_latest_ready(thread, by_post[..at], branch, now, latest)
+
     if by_post[at] != branch or not thread.is_ready(at, now) { continue }
     if latest is some(best) and thread.posts[best].arrival_number() > post.arrival_number() {
       continue
@@ -30,6 +33,27 @@ fn latest_ready(thread: Thread, by_post: [Branch], branch: Branch, now: Duration
   }
 
   latest
+}
+
+// Whether no post of the branch that's ready arrived after `chosen`, which is one of them. It's
+// none only if none is ready.
+pub spec fn is_latest_ready(
+  thread: Thread,
+  by_post: [Branch],
+  branch: Branch,
+  now: Duration,
+  chosen: Size?,
+) -> Bool {
+  by_post.size <= thread.posts.size
+    and (if chosen is some(at) { by_post.get(at) == branch and thread.is_ready(at, now) })
+    and every other, own in by_post {
+      if own == branch and thread.is_ready(other, now) {
+        chosen is some(at)
+          and (thread.posts[at].arrival, thread.posts[other].arrival)
+            is (some(latest), some(others))
+          and latest.number >= others.number
+      }
+    }
 }
 
 // The notice comes first, so that it's never what gets cut.

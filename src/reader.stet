@@ -464,6 +464,14 @@ pub fn Reader.favorite_branch(self) -> Branch? { @follow(@favorite) }
 pub fn Reader.picked_branch(self) -> Branch? { @follow(@picked) }
 
 pub fn Reader.preview(self) -> Preview? {
+  claim if result is some(glimpse) {
+    is_waiting_in_pick(self, glimpse.post) and follows_parent_or_notice(@thread, glimpse)
+  }
+
+  claim if @picked_branch() is some(branch) {
+    preview.is_latest_ready(@thread, @branches.by_post, branch, @now, result?.post)
+  }
+
   Preview.of(@thread, @branches.by_post, try @picked_branch(), @now)
 }
 
@@ -475,6 +483,8 @@ pub fn Reader.target_branch(self) -> Branch? {
 
 // Picks the next or the previous branch in the list of backlogs, which wraps around.
 pub fn Reader.pick(edit self, is_forward: Bool) {
+  claim identical(self, Reader { ..old self, picked: @picked })
+
   backlogs = @branches.backlogs
   if backlogs.is_empty() { return }
   picked = @picked_branch()
@@ -486,7 +496,11 @@ pub fn Reader.pick(edit self, is_forward: Bool) {
   @picked = backlogs[next].branch
 }
 
-pub fn Reader.unpick(edit self) { @picked = none }
+pub fn Reader.unpick(edit self) {
+  claim identical(self, Reader { ..old self, picked: none })
+
+  @picked = none
+}
 
 pub fn Reader.toggle_favorite(edit self) {
   branch = @target_branch() else return

@@ -127,6 +127,30 @@ spec fn goes_back_a_page(before: Reader, after: Reader) -> Bool {
     }
 }
 
+// Whether a post is waiting in the picked branch as that is now, and no edit of it is held back.
+spec fn is_waiting_in_pick(reader: Reader, at: Size) -> Bool {
+  by_post = reader.branches.by_post
+  picked = if reader.picked is some(:headed_by(head)) { by_post.get(head) } else { reader.picked }
+  (reader.thread.posts.get(at), by_post.get(at)) is (some(post), some(branch))
+    and post.status() is :waiting
+    and picked == branch
+    and reader.latest_post(at) == post
+}
+
+// A previewed reply has a notice just when its parent isn't there to be read, and is never ahead of
+// a parent that's waiting.
+spec fn follows_parent_or_notice(thread: Thread, glimpse: Preview) -> Bool {
+  post = thread.posts.get(glimpse.post) else return false
+  match post.parent {
+    :nothing => not glimpse.needs_notice
+    :circular => glimpse.needs_notice
+    :post(at) => thread.posts.get(at) is some(parent)
+      and parent.status() is not :waiting
+      and glimpse.needs_notice
+        == (not thread.history.has(at) or parent.is_deleted or parent.arrival is none)
+  }
+}
+
 spec fn keeps_skips(before: [Post], after: [Post]) -> Bool {
   after.size >= before.size and every at, post in after {
     (post.mark is :skipped) == (at < before.size and before[at].mark is :skipped)
