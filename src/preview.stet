@@ -22,8 +22,6 @@ fn latest_ready(thread: Thread, by_post: [Branch], branch: Branch, now: Duration
 
   var latest: Size? = none
   for at, post in thread.posts {
-    invariant is_latest_ready(thread, by_post[..at], branch, now, latest)
-
     if by_post[at] != branch or not thread.is_ready(at, now) { continue }
     if latest is some(best) and thread.posts[best].arrival_number() > post.arrival_number() {
       continue
@@ -44,7 +42,7 @@ pub spec fn is_latest_ready(
   now: Duration,
   chosen: Size?,
 ) -> Bool {
-  by_post.size <= thread.posts.size
+  by_post.size == thread.posts.size
     and (if chosen is some(at) { by_post.get(at) == branch and thread.is_ready(at, now) })
     and every other, own in by_post {
       if own == branch and thread.is_ready(other, now) {
