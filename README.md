@@ -103,67 +103,79 @@ Picking a branch and previewing it takes about a fiftieth of a second at most.
 ## What's proved
 
 The proofs cover the reading itself, from the events that it's given to the post and the row that
-you're on. They don't rule out a crash. Each rule below ends with where its proof stops.
+you're on. They don't rule out a crash. Each rule below ends with where its proof stops, and the
+gaps that several share come last. A post is *ready* if it's waiting and could be released now.
 
 - **Counts.** No post is dropped: each is in exactly one of the four counts, and an id that's sent
-  twice counts once. Each backlog has its branch's true counts, and no branch that has one is left
-  out. The order of that list is only tested, as is that a new post gets its own author and text.
+  twice counts once. Every branch with a backlog is listed, with its true counts. The order of that
+  list is only tested, as is that a new post gets its own author and text.
 - **Parents.** A reply is linked to the parent that it names, unless that would close a loop. No
-  post is released twice, or ahead of a parent that has arrived and is still waiting. Five seconds
-  after the last arrival, if any post is waiting then one is ready. A reply does wait those five
-  seconds for a missing parent. The quote or the notice above it is only tested.
+  post is released twice, or ahead of a parent that has arrived and is still waiting. A reply waits
+  five seconds for a missing parent. Five seconds after the last arrival, if any post is waiting
+  then one is ready. That the wait starts when the reply arrives is only tested, as is the quote or
+  the notice above it.
 - **Branches.** A reply to a reply is in its parent's branch. Once an opening post has been
   received, the replies to one missing post are one branch, and different missing posts make
   different ones. The lone replies are one branch, which has no other post. Any other post starts
   its own. A branch's name and row are only tested.
-- **Turns.** Every post that's released is a fair turn among the real branches, which are never out
-  of date. Favorites aside, no branch has two turns while a reply that's ready has waited in a
-  branch that had none, and nor does a post that arrived in a later turn go ahead of that reply.
-  Within a branch, no post goes ahead of one that's ready and arrived earlier. A favorite has the
-  turns that it can use, but never a third in a row while another branch is ready. All of that
-  holds for the lone replies as one branch, however many there are. A past turn counts for the
-  branch that its post is in now, so that of a reply that has since been answered isn't theirs.
-  Only `f` changes the favorite, and that it does is only tested. On another day, the proof counts
-  a reply's wait from that day's start.
+- **Turns.** While a reply is ready, no other branch has two turns before that reply's branch has
+  one. A post that arrived in a later turn waits for that branch's turn too. The favorite is the
+  exception: it has the turns that it can use, but never a third in a row while another branch is
+  ready. Within a branch, the posts that are ready go in order of arrival. The lone replies get one
+  branch's share, however many there are. But a reply that's answered takes its past turn with it,
+  so lone replies can come one after another if each is answered while you read it. Only `f` changes
+  the favorite, and that it does is only tested. On another day, the proof counts a reply's wait
+  from that day's start.
 - **Your position.** Nothing that arrives, edits and deletions included, changes which post you're
   reading or your row in it, or cuts the time that's left for it. Picking, favoring, skipping,
   catching up, undoing, pausing and changing the speed leave your post, your row and the time that
   you've spent on the page alone. ↑ pauses, on the page above or else at the top of the post before,
   and a deleted post has no page above. End goes to the top of the newest post, unless you're in
   that one.
-- **Skips.** A skip changes just the waiting posts of one branch, and all of them. Undoing it
-  changes just that branch's skipped posts, and all of them. Only `s`, `c` and `u` skip a post,
-  bring one back or change the last skip. Which branch `f`, `s` and `u` apply to is only tested, as
-  is where a pick or a last skip goes when a reply changes branch.
+- **Skips.** `s` skips all of one branch's waiting posts, and changes no other. Undoing it brings
+  back all of that branch's skipped posts, even those of an earlier `s` or `c`, and changes no
+  other. Only `s`, `c` and `u` skip a post, bring one back or change the last skip. Which branch
+  `f`, `s` and `u` apply to is only tested, as is where a pick or a last skip goes when a reply
+  changes branch.
 - **Catching up.** It changes only waiting posts, and never the favorite's or an opening post. Of
   the others it keeps at most twenty, and three from a branch, and skips one only if later arrivals
   have used up that room. If it skipped any, just those are the last skip, and undoing it at once
   leaves every post as it was. Otherwise the last skip stays. A later undo brings back just those
   of its posts that are still skipped. Its speed is only tested.
-- **Previews.** A preview is of a post that's waiting in the picked branch as that is now, and no
-  edit of it is held back. It's the latest arrival there that's ready, and there's one whenever any
-  is ready. Its parent is never waiting, and it's marked as needing a notice just when that parent
-  is skipped, deleted or missing, or would close a loop. Picking and Esc change nothing but the
-  pick, so no count, turn or page's time. The line's words and its speed are only tested.
-- **Time.** Each page starts with all of its time, which is enough for its length, and a pause uses
-  none of that. Time alone doesn't turn the page while you've paused, or before the page's time is
-  up. If an edit lengthens a first page whose time isn't up, the page's time becomes what it would
-  get if it appeared now, if that's more. Arrivals add no time unless such an edit is among them.
-  Measuring a page's length and the time that passes, and using your speed, are only tested.
+- **Previews.** A preview is of the picked branch's latest arrival that's ready, and there's one
+  whenever any is ready. No edit of that post is held back, and its parent is never waiting. It's
+  marked as needing a notice just when that parent is skipped, deleted or missing, or would close a
+  loop. Picking and Esc change nothing but the pick. That the posts then come in the same order and
+  at the same times as with no pick is only tested. So are which branch ← and → pick, the line's
+  words and its speed.
+- **Time.** Each page starts with all of its time, and a pause uses none of that. Time alone doesn't
+  turn the page while you've paused, or before the page's time is up. If an edit lengthens a first
+  page that you haven't finished, the page's time becomes what it would get if it appeared now, if
+  that's more. Nothing else that arrives adds time. The formula for reading time gives enough for a
+  length and a speed. That a page gets that time, for its true length and your speed, is only
+  tested, as is measuring the time that passes.
 - **Reading on.** ↓ and the clock go to the row just below the page, or after the last page to the
-  top of the very next post, which is released if any is ready. The one exception is that the clock
-  doesn't turn to pages that an edit adds after you've finished the post. Wrapping text into rows
-  is only tested.
+  top of the very next post, which is released if any is ready. But once you've finished a post, the
+  clock doesn't turn to any pages that it gains, as by an edit. Wrapping text into rows is only
+  tested.
 - **Edits.** For as long as you're past a post's first page, only a deletion changes its text. No
   edit is lost: the latest is either applied or waiting, and is applied once you leave the post or
   start it again. An edit that's read before its post, or together with it, is only tested. On
   another day, that's each edit that was already in the file.
 - **Deletions.** Once a deletion is received, the post's text and author are erased, and so is any
-  waiting edit.
+  waiting edit. On another day, that needs the deletion to be in the file still.
 - **Resuming.** Your place reads back from its JSON as it was written, and is never refused as
   damaged. Resuming from it gives the same post, history, skipped posts, last skip, favorite, speed
   and pause, whatever events are then received. Getting it to the disk and back is only tested, as
-  is opening a place that an older version saved.
+  are telling that the file is the same conversation, and opening an older version's place.
+
+Two gaps affect several of these rules:
+
+- An event counts as received once it has been read from the file. Reading it is only tested, and
+  it can stall on a large file that's rewritten every few seconds (bug 1 in REVIEWS.md).
+- You've *finished* a post when its time has run out with nothing to go on to. Telling that is only
+  tested. If the post is missing from the file when you resume, only its notice is timed, so it can
+  be passed over when it comes back (bug 2 in REVIEWS.md).
 
 ## What's only tested
 
