@@ -1,4 +1,5 @@
 // These tests run the real main on a simulated machine, where waiting takes no time.
+import tasks
 import extra/tui
 import server/scenarios {
   HostProcess, becomes_true, main_host, power_loss, read_file, remove_file, run_command,
@@ -343,5 +344,62 @@ test "a place that can't be saved is a warning, and then an error" with scenario
     expect shows(app, "can't save your place", 4s)
     app.type_text("q")
     expect app.wait_for_exit(1s) == 1
+  })
+}
+
+// The viewer's terminal takes no output while there's a file of this name.
+const stall = "stall"
+
+type StallingOutput {}
+
+StallingOutput is Stdout {
+  fn write_unbuffered(self, bytes: [u8], more_ms: Int) -> Stdout.write_unbuffered {
+    while read_file(stall) is not none {
+      if tasks.sleep(10ms) is not :woke { return :canceled }
+    }
+
+    Stdout.write_unbuffered(bytes, more_ms)
+  }
+
+  forward write, flush
+}
+
+fn main_with_stalls() -> u8 {
+  with Stdout = StallingOutput {} { main() }
+}
+
+fn reply(id: Int) -> Text {
+  post("{id}", "0").replace("Text of {id}", "one two three four")
+}
+
+// Reads until reply 2 is up, and then stalls the terminal for 30 seconds.
+fn stall_on_reply_2() -> HostProcess {
+  write_file("feed", post("0") + List.filled_by(499, at => reply(at + 1)).join(""))
+  app = start_command("feed", has_terminal: true)
+  expect shows(app, "┃ @2\n", 5s)
+  write_file(stall, "")
+  wait(30s)
+  app
+}
+
+test "no post goes by while the terminal is stalled" with scenarios {
+  scenarios.run(main_with_stalls, autostart: false, settings: home, () => {
+    app = stall_on_reply_2()
+    remove_file(stall)
+    expect shows(app, "┃ @3\n") and screen(app).contains("496 waiting · 4 shown")
+    expect 1900ms <= time_until(app, "@4") <= 2200ms
+    quit(app)
+  })
+}
+
+test "if a stalled terminal is closed, my place is where it stalled" with scenarios {
+  scenarios.run(main_with_stalls, autostart: false, settings: home, () => {
+    first = stall_on_reply_2()
+    first.signal(:hup)
+    expect first.wait_for_exit(time_to_stop) is not none
+    remove_file(stall)
+    second = start_command("feed", has_terminal: true)
+    expect shows(second, "┃ @3\n") and screen(second).contains("496 waiting · 4 shown")
+    quit(second)
   })
 }
