@@ -403,3 +403,46 @@ test "if a stalled terminal is closed, my place is where it stalled" with scenar
     quit(second)
   })
 }
+
+type Twentieths = Int where 0 <= it <= 80
+type Spell = flowing(Twentieths) | stalled(Twentieths) | arrival
+type Spells = List<Spell> where it.size <= 8
+
+test "every page is drawn and then gets its time, whenever the terminal stalls" (spells: Spells)
+    with scenarios {
+  scenarios.run(main_with_stalls, autostart: false, settings: home, () => {
+    // At 1,000 words a minute, each of these pages needs at least 0.6 s.
+    pages = List.filled_by(60, at => "page {at}.")
+    text = pages.map(page => page + " word".repeat(6)).join(`\n`.repeat(8))
+    var file = post("0").replace("Text of 0", text)
+    write_file("feed", file)
+    app = start_command("feed", has_terminal: true)
+    app.type_text("+".repeat(40))
+    expect shows(app, "1000 words/min")
+
+    // How long it is since each page after the first reached the terminal.
+    var ages = List<Duration>()
+    for at, spell in spells + [Spell.flowing(40)] {
+      if spell is :stalled(_) { write_file(stall, "") }
+      if spell is :flowing(_) and read_file(stall) is not none { remove_file(stall) }
+      (:flowing(steps) | :stalled(steps)) = spell else {
+        file.add(reply(at + 1))
+        write_file("feed", file)
+        continue
+      }
+
+      for _ in 0..steps {
+        wait(50ms)
+        for edit age in ages { age += 50ms }
+        if not app.terminal_output().contains(pages[ages.size + 1]) { continue }
+
+        // It can lose a tick that had begun, and it may be seen late.
+        expect (ages.last() else 1h) >= 600ms - tick_interval - 50ms
+        ages.push(0s)
+      }
+    }
+
+    expect ages.size >= 2 and screen(app).contains("┃ {pages[ages.size]}")
+    quit(app)
+  })
+}
