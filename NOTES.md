@@ -2,13 +2,14 @@
 
 ## Open questions
 - **Should a preview show a reply whose parent is still waiting?** Here it doesn't, since rule 1 outranks "as recent an arrival as possible", and such a parent isn't missing. So in a chain of unread replies, the preview is of the oldest. Nor does it cut short a reply's 5 seconds of waiting for its parent.
+- **Should `n` and ↓ work while the terminal is stalled?** Here every key does, as it would once a hung connection delivered it. So I can still pass over posts by hand that haven't been drawn.
 
 ## Rules that must always hold
 1. I never see a reply before its parent, or a clear notice that the parent is missing.
 2. An edit or a deletion never moves my reading position, and an unfinished page gets the time of its longest text.
 3. Every post that was received is counted once: as shown, waiting, skipped or deleted.
 4. No branch crowds out the others, not even the one that I favor. Given an opening post, the replies to one missing post are one branch.
-5. I get time to read each post, by its length, and nothing moves while I've paused.
+5. I get time to read each post, by its length, and nothing moves while I've paused. I get a page's full time once it's drawn, even if the terminal stalled first.
 6. When I come back another day, I carry on where I stopped.
 7. Once I'm past a post's first page, no edit changes or moves the words on my page, or makes me miss or repeat a line.
 8. Nothing that a deleted post said stays on the screen.
@@ -31,6 +32,7 @@
 - A page stays for the time that its words take, at six columns to a word, plus four words' time. A gap between words is one column, however wide it is, and a line break is none. The speed starts at 220 words a minute, and goes from 40 to 1,000.
 - Only an edit adds to a page's time: one to its post, or to a skipped parent that's quoted above it. Text that's replaced or deleted before it can be drawn adds none.
 - The clock counts in tenths of a second, and stops while the viewer is suspended or held up.
+- While the terminal takes no output, the clock stops and the file isn't read. My place is still saved.
 - A post that doesn't fit is read a page at a time. After a resize or on another day, it starts again from its top.
 - If an edit adds pages to the newest post after its time has run out, the clock doesn't turn to them. `j` does, and the next post comes when it would have.
 - ↑ from a post's top goes to the top of the one before, however many pages that has.

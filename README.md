@@ -79,6 +79,15 @@ If an edit lengthens your page before its time has run out, paused or not, the p
 that it would if it appeared now, when that's more. The time that you've spent on it still counts,
 so no run of edits holds you longer than its longest text would. No edit or deletion cuts the time.
 
+## A stalled terminal
+
+When the terminal stops taking output, as on a hung connection, the clock stops. It releases at most
+one more post, which gets its full time once it's drawn. If the terminal closes meanwhile, that's
+your place.
+
+The viewer can't know what a terminal has taken but not displayed. A connection may take many
+screens before it stops, and their posts count as shown. ↑ goes back to them.
+
 ## The file
 
 Each event is a JSON object. Ids are strings or numbers, `author` is optional, and other fields are
@@ -186,6 +195,8 @@ Two gaps affect several of these rules:
   star, the pick, its preview and the skipped posts have to be the model's too.
 - **Reading the file,** with half lines, bad lines and rewrites. Generated files are written in
   generated steps, and have to give the same events and bad lines as when they're read all at once.
+- **A stalled terminal.** Through generated stalls, every page has to reach the terminal and then
+  get its time, to within a tick of the clock.
 - **Saving your place,** through signals, power cuts, a failing disk and a second viewer.
 
 A saved place is checked each time that it's loaded: that no id is among its shown and skipped posts

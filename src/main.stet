@@ -11,6 +11,7 @@ import extra/term_ui as ui
 import ./feed { Feed }
 import ./place_file { PlaceFile, Saved }
 import ./reader { Reader }
+import ./stall { Frames, Output, WatchedScreen }
 import ./view
 
 // Shows the replies in FILE at reading speed, as they arrive.
@@ -112,7 +113,10 @@ fn App.warning(self) -> Text {
 
 // There's still a backlog to read when a poll or a save fails, so those are only warnings.
 fn App.run_timers(edit self) {
-  if ui.every("poll", poll_interval) {
+  // Arrivals wait for a stalled terminal too. Otherwise one that's only slow would always have
+  // another frame to take, and the clock would never run.
+  is_stalled = Output.is_stalled()
+  if ui.every("poll", poll_interval) and not is_stalled {
     @feed_problem = none
     @poll() catch failure { @feed_problem = "{failure.message}" }
   }
@@ -123,19 +127,21 @@ fn App.run_timers(edit self) {
   }
 
   // The ticks that are missed while the program is held up don't count, since the page may not have
-  // been drawn yet.
-  if ui.every("tick", tick_interval) { @reader.tick(tick_interval) }
+  // been drawn yet. After a stall the timer starts afresh, so its first tick is a whole one.
+  if not is_stalled and ui.every("tick", tick_interval) { @reader.tick(tick_interval) }
 }
 
 // `ui.run` would copy the whole thread at each event, to be able to undo a panic.
 fn App.run_on_screen(edit self) -> ui.Ending {
   options = ui.Options { uses_mouse: false, uses_alt: false }
-  (ending, received) = terminal.full_screen(time_to_stop, screen => with ScreenIo = screen.io() {
-    ui.run_without_undo(options, (edit provider) => with ui.View = edit provider {
-      @run_timers()
-      warning = @warning()
-      view.show(edit @reader, @title, warning)
-    })
+  (ending, received) = terminal.full_screen(time_to_stop, screen => {
+    with Output = Frames.new(), ScreenIo = screen.io(), ScreenIo = WatchedScreen {} {
+      ui.run_without_undo(options, (edit provider) => with ui.View = edit provider {
+        @run_timers()
+        warning = @warning()
+        view.show(edit @reader, @title, warning)
+      })
+    }
   }) catch e {
     fail Failure { message: "can't use the terminal: {e}" }
   }

@@ -348,13 +348,13 @@ test "a place that can't be saved is a warning, and then an error" with scenario
 }
 
 // The viewer's terminal takes no output while there's a file of this name.
-const stall = "stall"
+const stall_file = "stall"
 
 type StallingOutput {}
 
 StallingOutput is Stdout {
   fn write_unbuffered(self, bytes: [u8], more_ms: Int) -> Stdout.write_unbuffered {
-    while read_file(stall) is not none {
+    while read_file(stall_file) is not none {
       if tasks.sleep(10ms) is not :woke { return :canceled }
     }
 
@@ -377,7 +377,7 @@ fn stall_on_reply_2() -> HostProcess {
   write_file("feed", post("0") + List.filled_by(499, at => reply(at + 1)).join(""))
   app = start_command("feed", has_terminal: true)
   expect shows(app, "┃ @2\n", 5s)
-  write_file(stall, "")
+  write_file(stall_file, "")
   wait(30s)
   app
 }
@@ -385,8 +385,9 @@ fn stall_on_reply_2() -> HostProcess {
 test "no post goes by while the terminal is stalled" with scenarios {
   scenarios.run(main_with_stalls, autostart: false, settings: home, () => {
     app = stall_on_reply_2()
-    remove_file(stall)
-    expect shows(app, "┃ @3\n") and screen(app).contains("496 waiting · 4 shown")
+    remove_file(stall_file)
+    expect time_until(app, "@3") <= 50ms
+    expect screen(app).contains("┃ @3\n") and screen(app).contains("496 waiting · 4 shown")
     expect 1900ms <= time_until(app, "@4") <= 2200ms
     quit(app)
   })
@@ -397,7 +398,7 @@ test "if a stalled terminal is closed, my place is where it stalled" with scenar
     first = stall_on_reply_2()
     first.signal(:hup)
     expect first.wait_for_exit(time_to_stop) is not none
-    remove_file(stall)
+    remove_file(stall_file)
     second = start_command("feed", has_terminal: true)
     expect shows(second, "┃ @3\n") and screen(second).contains("496 waiting · 4 shown")
     quit(second)
@@ -423,8 +424,8 @@ test "every page is drawn and then gets its time, whenever the terminal stalls" 
     // How long it is since each page after the first reached the terminal.
     var ages = List<Duration>()
     for at, spell in spells + [Spell.flowing(40)] {
-      if spell is :stalled(_) { write_file(stall, "") }
-      if spell is :flowing(_) and read_file(stall) is not none { remove_file(stall) }
+      if spell is :stalled(_) { write_file(stall_file, "") }
+      if spell is :flowing(_) and read_file(stall_file) is not none { remove_file(stall_file) }
       (:flowing(steps) | :stalled(steps)) = spell else {
         file.add(reply(at + 1))
         write_file("feed", file)
@@ -443,6 +444,27 @@ test "every page is drawn and then gets its time, whenever the terminal stalls" 
     }
 
     expect ages.size >= 2 and screen(app).contains("┃ {pages[ages.size]}")
+    quit(app)
+  })
+}
+
+test "the reading goes on if the terminal is only slow, however many replies arrive"
+    with scenarios {
+  scenarios.run(main_with_stalls, autostart: false, settings: home, () => {
+    var file = post("0")
+    write_file("feed", file)
+    app = start_command("feed", has_terminal: true)
+    expect shows(app, "┃ Text of 0")
+    for id in 1..=60 {
+      write_file(stall_file, "")
+      file.add(reply(id))
+      write_file("feed", file)
+      wait(900ms)
+      remove_file(stall_file)
+      wait(10ms)
+    }
+
+    expect app.terminal_output().contains("@2")
     quit(app)
   })
 }
