@@ -39,6 +39,17 @@ pub fn Viewer.wait_for(edit self, text: Str) {
   }
 }
 
+// Plays the output until this time, and returns what's then on the screen.
+pub fn Viewer.screen_at(edit self, time: MonotonicTime) -> Text {
+  terminal = Exec.stream(@child, :input) else panic("it has no terminal")
+  while Clock.monotonic() < time {
+    output = tasks.limit_waits(time - Clock.monotonic(), () => terminal.next()) catch _ { none }
+    _ = @screen.push(output else break)
+  }
+
+  @screen.frame(0).text()
+}
+
 pub fn Viewer.time_key(edit self, key: Str, outcome: Str) -> Duration {
   start = Clock.monotonic()
   @press(key)
