@@ -9,10 +9,6 @@ import ./feed_line { Line }
 // The most new bytes that one poll reads, so that a burst doesn't hold up the keyboard.
 const batch_bytes = 4 << 20
 
-// How much of what was last read is compared with the file, to notice that it's been rewritten.
-// A change further back is noticed only if it moves these bytes.
-const overlap_bytes = batch_bytes
-
 // The file doesn't begin as it did, so its ids may mean other posts.
 pub data OtherConversation {}
 
@@ -21,6 +17,7 @@ pub data BadLines { count: Size, last_number: Size, last_reason: Text }
 // How far one reading of the file has got.
 data Progress {
   offset: Size = 0,
+  // The last batch's worth of what was read. It's compared with the file, to notice a rewrite.
   overlap: List<u8> = [],
   unfinished_line: Line = Line.new(),
   finished_lines: Size = 0,
@@ -40,6 +37,8 @@ pub type Feed {
   // Whether the last poll left more to read.
   pub readonly is_behind: Bool = false,
   progress: Progress = Progress {},
+  // Tests make this small.
+  batch_size: Size = batch_bytes,
 }
 
 pub fn Feed.new(take path: Path, take identity: Text? = none) -> Feed { Feed { path, identity } }
@@ -75,12 +74,12 @@ fn Feed.read_more(edit self) -> List<u8> {
   if last_read != @progress.overlap { @progress = Progress.again() }
 
   unread = max(stat.size - @progress.offset, 0)
-  var added = List.filled(min(unread, batch_bytes), u8(0))
+  var added = List.filled(min(unread, @batch_size), u8(0))
   added.truncate(file.read_at(@progress.offset, edit added))
-  @is_behind = unread > batch_bytes
+  @is_behind = unread > @batch_size
   @progress.offset += added.size
   @progress.overlap.extend(added)
-  @progress.overlap.remove_range(0, max(@progress.overlap.size - overlap_bytes, 0))
+  @progress.overlap.remove_range(0, max(@progress.overlap.size - @batch_size, 0))
   added
 }
 

@@ -263,3 +263,89 @@ test "a folder is refused as one" {
   var feed = Feed.new("feed")
   expect feed.poll() fails io.Error { reason: :is_folder, .. }
 }
+
+// How a copy differs from the one before it. The likes are in a field that's ignored.
+type Difference = like(u8) | add_post | add_edit | add_deletion | reword_last_edit
+type PollCount = Int where 1 <= it <= 4
+data NewCopy { differences: List<Difference>, is_renamed: Bool, polls: PollCount }
+type NewCopies = List<NewCopy> where 1 <= it.size <= 6 and it.all(new => new.differences.size <= 4)
+
+// What a file says, or what has been heard of it. Each edit of post 0 is a higher number.
+data News { posts: Size = 0, deletions: Size = 0, edit_number: Int = 0 }
+
+fn News.hear(edit self, found: Event) {
+  match found {
+    :post(new) => @posts = max(@posts, 1 + (new.id.to_int() else panic("a torn id")))
+    :edited(_, text) => @edit_number = text.to_int() else panic("a torn edit")
+    :deleted(id) => @deletions = max(@deletions, id.to_int() else panic("a torn id"))
+  }
+}
+
+fn edit_line(number: Int) -> Text { `{"type":"edit","id":0,"text":"` + number.zero_pad(9) + `"}` }
+
+// A program that keeps saving the whole conversation.
+data Exporter { lines: List<Text> = [], news: News = News {} }
+
+fn Exporter.change(edit self, difference: Difference) {
+  match difference {
+    :like(at) => {
+      edit liked = @lines[at % @lines.size]
+      liked = if liked.contains("likes") { liked.replace(`:9`, `:99`) } else { liked }
+    }
+    :add_post => {
+      @lines.push(`{"likes":9,"text":"","id":"` + "{@news.posts}\"}")
+      @news.posts += 1
+    }
+    :add_edit | :reword_last_edit => {
+      last = @lines.find(edit_line(@news.edit_number))
+      @news.edit_number += 1
+      if difference is :reword_last_edit and last is some(at) {
+        @lines[at] = edit_line(@news.edit_number)
+      } else {
+        @lines.push(edit_line(@news.edit_number))
+      }
+    }
+    :add_deletion => {
+      @news.deletions += 1
+      @lines.push(`{"type":"delete","id":` + "{@news.deletions}}")
+    }
+  }
+}
+
+// Its file takes a few of these to read.
+const small_batch = 200
+
+fn Exporter.new() -> Exporter {
+  var exporter = Exporter {}
+  for difference in [Difference.add_post, :add_edit] { exporter.change(difference) }
+  for _ in 0..20 { exporter.change(:add_post) }
+  exporter
+}
+
+fn Exporter.text(self) -> Text { @lines.join("\n") + "\n" }
+
+test "however often complete copies come, what each one adds is soon read" (copies: NewCopies) {
+  var exporter = Exporter.new(), heard = News {}
+  var feed = Feed { path: "feed", identity: none, batch_size: small_batch }
+
+  // What the file said at each poll, and the poll by which that's due: there's time to finish one
+  // reading and make another.
+  var dues = List<(Int, News)>()
+  for round in 0..30 {
+    new = copies[round % copies.size]
+    for difference in new.differences { exporter.change(difference) }
+
+    // A copy that's written in place is known to hide a change that keeps the length.
+    is_renamed = new.is_renamed or new.differences.has(:reword_last_edit)
+    if is_renamed { io.save("feed", exporter.text()) } else { write(exporter.text()) }
+    for _ in 0..new.polls {
+      dues.push((dues.size + 2 * exporter.text().size.ceil_div(small_batch), exporter.news))
+      latest_edit = heard.edit_number
+      for found in feed.poll() { heard.hear(found) }
+      expect heard.edit_number >= latest_edit and feed.bad_lines() is none
+      (_, due) = dues.last_where(((poll, _)) => poll < dues.size) else continue
+      expect heard.posts >= due.posts and heard.deletions >= due.deletions
+      expect heard.edit_number >= due.edit_number
+    }
+  }
+}
