@@ -102,6 +102,10 @@ A line may hold several events, with nothing or only white space between them. T
 order, for as long as each is whole and valid. Whatever is then left of a finished line is one bad
 line, which is ignored with a warning.
 
+The file may also be replaced by complete copies, as often as you like. It's best to rename each one
+over it, so that it's never half written. At 100 MB, what a copy adds shows in about a second. If
+copies come faster than they can be read, each is first taken into memory whole.
+
 The file is only read. Your place is kept in `$XDG_STATE_HOME/calm-thread`, or else
 `~/.local/state/calm-thread`. It has the posts' ids, and none of their text.
 
@@ -180,8 +184,7 @@ gaps that several share come last. A post is *ready* if it's waiting and could b
 
 Two gaps affect several of these rules:
 
-- An event counts as received once it has been read from the file. Reading it is only tested, and
-  it can stall on a large file that's rewritten every few seconds (bug 1 in REVIEWS.md).
+- An event counts as received once it has been read from the file. Reading it is only tested.
 - You've *finished* a post when its time has run out with nothing to go on to. Telling that is only
   tested. If the post is missing from the file when you resume, only its notice is timed, so it can
   be passed over when it comes back (bug 2 in REVIEWS.md).
@@ -195,6 +198,7 @@ Two gaps affect several of these rules:
   star, the pick, its preview and the skipped posts have to be the model's too.
 - **Reading the file,** with half lines, bad lines and rewrites. Generated files are written in
   generated steps, and have to give the same events and bad lines as when they're read all at once.
+  Generated copies come as often as every poll, and what each adds has to be read soon.
 - **A stalled terminal.** Through generated stalls, every page has to reach the terminal and then
   get its time, to within a tick of the clock.
 - **Saving your place,** through signals, power cuts, a failing disk and a second viewer.

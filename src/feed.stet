@@ -6,7 +6,7 @@ import sha256
 import ./event { Event }
 import ./feed_line { Line }
 
-// The most new bytes that one poll reads, so that a burst doesn't hold up the keyboard.
+// The most new bytes that one poll parses, so that a burst doesn't hold up the keyboard.
 const batch_bytes = 4 << 20
 
 // The file doesn't begin as it did, so its ids may mean other posts.
@@ -17,6 +17,12 @@ pub data BadLines { count: Size, last_number: Size, last_reason: Text }
 // How far one reading of the file has got.
 data Progress {
   offset: Size = 0,
+  // How much more the file had when it was last looked at.
+  unread: Size = 0,
+  // Whether all of that is read at once. That takes memory, but then no new copy can interrupt it.
+  reads_ahead: Bool = false,
+  // What has been read, and not yet parsed.
+  batches: Deque<List<u8>> = Deque(),
   // The last batch's worth of what was read. It's compared with the file, to notice a rewrite.
   overlap: List<u8> = [],
   unfinished_line: Line = Line.new(),
@@ -28,7 +34,9 @@ data Progress {
   held_events: List<Event>? = none,
 }
 
-fn Progress.again() -> Progress { Progress { held_events: [] } }
+fn Progress.again(reads_ahead: Bool = false) -> Progress {
+  Progress { reads_ahead, held_events: [] }
+}
 
 pub type Feed {
   path: Path,
@@ -37,6 +45,8 @@ pub type Feed {
   // Whether the last poll left more to read.
   pub readonly is_behind: Bool = false,
   progress: Progress = Progress {},
+  // The file that was last read. It's kept open, to be compared with one that takes its name.
+  file: io.File? = none,
   // Tests make this small.
   batch_size: Size = batch_bytes,
 }
@@ -50,7 +60,9 @@ pub fn Feed.bad_lines(self) -> BadLines? { @progress.bad_lines }
 // a poll that fails.
 pub fn Feed.poll(edit self) -> List<Event> {
   @is_behind = false
-  added = @read_more()
+  if @progress.batches.is_empty() { @read_more() }
+  added = @progress.batches.pop_front() else List<u8>()
+  @is_behind = @progress.unread > 0 or not @progress.batches.is_empty()
   is_holding = @is_behind and @progress.held_events is not none
   var events = @progress.held_events.take() else List<Event>()
   @take_bytes(added, edit events) catch e {
@@ -63,24 +75,56 @@ pub fn Feed.poll(edit self) -> List<Event> {
   []
 }
 
-fn Feed.read_more(edit self) -> List<u8> {
+fn Feed.read_more(edit self) {
   // It's opened each time, because the name may have been given to a new file.
   file = io.open(@path)
   stat = file.stat()
   if stat.kind is :folder { fail file.error(:is_folder) }
   if stat.kind is not :file { fail file.error(:not_file) }
 
-  last_read = file.read_exact(@progress.offset - @progress.overlap.size, @progress.overlap.size)
-  if last_read != @progress.overlap { @progress = Progress.again() }
+  // If this copy came before the last was read to its end, the next may well do the same.
+  if not @is_continued_by(file) {
+    @progress = Progress.again(reads_ahead: @progress.reads_ahead or @progress.unread > 0)
+  }
 
-  unread = max(stat.size - @progress.offset, 0)
-  var added = List.filled(min(unread, @batch_size), u8(0))
-  added.truncate(file.read_at(@progress.offset, edit added))
-  @is_behind = unread > @batch_size
-  @progress.offset += added.size
-  @progress.overlap.extend(added)
-  @progress.overlap.remove_range(0, max(@progress.overlap.size - @batch_size, 0))
-  added
+  @progress.unread = max(stat.size - @progress.offset, 0)
+  while @progress.unread > 0 {
+    @progress.read_batch(file, @batch_size)
+    if not @progress.reads_ahead { break }
+  }
+
+  @file = file
+}
+
+// Whether the file begins with what has been read. If it's the same file as before, a change
+// that's further back than the overlap is noticed only if it moves those bytes.
+fn Feed.is_continued_by(self, file: io.File) -> Bool {
+  earlier = @progress.offset - @progress.overlap.size
+  if file.read_exact(earlier, @progress.overlap.size) != @progress.overlap { return false }
+  some(last) = @file else return true
+
+  // On a network disk, a file that has lost its name may no longer be readable.
+  (last.stat().is_same_file(file.stat()) or begin_alike(last, file, earlier)) catch _ { false }
+}
+
+fn begin_alike(one: io.File, other: io.File, size: Size) -> Bool {
+  for at in 0..size by batch_bytes {
+    count = min(size - at, batch_bytes)
+    if one.read_exact(at, count) != other.read_exact(at, count) { return false }
+  }
+
+  true
+}
+
+fn Progress.read_batch(edit self, file: io.File, batch_size: Size) {
+  wanted = min(@unread, batch_size)
+  var batch = List.filled(wanted, u8(0))
+  batch.truncate(file.read_at(@offset, edit batch))
+  @offset += batch.size
+  @unread = if batch.size < wanted { 0 } else { @unread - wanted }
+  @overlap.extend(batch)
+  @overlap.remove_range(0, max(@overlap.size - batch_size, 0))
+  @batches.push_back(batch)
 }
 
 fn Feed.take_bytes(edit self, added: [u8], edit events: List<Event>) {

@@ -290,7 +290,7 @@ fn Exporter.change(edit self, difference: Difference) {
   match difference {
     :like(at) => {
       edit liked = @lines[at % @lines.size]
-      liked = if liked.contains("likes") { liked.replace(`:9`, `:99`) } else { liked }
+      liked = liked.replace(`"likes":9`, `"likes":99`)
     }
     :add_post => {
       @lines.push(`{"likes":9,"text":"","id":"` + "{@news.posts}\"}")
@@ -312,7 +312,7 @@ fn Exporter.change(edit self, difference: Difference) {
   }
 }
 
-// Its file takes a few of these to read.
+// The exporter's file takes a few of these to read.
 const small_batch = 200
 
 fn Exporter.new() -> Exporter {

@@ -24,6 +24,9 @@ Options is cli.Cli { file as "FILE" }
 
 const tick_interval = 100ms
 const poll_interval = 250ms
+
+// While there's more to read, this leaves just enough time for the keys and the clock.
+const busy_poll_interval = 10ms
 const save_interval = 3s
 
 // How long the program has to finish after a signal such as SIGTERM.
@@ -116,7 +119,8 @@ fn App.run_timers(edit self) {
   // Arrivals wait for a stalled terminal too. Otherwise one that's only slow would always have
   // another frame to take, and the clock would never run.
   is_stalled = Output.is_stalled()
-  if ui.every("poll", poll_interval) and not is_stalled {
+  period = if @feed.is_behind { busy_poll_interval } else { poll_interval }
+  if ui.every("poll", period) and not is_stalled {
     @feed_problem = none
     @poll() catch failure { @feed_problem = "{failure.message}" }
   }
