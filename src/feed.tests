@@ -328,9 +328,7 @@ test "however often complete copies come, what each one adds is soon read" (copi
   var exporter = Exporter.new(), heard = News {}
   var feed = Feed { path: "feed", identity: none, batch_size: small_batch }
 
-  // What the file said at each poll, and the poll by which that's due: there's time to finish one
-  // reading and make another.
-  var dues = List<(Int, News)>()
+  var at_each_poll = List<News>()
   for round in 0..30 {
     new = copies[round % copies.size]
     for difference in new.differences { exporter.change(difference) }
@@ -339,11 +337,14 @@ test "however often complete copies come, what each one adds is soon read" (copi
     is_renamed = new.is_renamed or new.differences.has(:reword_last_edit)
     if is_renamed { io.save("feed", exporter.text()) } else { write(exporter.text()) }
     for _ in 0..new.polls {
-      dues.push((dues.size + 2 * exporter.text().size.ceil_div(small_batch), exporter.news))
+      at_each_poll.push(exporter.news)
       latest_edit = heard.edit_number
       for found in feed.poll() { heard.hear(found) }
       expect heard.edit_number >= latest_edit and feed.bad_lines() is none
-      (_, due) = dues.last_where(((poll, _)) => poll < dues.size) else continue
+
+      // There's time to finish one reading of the file and make another.
+      allowed = 2 * exporter.text().size.ceil_div(small_batch)
+      due = at_each_poll.get(at_each_poll.size - allowed) else continue
       expect heard.posts >= due.posts and heard.deletions >= due.deletions
       expect heard.edit_number >= due.edit_number
     }
