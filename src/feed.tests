@@ -267,7 +267,15 @@ test "a folder is refused as one" {
 // How a copy differs from the one before it. The likes are in a field that's ignored.
 type Difference = like(u8) | add_post | add_edit | add_deletion | reword_last_edit
 type PollCount = Int where 1 <= it <= 4
-data NewCopy { differences: List<Difference>, is_renamed: Bool, polls: PollCount }
+
+// A copy that's written in place may be polled when it has only this many of its bytes.
+data NewCopy {
+  differences: List<Difference>,
+  is_renamed: Bool,
+  half_written: u8?,
+  polls: PollCount,
+}
+
 type NewCopies = List<NewCopy> where 1 <= it.size <= 6 and it.all(new => new.differences.size <= 4)
 
 // What a file says, or what has been heard of it. Each edit of post 0 is a higher number.
@@ -279,6 +287,13 @@ fn News.hear(edit self, found: Event) {
     :edited(_, text) => @edit_number = text.to_int() else panic("a torn edit")
     :deleted(id) => @deletions = max(@deletions, id.to_int() else panic("a torn id"))
   }
+}
+
+// No poll may leave the post with an edit that had been replaced.
+fn News.hear_poll(edit self, edit feed: Feed) {
+  latest_edit = @edit_number
+  for found in feed.poll() { @hear(found) }
+  expect @edit_number >= latest_edit and feed.bad_lines() is none
 }
 
 fn edit_line(number: Int) -> Text { `{"type":"edit","id":0,"text":"` + number.zero_pad(9) + `"}` }
@@ -335,12 +350,15 @@ test "however often complete copies come, what each one adds is soon read" (copi
 
     // A copy that's written in place is known to hide a change that keeps the length.
     is_renamed = new.is_renamed or new.differences.has(:reword_last_edit)
+    if not is_renamed and new.half_written is some(size) {
+      write(exporter.text().first_bytes(size))
+      heard.hear_poll(edit feed)
+    }
+
     if is_renamed { io.save("feed", exporter.text()) } else { write(exporter.text()) }
     for _ in 0..new.polls {
       at_each_poll.push(exporter.news)
-      latest_edit = heard.edit_number
-      for found in feed.poll() { heard.hear(found) }
-      expect heard.edit_number >= latest_edit and feed.bad_lines() is none
+      heard.hear_poll(edit feed)
 
       // There's time to finish one reading of the file and make another.
       allowed = 2 * exporter.text().size.ceil_div(small_batch)
@@ -348,5 +366,14 @@ test "however often complete copies come, what each one adds is soon read" (copi
       expect heard.posts >= due.posts and heard.deletions >= due.deletions
       expect heard.edit_number >= due.edit_number
     }
+  }
+}
+
+test "an old edit doesn't come back from a copy that's half written, but a new one does" {
+  var feed = Feed.new("feed"), heard = News {}
+  for (edits, latest) in [("12", 2), ("1", 2), ("12", 2), ("121", 1), ("3", 3), ("", 3), ("2", 2)] {
+    write(line("0") + edits.char_list().map(digit => edit_line(Int(digit) - Int('0'))).join("\n"))
+    for found in feed.poll() { heard.hear(found) }
+    expect heard.edit_number == latest
   }
 }
