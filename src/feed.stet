@@ -3,6 +3,7 @@ import codec
 import io
 import json
 import sha256
+import xxh
 import ./event { Event }
 import ./feed_line { Line }
 
@@ -27,7 +28,9 @@ data Progress {
   overlap: List<u8> = [],
   unfinished_line: Line = Line.new(),
   finished_lines: Size = 0,
-  has_event: Bool = false,
+  event_count: Size = 0,
+  // The latest edit of each post that has had one, as a hash.
+  last_edits: Map<Text, u64> = Map(),
   bad_lines: BadLines? = none,
   // When the file is read again, its events are held until the end. A part of them could bring back
   // an edit that a later one has replaced.
@@ -47,6 +50,8 @@ pub type Feed {
   progress: Progress = Progress {},
   // The file that was last read. It's kept open, to be compared with one that takes its name.
   file: io.File? = none,
+  // The hashes of the edits that a later one has followed, in any reading.
+  replaced_edits: Set<u64> = Set(),
   // Tests make this small.
   batch_size: Size = batch_bytes,
 }
@@ -142,10 +147,22 @@ fn Feed.add_to_line(edit self, added: [u8], edit events: List<Event>) {
   var unfinished = replace(edit @progress.unfinished_line, Line.new())
   unfinished.add(added, (take found, source) => {
     @check_identity(found, source)
-    events.push(found)
+    @progress.event_count += 1
+    if @note_edit(found) { events.push(found) }
   })
 
   @progress.unfinished_line = unfinished
+}
+
+// Returns false for an edit that an earlier reading saw replaced, since a copy that's still being
+// written may end before the later one. An edit is known by its place among the events too, since a
+// new one may go back to an earlier text.
+fn Feed.note_edit(edit self, found: Event) -> Bool {
+  :edited(id, text) = found else return true
+  known_as = xxh.xxh64(text, seed: xxh.xxh64(id, seed: u64(@progress.event_count)))
+  if @progress.last_edits.get(id) is some(earlier) { @replaced_edits.add(earlier) }
+  @progress.last_edits[id] = known_as
+  not @replaced_edits.has(known_as)
 }
 
 fn Feed.finish_line(edit self) {
@@ -159,7 +176,7 @@ fn Feed.finish_line(edit self) {
 }
 
 fn Feed.check_identity(edit self, parsed: Event, source: [u8]) {
-  if @progress.has_event { return }
+  if @progress.event_count > 0 { return }
   identity = identity_of(parsed)
 
   // A place that an older version saved has a hash of the event's JSON.
@@ -168,7 +185,6 @@ fn Feed.check_identity(edit self, parsed: Event, source: [u8]) {
   }
 
   @identity = identity
-  @progress.has_event = true
 }
 
 // Saved places hold this, so it mustn't change.
