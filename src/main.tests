@@ -241,6 +241,45 @@ test "a place outlasts a change to a field that's ignored" with scenarios {
   })
 }
 
+test "a number with a fraction of zeros is the same id, wherever it's used" with scenarios {
+  scenarios.run(main, autostart: false, settings: home, () => {
+    file = """
+      \{"id":1,"parent":null,"author":"ann","text":"Open"}
+      \{"id":2,"parent":1.0,"author":"bo","text":"Reply"}
+      \{"id":3,"parent":2.00,"author":"cy","text":"Answer"}
+      """
+    write_file("feed", file)
+    app = start_command("feed", has_terminal: true)
+    expect shows(app, "┃ Open") and shows(app, "┃ Reply", 2s) and shows(app, "┃ Answer", 2s)
+    expect not ["missing", "ignored"].any(word => app.terminal_output().contains(word))
+
+    deleted = file + `{"type":"delete","id":2.0}`
+    write_file("feed", deleted)
+    expect shows(app, "0 waiting · 2 shown · 0 skipped · 1 deleted")
+    expect not ["Reply", "bo"].any(gone => screen(app).contains(gone))
+
+    write_file("feed", deleted.replace(`"id":1,`, `"id":1.0,`) + `{"id":4,"parent":3,"text":"On"}`)
+    expect shows(app, "┃ On", 2s)
+    quit(app)
+  })
+}
+
+test "other numbers and strings stay different ids, to the last digit" with scenarios {
+  scenarios.run(main, autostart: false, settings: home, () => {
+    ids = ["1", "10", "1.5", `"1.0"`, "1000000000000000001.0", "1000000000000000002.0", "10.0"]
+    lines = List.filled_by(ids.size, at => "\{\"id\":{ids[at]},\"text\":\"Post {at + 1}\"}\n")
+    write_file("feed", lines[..6].join(""))
+    app = start_command("feed", has_terminal: true)
+    expect shows(app, "┃ Post 1")
+    app.type_text(" nnnnn")
+    expect shows(app, "0 waiting · 6 shown")
+    write_file("feed", lines.join("") + `{"type":"delete","id":1000000000000000001}`)
+    expect shows(app, "0 waiting · 5 shown · 0 skipped · 1 deleted")
+    expect screen(app).contains("┃ Post 6") and not screen(app).contains("Post 5")
+    quit(app)
+  })
+}
+
 test "a damaged place is left alone" with scenarios {
   scenarios.run(main, autostart: false, settings: home, () => {
     quit(read_two_posts())
