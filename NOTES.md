@@ -19,6 +19,7 @@
 12. A preview is always of a post that's waiting in the picked branch now, with its latest text.
 13. Looking at a preview changes no count, no turn and no page's time.
 14. However often the file is replaced by a complete copy, its new posts, edits and deletions reach me.
+15. Two numbers of different value are never taken for one id.
 
 ## Other rules
 - A reply waits 5 seconds for a parent that hasn't arrived, and is then shown under a notice. If the parent arrives, its replies belong where they would have if it had come first. A post whose edit or deletion is all that has arrived is still missing.
@@ -48,6 +49,7 @@
 - A preview is of the picked branch's latest arrival that could be released now, so not of a reply whose parent is waiting, or that's still waiting for its parent to arrive.
 - A preview has no room for a quote, so it says "[Parent missing]" if the parent was skipped, as it does if that was deleted, hasn't arrived or would close a loop.
 - If a preview's author and text don't both fit, the author is cut too, but not to less than half of the room.
+- In an older place, a star or a last skip on a post that was only called missing, such as 1.0, is on no branch now. Picking the branch still brings back its skipped posts.
 - A place that this version has saved doesn't open in an older one.
 - With a million posts, `c` and its undo each take under a second, and picking a branch under half a second.
 - An event is taken as soon as it's whole, without waiting for a newline. A byte-order mark may start a line, but isn't white space between events. A bad line's warning counts bytes from the start of what was left.

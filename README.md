@@ -98,6 +98,12 @@ ignored. Events may come in any order, except that a post's last edit wins.
     {"type": "edit", "id": 2, "text": "I see it"}
     {"type": "delete", "id": 2}
 
+`7`, `7.0`, `7.00` and `"7"` are one id, wherever an id is used. Only a number's fraction of zeros is
+dropped, and no digit is rounded away. Otherwise ids compare as they're written, so `1.5` and `1.50`
+differ, as do `1000` and `1e3`, and `7.0` and `"7.0"`. A place that an older version saved still
+opens, but may need `--restart` if its file wrote a post's own id, or an id in its first event, with
+a fraction of zeros.
+
 A line may hold several events, with nothing or only white space between them. They're taken in
 order, for as long as each is whole and valid. Whatever is then left of a finished line is one bad
 line, which is ignored with a warning.
@@ -199,6 +205,7 @@ Two gaps affect several of these rules:
 - **Reading the file,** with half lines, bad lines and rewrites. Generated files are written in
   generated steps, and have to give the same events and bad lines as when they're read all at once.
   Generated copies come as often as every poll, and what each adds has to be read soon.
+- **Ids.** A generated number's id has to keep every digit, but for a fraction of zeros.
 - **A stalled terminal.** Through generated stalls, every page has to reach the terminal and then
   get its time, to within a tick of the clock.
 - **Saving your place,** through signals, power cuts, a failing disk and a second viewer.

@@ -5,10 +5,16 @@ pub data NewPost { id: Text, parent: Text?, author: Text, text: Text }
 
 pub type Event = post(NewPost) | edited(id: Text, text: Text) | deleted(id: Text)
 
-// An id is a string or a number, and 7 is the same id as "7". A number is kept as it was written,
-// since some sites' ids don't fit in an Int.
+// An id is a string or a number, and 7 and 7.0 are the same id as "7". A number is kept as text,
+// since some sites' ids don't fit in an Int or a float.
 fn read_id(node: json.Node) -> Text {
-  if node.as_float() is not none { node.json() } else { node.text(min: 1) }
+  if node.as_float() is not none { without_zero_fraction(node.json()) } else { node.text(min: 1) }
+}
+
+fn without_zero_fraction(take number: Text) -> Text {
+  (whole, some(after_point)) = number.cut('.') else return number
+  after_zeros = after_point[after_point.skip(0, "0")..]
+  if after_zeros.get(0) is some('1'..='9') { number } else { whole + after_zeros }
 }
 
 pub fn parse(line: [u8]) -> Event {

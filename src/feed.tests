@@ -180,6 +180,7 @@ const spellings: List<List<Text>> = [
   [
     `{"id":1,"text":"é"}`,
     `{"id":"1","text":"\u00e9"}`,
+    `{"id":1.0,"text":"é"}`,
     `{ "text": "é", "id": 1, "likes": 3 }`,
     `{"type":"post","id":1,"parent":null,"text":"é"}`,
   ],
