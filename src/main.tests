@@ -338,12 +338,40 @@ test "an old edit doesn't come back while a large file is read again" with scena
 
 // This looks more often than `shows` does.
 fn time_until(app: HostProcess, text: Str) -> Duration {
-  for steps in 0..200 {
+  for steps in 0..400 {
     if app.terminal_output().contains(text) { return 50ms * steps }
     wait(50ms)
   }
 
   panic("it didn't show {text}")
+}
+
+test "a post that returns to the file while I'm on it is read from its top" with scenarios {
+  scenarios.run(main, autostart: false, settings: home, () => {
+    lines = List.filled_by(20, at => "line {at + 1} of the long post has these words")
+    file = post("0")
+      + post("a", "0").replace("Text of a", lines.join(`\n`))
+      + post("b", "0")
+      + post("c", "0")
+    write_file("feed", file)
+    first = start_command("feed", has_terminal: true)
+    _ = time_until(first, "line 1 ")
+    quit(first)
+
+    write_file("feed", each("", post("0")))
+    second = start_command("feed", has_terminal: true)
+    _ = time_until(second, "[This post is no longer in the file]")
+    wait(each(4s, 500ms))
+    write_file("feed", file)
+    expect time_until(second, "line 1 ") <= poll_interval
+
+    // The three pages take 39 seconds. Each can lose a tick that had begun, or be seen late.
+    for (next, time) in [("line 8 ", 13600ms), ("line 16 ", 15600ms), ("Text of b", 10200ms)] {
+      expect time - tick_interval - 50ms <= time_until(second, next) <= time + 50ms
+    }
+
+    quit(second)
+  })
 }
 
 // Reads three posts on a slow disk. The first has this many columns, and the second needs 1.6 s.
