@@ -29,10 +29,23 @@ spec fn keeps_position(before: Reader, after: Reader) -> Bool {
 // A page that has just appeared has all of its time, which goes by its own length.
 spec fn times_new_page(before: Reader, after: Reader) -> Bool {
   (some(page), some(position)) = (after.page, after.position) else return true
-  if before.page == page and before.position == position { return true }
+  if before.page == page and before.position == position and not has_returned(before, after) {
+    return true
+  }
+
   after.time_on_page == 0s
     and not after.has_finished_post
     and after.page_length == length_on_screen(after)
+}
+
+// Whether the post that was being read was missing from the file, and now has words to read.
+spec fn has_returned(before: Reader, after: Reader) -> Bool {
+  before.position is some(position)
+    and before.thread.history.get(position.entry) is some(at)
+    and (before.thread.posts.get(at), after.thread.posts.get(at)) is (some(was), some(post))
+    and was.arrival is none
+    and post.arrival is not none
+    and not post.is_deleted
 }
 
 spec fn length_on_screen(reader: Reader) -> Int {
