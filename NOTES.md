@@ -9,7 +9,7 @@
 2. An edit or a deletion never moves my reading position, and an unfinished page gets the time of its longest text.
 3. Every post that was received is counted once: as shown, waiting, skipped or deleted.
 4. No branch crowds out the others, not even the one that I favor. Given an opening post, the replies to one missing post are one branch.
-5. I get time to read each post, by its length, and nothing moves while I've paused. I get a page's full time once it's drawn, even if the terminal stalled first.
+5. I get time to read each post, by its length, and nothing moves while I've paused. I get a page's full time once it's drawn, even if the terminal stalled first, or the post that I'm on was missing from the file.
 6. When I come back another day, I carry on where I stopped.
 7. Once I'm past a post's first page, no edit changes or moves the words on my page, or makes me miss or repeat a line.
 8. Nothing that a deleted post said stays on the screen.
@@ -32,7 +32,7 @@
 - A reply is shown with a quote of its parent, unless that's the post just above it, and a deep reply with a quote of its branch's first post too. If that's missing, it's the first reply on the way down from it.
 - A reply to a skipped post appears under a quote of it, and that post still counts as skipped.
 - A page stays for the time that its words take, at six columns to a word, plus four words' time. A gap between words is one column, however wide it is, and a line break is none. The speed starts at 220 words a minute, and goes from 40 to 1,000.
-- Only an edit adds to a page's time: one to its post, or to a skipped parent that's quoted above it. Text that's replaced or deleted before it can be drawn adds none.
+- Apart from its post's return, only an edit adds to a page's time: one to its post, or to a skipped parent that's quoted above it. Text that's replaced or deleted before it can be drawn adds none.
 - The clock counts in tenths of a second, and stops while the viewer is suspended or held up.
 - While the terminal takes no output, the clock stops and the file isn't read. My place is still saved.
 - A post that doesn't fit is read a page at a time. After a resize or on another day, it starts again from its top.
@@ -60,4 +60,4 @@
 - Only events edit or delete a post. If a rewrite alone drops or changes one, its old text stays until another day.
 - If the file's first event has changed, it's taken for another conversation, and isn't read without `--restart`. Ignored fields, and how the JSON is written, don't count. A place needs `--restart` too if an older version saved it after passing over the first event's line as bad.
 - A place belongs to the file's real path, and one viewer at a time may use it. It's saved every 3 seconds and at the end, with the speed, the favorite, the pause and the last skip.
-- On another day, a post that you had read and that has gone from the file keeps its place under a notice, and is in no count.
+- On another day, a post that you had read and that has gone from the file keeps its place under a notice, and is in no count. If I'm still on it when it returns, it's read from its top with each page's full time, unless it has been deleted. If I've moved on, it isn't released again.

@@ -146,11 +146,12 @@ gaps that several share come last. A post is *ready* if it's waiting and could b
   the favorite, and that it does is only tested. On another day, the proof counts a reply's wait
   from that day's start.
 - **Your position.** Nothing that arrives, edits and deletions included, changes which post you're
-  reading or your row in it, or cuts the time that's left for it. Picking, favoring, skipping,
-  catching up, undoing, pausing and changing the speed leave your post, your row and the time that
-  you've spent on the page alone. ↑ pauses, on the page above or else at the top of the post before,
-  and a deleted post has no page above. End goes to the top of the newest post, unless you're in
-  that one.
+  reading or your row in it, or cuts the time that's left for it. But if that post was missing from
+  the file and returns, you're at its top, and the notice's time gives way to the post's. Picking,
+  favoring, skipping, catching up, undoing, pausing and changing the speed leave your post, your row
+  and the time that you've spent on the page alone. ↑ pauses, on the page above or else at the top
+  of the post before, and a deleted post has no page above. End goes to the top of the newest post,
+  unless you're in that one.
 - **Skips.** `s` skips all of one branch's waiting posts, and changes no other. Undoing it brings
   back all of that branch's skipped posts, even those of an earlier `s` or `c`, and changes no
   other. Only `s`, `c` and `u` skip a post, bring one back or change the last skip. Which branch
@@ -167,7 +168,8 @@ gaps that several share come last. A post is *ready* if it's waiting and could b
   loop. Picking and Esc change nothing but the pick. That the posts then come in the same order and
   at the same times as with no pick is only tested. So are which branch ← and → pick, the line's
   words and its speed.
-- **Time.** Each page starts with all of its time, and a pause uses none of that. Time alone doesn't
+- **Time.** Each page starts with all of its time, as does that of a post that returns to the file
+  while you're on it. A pause uses none of that time. Time alone doesn't
   turn the page while you've paused, or before the page's time is up. If an edit lengthens a first
   page that you haven't finished, the page's time becomes what it would get if it appeared now, if
   that's more. Nothing else that arrives adds time. The formula for reading time gives enough for a
@@ -192,8 +194,7 @@ Two gaps affect several of these rules:
 
 - An event counts as received once it has been read from the file. Reading it is only tested.
 - You've *finished* a post when its time has run out with nothing to go on to. Telling that is only
-  tested. If the post is missing from the file when you resume, only its notice is timed, so it can
-  be passed over when it comes back (bug 2 in REVIEWS.md).
+  tested.
 
 ## What's only tested
 

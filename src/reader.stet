@@ -51,6 +51,10 @@ pub type Reader {
   } else {
     @thread.history.is_empty()
   }
+  // A post that's missing from the file has no page but its first, so it returns at its top.
+  claim if @position is some(position) and position.row > 0 {
+    @thread.history.get(position.entry) is some(at) and @thread.posts[at].arrival is not none
+  }
   claim if @favorite is some(branch) { branch.is_within(@thread.posts.size) }
   claim if @last_skip is some(skip) { skip.is_within(@thread.posts.size) }
   // The branches and their backlogs are never out of date.
@@ -58,11 +62,11 @@ pub type Reader {
   claim every method { takes_turns(old self, self) }
   // Only the clock, a resize and the keys that scroll can move the reader, or hurry them on.
   claim every pub method except [tick, resize, forward, next_post, back, go_to_newest] {
-    keeps_position(old self, self) and @page_length >= old @page_length
+    keeps_position(old self, self) and (keeps_time(old self, self) or has_returned(old self, self))
   }
   // Besides those, only what arrives can hold the reader for longer.
   claim every pub method except [tick, resize, forward, next_post, back, go_to_newest, receive] {
-    @page_length == old @page_length
+    stays_put(old self, self)
   }
   claim every pub method { times_new_page(old self, self) }
   claim every pub method except [toggle_pause, back] { @is_paused == old @is_paused }
@@ -182,13 +186,13 @@ pub fn Reader.receive(edit self, events: [Event]) {
   // Nothing that arrives moves the reader, changes which post is there or hurries them on.
   claim @position == old @position and @thread.history == old @thread.history
   claim every at, post in old @thread.posts { @thread.posts[at].id == post.id }
-  claim @page_length >= old @page_length and @time_on_page == old @time_on_page
+  claim keeps_time(old self, self) or has_returned(old self, self)
   claim @speed == old @speed and @is_paused == old @is_paused
   claim keeps_place(old self, self)
 
   // An unfinished page has the time of its longest text, and no more.
   claim has_time_for_new_words(old self, self)
-  claim adds_time_only_for_edits(old self, self, events)
+  claim adds_time_only_for_edits(old self, self, events) or has_returned(old self, self)
 
   // Every edit is applied or is waiting, and the last one wins.
   claim every at in 0..old @thread.posts.size {
@@ -209,6 +213,7 @@ pub fn Reader.receive(edit self, events: [Event]) {
 
   if events.is_empty() { return }
   held = @held_post()
+  was_absent = @status_of_post() == :absent
   length_before = @length_if_edited(events)
   for index, event in events {
     invariant keeps_skips(old @thread.posts, @thread.posts)
@@ -235,6 +240,9 @@ pub fn Reader.receive(edit self, events: [Event]) {
 
   @branches = Branches.of(@thread)
   prove keeps_place(old self, self)
+
+  // Only its notice has been timed so far.
+  if was_absent and @status_of_post() == :shown { return @start_clock() }
   if (length_before, @length_if_edited(events)) is (some(before), some(after)) and after > before {
     @page_length = max(@page_length, after)
   }
@@ -312,6 +320,8 @@ fn Reader.post_at(self, position: Position) -> read Post {
   @thread.posts[@thread.history[position.entry]]
 }
 
+fn Reader.status_of_post(self) -> Status? { @post_at(try @position).status() }
+
 // Rows differ at another size, so the post is started again, and none of it is passed over.
 pub fn Reader.resize(edit self, page: Page?) {
   claim keeps_place(old self, self) and @page == page
@@ -365,6 +375,7 @@ pub fn Reader.card(self, entry: Size, columns: Size) -> Card {
 
 fn Reader.go_to(edit self, position: Position) {
   proved require position.entry < @thread.history.size
+  proved require position.row == 0 or @post_at(position).arrival is not none
 
   if position.row == 0 or @position?.entry != position.entry { @apply_waiting_edit() }
   @position = position

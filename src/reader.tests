@@ -462,6 +462,21 @@ test "a post that has gone from the file keeps its place, and isn't shown again 
   expect resumed.read_on() == "b"
 }
 
+test "a post that returns gets its whole time, paused or not, unless it has been deleted" {
+  var reader = reader_of("")
+  reader.receive([long_post("r", 2)])
+  reader.tick(0s)
+  var resumed = reader.next_day([])
+  spent = each(0s, 2s, 1h)
+  resumed.tick(spent)
+  if each(false, true) { resumed.toggle_pause() }
+
+  // The notice has 36 columns.
+  (deletion, left) = each(("", 5s), ("-r", 2500ms - spent))
+  resumed.receive([long_post("r", 2)] + events("{deletion} a>r"))
+  resumed.check_time_left(left)
+}
+
 test "a place that contradicts itself is refused" {
   place = each(
     Place { shown: ["a", "a"] },

@@ -13,17 +13,24 @@ spec fn takes_turns(before: Reader, after: Reader) -> Bool {
 
 // The reader hasn't moved, and the page has just the time that it had.
 spec fn stays_put(before: Reader, after: Reader) -> Bool {
-  keeps_position(before, after) and after.page_length == before.page_length
+  keeps_position(before, after)
+    and keeps_time(before, after)
+    and after.page_length == before.page_length
 }
 
-// The reader is on the same row of the same post, and has spent the same time there.
+// The reader is on the same row of the same post.
 spec fn keeps_position(before: Reader, after: Reader) -> Bool {
   after.position == before.position
     and after.thread.history == before.thread.history
     and after.page == before.page
-    and after.time_on_page == before.time_on_page
-    and after.has_finished_post == before.has_finished_post
     and every at, post in before.thread.posts { after.thread.posts.get(at)?.id == post.id }
+}
+
+// The reader has spent the same time on the page, and has no less of it left.
+spec fn keeps_time(before: Reader, after: Reader) -> Bool {
+  after.time_on_page == before.time_on_page
+    and after.has_finished_post == before.has_finished_post
+    and after.page_length >= before.page_length
 }
 
 // A page that has just appeared has all of its time, which goes by its own length.
