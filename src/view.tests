@@ -356,6 +356,34 @@ fn terse_events(script: Str) -> List<Event> {
   })
 }
 
+// The reader has paused on the opening post and caught up, which skipped a, b and c.
+fn Screen.past_the_bridge() -> Screen {
+  var screen = Screen.of("")
+  first = NewPost { id: "a", parent: "0", author: "@a", text: "Is the bridge closed?" }
+  _ = screen.receive([Event.post(first)] + terse_events("0 b>a c>b d>c e>d f>e x>0 y>0 z>0"))
+  _ = screen.press("n c")
+  screen
+}
+
+test "a deep reply has a quote of its branch's first post, though that was skipped" {
+  var screen = Screen.past_the_bridge()
+  about = "\n\n┆ ⋮ (skipped) @a: Is the bridge closed?\n"
+  expect pane_of(screen.press("n"), (80, 24))
+    .join("\n")
+    .contains("{about}┆ [Earlier posts are missing from view]\n┆ ↱ (skipped) @c: Tc.\n┃ @d")
+  text = screen.press("nn")
+  expect pane_of(text, (80, 24)).join("\n").contains("{about}┆ ↱ @d: Td.\n┃ @e")
+  expect text.contains("\n3 waiting · 4 shown · 3 skipped · 0 deleted")
+  deleted = screen.receive(events("-a"))
+  expect not deleted.contains("@a") and not deleted.contains("bridge")
+}
+
+test "a preview tells a parent that was skipped from one that's missing" {
+  var screen = Screen.past_the_bridge()
+  expect hint_of(screen.press(right + right), (80, 24)) == "preview [Parent skipped] @d: Td."
+  expect hint_of(screen.receive(events("-c")), (80, 24)) == "preview [Parent missing] @d: Td."
+}
+
 // The reader has paused on a1, with four lone replies and three replies to a1 waiting.
 fn Screen.on_a1(size: (Int, Int) = (100, 30)) -> Screen {
   var screen = Screen.of("", size)
