@@ -51,6 +51,12 @@ fn Model.chain(self, id: Str) -> List<Text> {
 
 fn Arrived.is_reply(self) -> Bool { @parent is not none or @closes_loop }
 
+// Returns the first reply on the way down to a post, if that's above its parent.
+pub fn Model.first_reply(self, id: Str) -> Text? {
+  chain = @chain(id)
+  chain[min(2, chain.size)..].last_where(up => @posts.get(up) is some(post) and post.is_reply())
+}
+
 fn Model.is_lone(self, id: Str) -> Bool {
   @posts.get(id)?.parent is some(parent)
     and @posts.get(parent) is some(above)

@@ -150,7 +150,9 @@ fn check_preview(model: Model, screen: Str, size: (Int, Int)) {
     return
   }
 
-  notice = if notice_for(model, id) is none { "" } else { "[Parent missing] " }
+  is_skipped = model.posts[id].parent is some(parent) and model.state(parent) is :skipped
+  reason = if is_skipped { "skipped" } else { "missing" }
+  notice = if notice_for(model, id) is none { "" } else { "[Parent {reason}] " }
   whole = "preview {notice}@{id}: {model.latest[id][1..].join(" ")}"
   room = size.0 - 4
   expect hint_of(screen, size) == if whole.size <= room { whole } else { "{whole[..room - 1]}…" }
@@ -181,6 +183,30 @@ fn notice_for(model: Model, id: Str) -> Text? {
   }
 }
 
+// Returns how each row starts that should quote the first post of a reply's branch.
+fn first_post_rows(model: Model, id: Str) -> List<Text> {
+  first = model.first_reply(id) else return []
+  match model.state(first) {
+    :shown => ["┆ ⋮ @{first}: <{first}"]
+    :skipped if notice_for(model, first) is none => ["┆ ⋮ (skipped) @{first}: <{first}"]
+    :skipped => ["┆ [Earlier posts are missing from view]", "┆ ⋮ (skipped) @{first}: <{first}"]
+    :missing | :waiting | :deleted => []
+  }
+}
+
+// Those rows come just above the parent's, if there's room for all of them, and else none does.
+fn check_first_post(model: Model, id: Str, above: [Text]) {
+  gap = (above.find_last_where(row => row.is_empty()) else -1) + 1
+  parent_row =
+    above[gap..].find_where(row => row.contains("↱") or row.contains("[Parent")) else return
+  has_notice = notice_for(model, id) is some(notice) and notice.starts_with("[Earlier")
+  room = gap + parent_row - if has_notice { 1 } else { 0 }
+  wanted = first_post_rows(model, id)
+  drawn = above[gap..room]
+  expect drawn.size == if wanted.size <= room { wanted.size } else { 0 }
+  for at, row in drawn { expect row.starts_with(wanted[at]) }
+}
+
 // `above` is the pane's rows above this post's heading. The top of the pane may cut off the context
 // of a post that the reader has passed the start of, but of no other.
 fn check_parent(model: Model, id: Str, above: [Text]) {
@@ -189,6 +215,7 @@ fn check_parent(model: Model, id: Str, above: [Text]) {
   gap = above.find_last_where(row => row.is_empty()) else 0
   if is_passed and gap == 0 { return }
 
+  check_first_post(model, id, above)
   context = above[gap..].join("\n")
   if notice_for(model, id) is some(notice) {
     expect context.contains(notice)
@@ -253,26 +280,31 @@ const conversation = Step.arrive([
 // More than a catch-up keeps, in the deep branch and among the lone replies.
 const flood = Step.arrive([:post(:h, :b, 1), :post(:j, :a, 1), :post(:k, :a, 1), :post(:m, :a, 1)])
 
+// Replies at the far end of the deep branch, under a skipped parent and under a shown one.
+const afterthoughts = Step.arrive([:post(:h, :d, 1), :post(:j, :h, 1), :post(:k, :h, 1)])
+
 // These let even a short run of drawn steps start somewhere hard.
 type Start =
   | empty
   | unread
   | edit_waiting
   | after_skip
+  | first_skipped
   | looking_back
   | flooded
   | caught_up
   | previewing
 
 table steps_to(start: Start) -> List<Step> {
-  :empty        => []
-  :unread       => [conversation]
-  :edit_waiting => [conversation, :next_post, :next_post, :forward, :rewrite_current(9)]
-  :after_skip   => [conversation, :next_post, :next_post, :press(:skip), :arrive([:post(:h, :d, 9)])]
-  :looking_back => [conversation, :next_post, :next_post, :next_post, :press(:back), :forward]
-  :flooded      => [conversation, flood, :next_post]
-  :caught_up    => [conversation, flood, :next_post, :press(:catch_up)]
-  :previewing   => [conversation, flood, :next_post, :next_post, :press(:right), :press(:right)]
+  :empty         => []
+  :unread        => [conversation]
+  :edit_waiting  => [conversation, :next_post, :next_post, :forward, :rewrite_current(9)]
+  :after_skip    => [conversation, :next_post, :next_post, :press(:skip), :arrive([:post(:h, :d, 9)])]
+  :first_skipped => [conversation, :next_post, :press(:right), :press(:skip), afterthoughts]
+  :looking_back  => [conversation, :next_post, :next_post, :next_post, :press(:back), :forward]
+  :flooded       => [conversation, flood, :next_post]
+  :caught_up     => [conversation, flood, :next_post, :press(:catch_up)]
+  :previewing    => [conversation, flood, :next_post, :next_post, :press(:right), :press(:right)]
 }
 
 test "whatever happens, the screen keeps the rules" (
@@ -298,6 +330,13 @@ test "every kind of context fits, where the pane is smallest" {
     :next_day,
   )
   play(size, steps_to(:after_skip) + to_the_end + [late] + List.filled(9, Step.press(:back)))
+}
+
+test "a skipped first post is quoted wherever there's room, and never without its notice" {
+  size = (each(44, 80), each(14..=19))
+  early = each(Step.wait(false), :arrive([:delete(:a)]), :arrive([:delete(:b)]), :press(:unskip))
+  to_the_end = [Step.wait(true)] + List.filled(10, Step.next_post)
+  play(size, steps_to(:first_skipped) + [early] + to_the_end + List.filled(10, Step.press(:back)))
 }
 
 test "every branch has the right preview, whatever has become of its parents" {
