@@ -59,7 +59,8 @@ waiting, and gets its usual turn and its full time.
 
 `c` keeps all of the favorite's waiting posts and any waiting opening post. Of the others, it keeps
 the twenty that arrived last, with at most three from a branch. The rest become ordinary skipped
-posts, so a reply to one appears under a quote of it. You stay where you are.
+posts, so a reply to one appears under a quote of it, marked "(skipped)". A deep reply still has a
+quote of its branch's first post, marked the same way. You stay where you are.
 
 If that skipped anything, `u` with no pick brings back just those posts, even on another day.
 
@@ -200,9 +201,10 @@ Two gaps affect several of these rules:
 
 - **Everything that's drawn, and what each key does.** Generated feeds, keys, waits, resizes and new
   days are played against a plain model. Each screen has to have the right lines on the right rows,
-  the right counts, a parent or a notice above each reply, "edit waiting" just when one is, and no
-  text of a post that's deleted or, outside the preview, hasn't had its turn. The branches, the
-  star, the pick, its preview and the skipped posts have to be the model's too.
+  the right counts, a parent or a notice above each reply, a quote of its branch's first post where
+  one is due and fits, "edit waiting" just when one is, and no text of a post that's deleted or,
+  outside the preview, hasn't had its turn. The branches, the star, the pick, its preview and the
+  skipped posts have to be the model's too.
 - **Reading the file,** with half lines, bad lines and rewrites. Generated files are written in
   generated steps, and have to give the same events and bad lines as when they're read all at once.
   Generated copies come as often as every poll, and what each adds has to be read soon.

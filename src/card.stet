@@ -16,9 +16,11 @@ const notice_style = Style { color: :yellow }
 
 pub data Card {
   context: List<Row>,
+  // How many rows at the top of the context are for the first post of the branch.
+  first_post_rows: Size,
   // A heading, and then the post's text.
   body: List<Row>,
-  // Whether the context quotes a post that the reader hasn't seen.
+  // Whether the context quotes a parent that the reader hasn't seen.
   has_unread_context: Bool,
 }
 
@@ -26,26 +28,33 @@ pub data Card {
 pub fn Card.of(thread: Thread, firsts: [Size], entry: Size, columns: Size) -> Card {
   at = thread.history[entry]
   post = thread.posts[at]
-  var context = List<Row>(), has_unread_context = false
+  var context = List<Row>(), first_post_rows = 0, has_unread_context = false
   match post.parent {
     :nothing => {}
     :circular => context.push(missing_parent("the replies form a loop"))
     :post(parent) => if not is_just_above(thread, entry, parent) {
       first = firsts[at]
-      if first != at and first != parent and thread.posts[first].status() is :shown {
-        context.append(quote(thread.posts[first], "⋮", columns, 1))
-      }
-
+      if first != at and first != parent { context = first_post_context(thread, first, columns) }
+      first_post_rows = context.size
       context.append(parent_context(thread, parent, columns))
       has_unread_context = thread.posts[parent].status() is :skipped
     }
   }
 
-  Card { context, body: body_of(post, columns), has_unread_context }
+  Card { context, first_post_rows, body: body_of(post, columns), has_unread_context }
 }
 
 fn is_just_above(thread: Thread, entry: Size, parent: Size) -> Bool {
   entry > 0 and thread.history[entry - 1] == parent and thread.posts[parent].status() is :shown
+}
+
+fn first_post_context(thread: Thread, at: Size, columns: Size) -> List<Row> {
+  first = thread.posts[at]
+  match first.status() {
+    :shown => quote(first, "⋮", columns, 1)
+    :skipped => skipped_quote(thread, first, "⋮", columns, 1)
+    :absent | :waiting | :deleted => []
+  }
 }
 
 fn parent_context(thread: Thread, at: Size, columns: Size) -> List<Row> {
@@ -57,15 +66,23 @@ fn parent_context(thread: Thread, at: Size, columns: Size) -> List<Row> {
     :waiting => [missing_parent("it's waiting its turn")]
     // An opening post is quoted above every direct reply, so that quote is the shortest.
     :shown => quote(parent, "↱", columns, if parent.parent is :nothing { 1 } else { reminder_rows })
-    :skipped => {
-      var rows = quote(parent, "↱ (skipped)", columns, unread_quote_rows)
-      if thread.has_unseen_parent(parent) {
-        rows.insert(0, notice("Earlier posts are missing from view"))
-      }
-
-      rows
-    }
+    :skipped => skipped_quote(thread, parent, "↱", columns, unread_quote_rows)
   }
+}
+
+fn skipped_quote(
+  thread: Thread,
+  post: Post,
+  mark: Str,
+  columns: Size,
+  max_rows: Size,
+) -> List<Row> {
+  var rows = quote(post, "{mark} (skipped)", columns, max_rows)
+  if thread.has_unseen_parent(post) {
+    rows.insert(0, notice("Earlier posts are missing from view"))
+  }
+
+  rows
 }
 
 fn notice(text: Str) -> Row { [Run { text: "[{text}]", style: notice_style }] }

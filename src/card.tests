@@ -50,9 +50,23 @@ test "a skipped parent is brought along, and counts as something to read" {
   expect thread.skip(1) and thread.skip(2)
   show(edit thread, "c")
   card = last_card(thread)
-  expect lines(card.context)
-    == ["[Earlier posts are missing from view]", "↱ (skipped) @b: Text of b"]
-  expect card.length(0, 9) == 37 + 25 + 2 + 9 and card.length(1, 9) == 9
+  expect lines(card.context) == [
+    "⋮ (skipped) @a: Text of a",
+    "[Earlier posts are missing from view]",
+    "↱ (skipped) @b: Text of b",
+  ]
+  expect card.length(0, 9) == 25 + 37 + 25 + 2 + 9 and card.length(1, 9) == 9
+}
+
+test "a skipped first post is quoted on one row, and adds no more time than a shown one" {
+  var thread = thread_of("r a>r b>a c>b x>r")
+  thread.receive(:edited("a", "word ".repeat(30)), 0s)
+  show(edit thread, "r")
+  expect thread.skip(1)
+  show(edit thread, "b x c")
+  card = last_card(thread)
+  expect lines(card.context) == ["⋮ (skipped) @a: word word word word word wo…", "↱ @b: Text of b"]
+  expect card.length(0, 9) == 2 + 9
 }
 
 test "a line break takes no column, and a space where a row wraps takes one" {

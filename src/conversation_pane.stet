@@ -67,7 +67,10 @@ fn height(shown: Card) -> Size { shown.context.size + shown.body.size }
 fn draw_card(edit frame: Frame, reader: Reader, entry: Size, shown: Card, top: Int) {
   color = branch_color(reader, reader.branches.by_post[reader.thread.history[entry]])
   is_current = reader.position?.entry == entry
-  draw_rows(edit frame, shown.context, top, "┆", color, is_current)
+
+  // The first post's rows go together, so that the pane's top can't part its quote from its notice.
+  left_out = if top < 0 { shown.first_post_rows } else { 0 }
+  draw_rows(edit frame, shown.context[left_out..], top + left_out, "┆", color, is_current)
   bar = if is_current { "┃" } else { "│" }
   draw_rows(edit frame, shown.body, top + shown.context.size, bar, color, is_current)
 }
