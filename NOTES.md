@@ -49,7 +49,7 @@
 - `c` keeps the favorite's waiting posts and any waiting opening post. Of the other waiting posts, from the latest arrival to the earliest, it keeps each one unless its branch has three kept already, until twenty are kept. It skips the rest, and drops the pick.
 - A `c` that skips anything is my last skip, and one that doesn't leaves the last skip as it was. With no pick, `u` brings back just those of its posts that are still skipped, whatever their branches are by then, and uses up the last skip even if there are none. With a pick, `u` brings back all of that branch's skipped posts.
 - A preview is of the picked branch's latest arrival that could be released now, so not of a reply whose parent is waiting, or that's still waiting for its parent to arrive.
-- A preview has no room for a quote, so it says "[Parent missing]" if the parent was skipped, as it does if that was deleted, hasn't arrived or would close a loop.
+- A preview has no room for a quote, so it says "[Parent skipped]" if the parent was skipped, and "[Parent missing]" if that was deleted, hasn't arrived or would close a loop.
 - If a preview's author and text don't both fit, the author is cut too, but not to less than half of the room.
 - In an older place, a star or a last skip on a post that was only called missing, such as 1.0, is on no branch now. Picking the branch still brings back its skipped posts.
 - A place that this version has saved doesn't open in an older one.

@@ -48,9 +48,9 @@ posts, in place of that line's usual hint. Gaps become single spaces, and what d
     ─ preview bo: The clouds are clearing, an… ─
 
 It's the latest arrival that could be released now, so a reply isn't previewed while its parent is
-waiting, or during its own five seconds of waiting for a parent to arrive. If the parent was skipped
-or deleted, or is missing, the line starts "preview [Parent missing]". If the branch has no such
-post, the line has its usual hint.
+waiting, or during its own five seconds of waiting for a parent to arrive. If the parent was skipped,
+the line starts "preview [Parent skipped]", and if it was deleted or is missing, "preview [Parent
+missing]". If the branch has no such post, the line has its usual hint.
 
 The preview keeps up with arrivals, edits, deletions and releases, paused or not. The post is still
 waiting, and gets its usual turn and its full time.
@@ -165,10 +165,10 @@ gaps that several share come last. A post is *ready* if it's waiting and could b
   of its posts that are still skipped. Its speed is only tested.
 - **Previews.** A preview is of the picked branch's latest arrival that's ready, and there's one
   whenever any is ready. No edit of that post is held back, and its parent is never waiting. It's
-  marked as needing a notice just when that parent is skipped, deleted or missing, or would close a
-  loop. Picking and Esc change nothing but the pick. That the posts then come in the same order and
-  at the same times as with no pick is only tested. So are which branch ← and → pick, the line's
-  words and its speed.
+  marked "skipped" just when that parent is skipped, and "missing" just when it's deleted or
+  missing, or would close a loop. Picking and Esc change nothing but the pick. That the posts then
+  come in the same order and at the same times as with no pick is only tested. So are which branch ←
+  and → pick, the line's words and its speed.
 - **Time.** Each page starts with all of its time, as does that of a post that returns to the file
   while you're on it. A pause uses none of that time. Time alone doesn't
   turn the page while you've paused, or before the page's time is up. If an edit lengthens a first

@@ -2,10 +2,12 @@
 import unicode
 import extra/tui
 import ./branches { Branch }
-import ./thread { Thread }
+import ./thread { Post, Thread }
 
-// `needs_notice` is whether the post is a reply to one that the reader can't see.
-pub data Preview { post: Size, needs_notice: Bool }
+// Why the reader can't see the parent of a reply.
+pub type Notice = missing | skipped
+
+pub data Preview { post: Size, notice: Notice? }
 
 // A glimpse of a reply mustn't come ahead of its parent either, so this takes the latest arrival
 // that could be released now. `by_post` has each post's branch.
@@ -13,7 +15,12 @@ pub fn Preview.of(thread: Thread, by_post: [Branch], branch: Branch, now: Durati
   require by_post.size == thread.posts.size
 
   post = try latest_ready(thread, by_post, branch, now)
-  Preview { post, needs_notice: thread.has_unseen_parent(thread.posts[post]) }
+  Preview { post, notice: notice_for(thread, thread.posts[post]) }
+}
+
+fn notice_for(thread: Thread, post: Post) -> Notice? {
+  if post.parent is :post(parent) and thread.posts[parent].status() is :skipped { return :skipped }
+  if thread.has_unseen_parent(post) { :missing } else { none }
 }
 
 fn latest_ready(thread: Thread, by_post: [Branch], branch: Branch, now: Duration) -> Size? {
@@ -57,7 +64,7 @@ pub spec fn is_latest_ready(
 // The notice comes first, so that it's never what gets cut.
 pub fn Preview.line(self, thread: Thread, columns: Size) -> Text {
   post = thread.posts[@post]
-  label = if @needs_notice { "preview [Parent missing]" } else { "preview" }
+  label = if @notice is some(why) { "preview [Parent {why.name}]" } else { "preview" }
   room = columns - tui.display_width("{label} : ")
   text = start_of(post.text, room)
   author = start_of(post.author, max(room.ceil_div(2), room - tui.display_width(text)))

@@ -13,7 +13,8 @@ fn read_so_far(script: Str, shown: Str) -> Thread {
 fn previewed(thread: Thread, member: Str, now: Duration = 0s) -> Text {
   by_post = Branches.of(thread).by_post
   preview = Preview.of(thread, by_post, by_post[index_of(thread, member)], now) else return ""
-  thread.posts[preview.post].id + if preview.needs_notice { " with a notice" } else { "" }
+  thread.posts[preview.post].id
+    + if preview.notice is some(why) { ", parent {why.name}" } else { "" }
 }
 
 test "the preview is the branch's latest arrival that's waiting" {
@@ -39,8 +40,8 @@ test "a reply to a lost post is previewed with a notice, once it has waited for 
   var thread = read_so_far("r m1>lost", "r")
   add_to(edit thread, "m2>lost", 1s)
   expect previewed(thread, "m1", 5s - 1ms) == ""
-  expect previewed(thread, "m1", 5s) == "m1 with a notice"
-  expect previewed(thread, "m1", 6s) == "m2 with a notice"
+  expect previewed(thread, "m1", 5s) == "m1, parent missing"
+  expect previewed(thread, "m1", 6s) == "m2, parent missing"
   add_to(edit thread, "lost>r", 6s)
   expect previewed(thread, "m1", 6s) == "lost"
 }
@@ -49,15 +50,15 @@ test "a reply needs a notice if its parent was skipped or deleted, or would clos
   var thread = read_so_far("r a>r a1>a b>r b1>b c>c", "r b")
   _ = thread.skip(index_of(thread, "a"))
   add_to(edit thread, "-b")
-  id = each("a1", "b1", "c")
-  expect previewed(thread, id) == "{id} with a notice"
+  (id, why) = each(("a1", "skipped"), ("b1", "missing"), ("c", "missing"))
+  expect previewed(thread, id) == "{id}, parent {why}"
 }
 
 // The smallest screen has 40 columns for the line.
-fn line_for(author: Str, text: Str, needs_notice: Bool = false) -> Text {
+fn line_for(author: Str, text: Str, notice: Notice? = none) -> Text {
   var thread = Thread.new()
   thread.receive(:post(NewPost { id: "r", parent: none, author, text }), 0s)
-  Preview { post: 0, needs_notice }.line(thread, 40)
+  Preview { post: 0, notice }.line(thread, 40)
 }
 
 test "every kind of gap becomes one space" {
@@ -76,11 +77,11 @@ test "a long author leaves room for the notice, the colon and the text" {
   (author, text) = ("a".repeat(28), "x".repeat(100))
   expect line_for(author, "Hi") == "preview {author}: Hi"
   expect line_for(author, text) == "preview aaaaaaaaaaaaaa…: xxxxxxxxxxxxxx…"
-  expect line_for(author, text, needs_notice: true) == "preview [Parent missing] aaaaaa…: xxxxx…"
+  expect line_for(author, text, notice: :missing) == "preview [Parent missing] aaaaaa…: xxxxx…"
 }
 
-test "any author and text fit on the line" (author: Text, text: Text, needs_notice: Bool) {
-  line = line_for(author, text, needs_notice)
+test "any author and text fit on the line" (author: Text, text: Text, notice: Notice?) {
+  line = line_for(author, text, notice)
   expect tui.display_width(line) <= 40 and line.contains(": ")
   expect line.char_list().all(letter => letter == ' ' or not letter.is_space())
 }

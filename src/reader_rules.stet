@@ -157,17 +157,22 @@ spec fn is_waiting_in_pick(reader: Reader, at: Size) -> Bool {
     and reader.latest_post(at) == post
 }
 
-// A previewed reply has a notice just when its parent isn't there to be read, and is never ahead of
-// a parent that's waiting.
+// A previewed reply has a notice, with the true reason, just when its parent isn't there to be
+// read. It's never ahead of a parent that's waiting.
 spec fn follows_parent_or_notice(thread: Thread, glimpse: Preview) -> Bool {
   post = thread.posts.get(glimpse.post) else return false
   match post.parent {
-    :nothing => not glimpse.needs_notice
-    :circular => glimpse.needs_notice
+    :nothing => glimpse.notice is none
+    :circular => glimpse.notice is some(:missing)
     :post(at) => thread.posts.get(at) is some(parent)
       and parent.status() is not :waiting
-      and glimpse.needs_notice
-        == (not thread.history.has(at) or parent.is_deleted or parent.arrival is none)
+      and if parent.is_deleted or parent.arrival is none {
+        glimpse.notice is some(:missing)
+      } else if thread.history.has(at) {
+        glimpse.notice is none
+      } else {
+        glimpse.notice is some(:skipped)
+      }
   }
 }
 
