@@ -1,7 +1,6 @@
 # Notes
 
 ## Open questions
-- **Should a preview show a reply whose parent is still waiting?** Here it doesn't, since rule 1 outranks "as recent an arrival as possible", and such a parent isn't missing. So in a chain of unread replies, the preview is of the oldest. Nor does it cut short a reply's 5 seconds of waiting for its parent.
 - **Should `n` and ↓ work while the terminal is stalled?** Here every key does, as it would once a hung connection delivered it. So I can still pass over posts by hand that haven't been drawn.
 - **Should the quote of a skipped first post get reading time of its own?** Here it's timed as a shown one's is, which is only when the reply's parent was skipped too.
 
@@ -48,7 +47,8 @@
 - There's one favorite at a time, and it follows its branch when branches join. Skipping covers what's waiting at that moment, and later replies take their turns as usual.
 - `c` keeps the favorite's waiting posts and any waiting opening post. Of the other waiting posts, from the latest arrival to the earliest, it keeps each one unless its branch has three kept already, until twenty are kept. It skips the rest, and drops the pick.
 - A `c` that skips anything is my last skip, and one that doesn't leaves the last skip as it was. With no pick, `u` brings back just those of its posts that are still skipped, whatever their branches are by then, and uses up the last skip even if there are none. With a pick, `u` brings back all of that branch's skipped posts.
-- A preview is of the picked branch's latest arrival that could be released now, so not of a reply whose parent is waiting, or that's still waiting for its parent to arrive.
+- Undoing `s` brings back all of that branch's skipped posts, even those of an earlier `s` or `c`. With no pick and no last skip, `u` does that for the branch that I'm reading.
+- A preview is of the picked branch's latest arrival that could be released now, so a reply isn't previewed while its parent is waiting, or during its own 5 seconds of waiting for a parent to arrive. In a chain of unread replies, it's of the oldest.
 - A preview has no room for a quote, so it says "[Parent skipped]" if the parent was skipped, and "[Parent missing]" if that was deleted, hasn't arrived or would close a loop.
 - If a preview's author and text don't both fit, the author is cut too, but not to less than half of the room.
 - In an older place, a star or a last skip on a post that was only called missing, such as 1.0, is on no branch now. Picking the branch still brings back its skipped posts.

@@ -26,7 +26,7 @@ each reply needs and shows how much is waiting. Quit whenever you like: it keeps
 | `f` | Favors a branch, which then has two turns in three, or stops favoring it |
 | `s` | Skips a branch's backlog |
 | `c` | Catches up, by skipping nearly all of the backlog |
-| `u` | Brings back the skipped posts of the picked branch, or else undoes your last `s` or `c` |
+| `u` | Brings back all of the picked branch's skipped posts. With no pick, it undoes your last skip: just the posts of a `c`, or all of the skipped posts in the branch of an `s`, even earlier ones. With no last skip either, it brings back all of those in the branch that you're reading |
 | `+` `-` | Changes the reading speed |
 | `q` | Quits |
 

@@ -1,5 +1,8 @@
 # Reviews
 
+Bugs 1 to 5 have since been fixed. The owner has kept gaps 1, 8 and 10, which are now rules in
+NOTES.md.
+
 ## 2027-01-08, at c2c6f73
 
 I ran the built program in a terminal, and found two bugs. Neither is in the preview.
