@@ -348,21 +348,19 @@ test "however often complete copies come, what each one adds is soon read" (copi
   for round in 0..30 {
     new = copies[round % copies.size]
     for difference in new.differences { exporter.change(difference) }
-
-    // A copy that's written in place is known to hide a change that keeps the length.
-    is_renamed = new.is_renamed or new.differences.has(:reword_last_edit)
-    if not is_renamed and new.half_written is some(size) {
+    if not new.is_renamed and new.half_written is some(size) {
       write(exporter.text().first_bytes(size))
       heard.hear_poll(edit feed)
     }
 
-    if is_renamed { io.save("feed", exporter.text()) } else { write(exporter.text()) }
+    if new.is_renamed { io.save("feed", exporter.text()) } else { write(exporter.text()) }
     for _ in 0..new.polls {
       at_each_poll.push(exporter.news)
       heard.hear_poll(edit feed)
 
-      // There's time to finish one reading of the file and make another.
-      allowed = 2 * exporter.text().size.ceil_div(small_batch)
+      // There's time to finish one reading of the file, look it over for a change and read it
+      // again.
+      allowed = 3 * exporter.text().size.ceil_div(small_batch)
       due = at_each_poll.get(at_each_poll.size - allowed) else continue
       expect heard.posts >= due.posts and heard.deletions >= due.deletions
       expect heard.edit_number >= due.edit_number
