@@ -56,9 +56,9 @@
 - With a million posts, `c` and its undo each take under a second, and picking a branch under half a second.
 - An event is taken as soon as it's whole, without waiting for a newline. A byte-order mark may start a line, but isn't white space between events. A bad line's warning counts bytes from the start of what was left.
 - If the file can't be read or the place can't be saved while the viewer runs, that's a warning, and it keeps trying.
-- A file that's rewritten is read again from the top, and its events apply together once the end is reached. A change that's made in place and keeps the length, more than 4 MB from the end, isn't noticed until another day. In a copy that's renamed over the file, it is.
+- A file that's rewritten is read again from the top, and its events apply together once the end is reached. A change that keeps the length, more than 4 MB from the end, can take a second longer to be noticed for each 16 MB of the file.
 - With a file of 100 MB, what a copy adds shows within 10 seconds, and keys still answer. A copy that's written in place has to stay whole for long enough to be read, which is about a third of a second.
-- An edit that has been replaced doesn't come back if the file is cut short or half written, so long as it keeps its place among the file's events. On another day, the file is taken as it is.
+- An edit that I've seen replaced doesn't come back if the file is cut short or half written, so long as it keeps its place among the file's events. On another day, the file is taken as it is.
 - Only events edit or delete a post. If a rewrite alone drops or changes one, its old text stays until another day.
 - If the file's first event has changed, it's taken for another conversation, and isn't read without `--restart`. Ignored fields, and how the JSON is written, don't count. A place needs `--restart` too if an older version saved it after passing over the first event's line as bad.
 - A place belongs to the file's real path, and one viewer at a time may use it. It's saved every 3 seconds and at the end, with the speed, the favorite, the pause and the last skip.

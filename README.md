@@ -110,8 +110,9 @@ order, for as long as each is whole and valid. Whatever is then left of a finish
 line, which is ignored with a warning.
 
 The file may also be replaced by complete copies, as often as you like. It's best to rename each one
-over it, so that it's never half written. At 100 MB, what a copy adds shows in about a second. If
-copies come faster than they can be read, each is first taken into memory whole.
+over it, so that it's never half written. At 100 MB, what a copy adds shows in about a second, or in
+up to seven if it's an early change that keeps the length. If copies come faster than they can be
+read, each is first taken into memory whole.
 
 The file is only read. Your place is kept in `$XDG_STATE_HOME/calm-thread`, or else
 `~/.local/state/calm-thread`. It has the posts' ids, and none of their text.

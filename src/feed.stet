@@ -1,4 +1,4 @@
-// Follows a file that another program is adding lines to.
+// Follows a file that another program is adding lines to, or replacing with new copies.
 import codec
 import io
 import json
@@ -15,6 +15,9 @@ pub data OtherConversation {}
 
 pub data BadLines { count: Size, last_number: Size, last_reason: Text }
 
+// A part of the file that has been read, of about a batch's size.
+data Stretch { at: Size, size: Size = 0, hash: xxh.Xxh64 = xxh.Xxh64.new() }
+
 // How far one reading of the file has got.
 data Progress {
   offset: Size = 0,
@@ -26,19 +29,23 @@ data Progress {
   batches: Deque<List<u8>> = Deque(),
   // The last batch's worth of what was read. It's compared with the file, to notice a rewrite.
   overlap: List<u8> = [],
+  // All that was read. These are compared in turn, for a change that doesn't move the overlap.
+  stretches: List<Stretch> = [],
+  last_compared: Size = 0,
   unfinished_line: Line = Line.new(),
   finished_lines: Size = 0,
   event_count: Size = 0,
   // The latest edit of each post that has had one, as a hash.
   last_edits: Map<Text, u64> = Map(),
   bad_lines: BadLines? = none,
-  // When the file is read again, its events are held until the end. A part of them could bring back
-  // an edit that a later one has replaced.
-  held_events: List<Event>? = none,
+  // When the file is read again, its events are held until the end. A part of them could show
+  // words that a later one replaces or deletes.
+  is_again: Bool = false,
+  held_events: List<Event> = [],
 }
 
 fn Progress.again(reads_ahead: Bool = false) -> Progress {
-  Progress { reads_ahead, held_events: [] }
+  Progress { reads_ahead, is_again: true }
 }
 
 pub type Feed {
@@ -48,8 +55,6 @@ pub type Feed {
   // Whether the last poll left more to read.
   pub readonly is_behind: Bool = false,
   progress: Progress = Progress {},
-  // The file that was last read. It's kept open, to be compared with one that takes its name.
-  file: io.File? = none,
   // The hashes of the edits that a later one has followed, in any reading.
   replaced_edits: Set<u64> = Set(),
   // Tests make this small.
@@ -68,14 +73,13 @@ pub fn Feed.poll(edit self) -> List<Event> {
   if @progress.batches.is_empty() { @read_more() }
   added = @progress.batches.pop_front() else List<u8>()
   @is_behind = @progress.unread > 0 or not @progress.batches.is_empty()
-  is_holding = @is_behind and @progress.held_events is not none
-  var events = @progress.held_events.take() else List<Event>()
+  var events = replace(edit @progress.held_events, [])
   @take_bytes(added, edit events) catch e {
     @progress = Progress.again()
     fail e
   }
 
-  if not is_holding { return events }
+  if not (@is_behind and @progress.is_again) { return events }
   @progress.held_events = events
   []
 }
@@ -88,7 +92,7 @@ fn Feed.read_more(edit self) {
   if stat.kind is not :file { fail file.error(:not_file) }
 
   // If this copy came before the last was read to its end, the next may well do the same.
-  if not @is_continued_by(file) {
+  if not @progress.is_continued_by(file) {
     @progress = Progress.again(reads_ahead: @progress.reads_ahead or @progress.unread > 0)
   }
 
@@ -97,34 +101,31 @@ fn Feed.read_more(edit self) {
     @progress.read_batch(file, @batch_size)
     if not @progress.reads_ahead { break }
   }
-
-  @file = file
 }
 
-// Whether the file begins with what has been read. If it's the same file as before, a change
-// that's further back than the overlap is noticed only if it moves those bytes.
-fn Feed.is_continued_by(self, file: io.File) -> Bool {
-  earlier = @progress.offset - @progress.overlap.size
-  if file.read_exact(earlier, @progress.overlap.size) != @progress.overlap { return false }
-  some(last) = @file else return true
+// Returns false if the file is found not to begin with what has been read. Comparing all of it at
+// once would hold up the keyboard.
+fn Progress.is_continued_by(edit self, file: io.File) -> Bool {
+  if file.read_exact(@offset - @overlap.size, @overlap.size) != @overlap { return false }
+  if @unread > 0 or @offset == @overlap.size { return true }
 
-  // On a network disk, a file that has lost its name may no longer be readable.
-  (last.stat().is_same_file(file.stat()) or begin_alike(last, file, earlier)) catch _ { false }
-}
-
-fn begin_alike(one: io.File, other: io.File, size: Size) -> Bool {
-  for at in 0..size by batch_bytes {
-    count = min(size - at, batch_bytes)
-    if one.read_exact(at, count) != other.read_exact(at, count) { return false }
-  }
-
-  true
+  @last_compared = (@last_compared - 1).floor_mod(@stretches.size)
+  stretch = @stretches[@last_compared]
+  file.read_exact(stretch.at, stretch.size) is some(bytes)
+    and xxh.xxh64(bytes) == stretch.hash.digest()
 }
 
 fn Progress.read_batch(edit self, file: io.File, batch_size: Size) {
   wanted = min(@unread, batch_size)
   var batch = List.filled(wanted, u8(0))
   batch.truncate(file.read_at(@offset, edit batch))
+  if not (@stretches.last() is some(last) and last.size < batch_size) {
+    @stretches.push(Stretch { at: @offset })
+  }
+
+  edit stretch = @stretches[@stretches.size - 1]
+  stretch.size += batch.size
+  stretch.hash.add(batch)
   @offset += batch.size
   @unread = if batch.size < wanted { 0 } else { @unread - wanted }
   @overlap.extend(batch)

@@ -290,11 +290,14 @@ fn News.hear(edit self, found: Event) {
   }
 }
 
-// No poll may leave the post with an edit that had been replaced.
-fn News.hear_poll(edit self, edit feed: Feed) {
-  latest_edit = @edit_number
+// No poll may leave the post with an edit that had been replaced. But a half-written file may end
+// on one that has never been heard, and that can't be told from a new edit.
+fn News.hear_poll(edit self, edit feed: Feed, edit edits_heard: Set<Int>, are_whole: Bool) {
+  before = @edit_number
   for found in feed.poll() { @hear(found) }
-  expect @edit_number >= latest_edit and feed.bad_lines() is none
+  is_new = edits_heard.add(@edit_number)
+  expect @edit_number >= before or (is_new and not are_whole)
+  expect feed.bad_lines() is none
 }
 
 fn edit_line(number: Int) -> Text { `{"type":"edit","id":0,"text":"` + number.zero_pad(9) + `"}` }
@@ -340,9 +343,14 @@ fn Exporter.new() -> Exporter {
 
 fn Exporter.text(self) -> Text { @lines.join("\n") + "\n" }
 
+// There's time to finish one reading of the file, look it over for a change, start a reading that
+// the next copy interrupts, and make one that none can.
+fn Exporter.polls_allowed(self) -> Int { 4 * @text().size.ceil_div(small_batch) }
+
 test "however often complete copies come, what each one adds is soon read" (copies: NewCopies) {
-  var exporter = Exporter.new(), heard = News {}
+  var exporter = Exporter.new(), heard = News {}, edits_heard = Set<Int>()
   var feed = Feed { path: "feed", identity: none, batch_size: small_batch }
+  are_whole = copies.all(new => new.is_renamed or new.half_written is none)
 
   var at_each_poll = List<News>()
   for round in 0..30 {
@@ -350,22 +358,24 @@ test "however often complete copies come, what each one adds is soon read" (copi
     for difference in new.differences { exporter.change(difference) }
     if not new.is_renamed and new.half_written is some(size) {
       write(exporter.text().first_bytes(size))
-      heard.hear_poll(edit feed)
+      heard.hear_poll(edit feed, edit edits_heard, are_whole)
     }
 
     if new.is_renamed { io.save("feed", exporter.text()) } else { write(exporter.text()) }
     for _ in 0..new.polls {
       at_each_poll.push(exporter.news)
-      heard.hear_poll(edit feed)
+      heard.hear_poll(edit feed, edit edits_heard, are_whole)
 
-      // There's time to finish one reading of the file, look it over for a change and read it
-      // again.
-      allowed = 3 * exporter.text().size.ceil_div(small_batch)
-      due = at_each_poll.get(at_each_poll.size - allowed) else continue
-      expect heard.posts >= due.posts and heard.deletions >= due.deletions
-      expect heard.edit_number >= due.edit_number
+      // Unless they're whole, the feed could meet a half-written copy each time that it looks.
+      if are_whole and at_each_poll.get(at_each_poll.size - exporter.polls_allowed()) is some(due) {
+        expect heard.posts >= due.posts and heard.deletions >= due.deletions
+        expect heard.edit_number >= due.edit_number
+      }
     }
   }
+
+  for _ in 0..exporter.polls_allowed() { heard.hear_poll(edit feed, edit edits_heard, are_whole) }
+  expect heard == exporter.news
 }
 
 test "an old edit doesn't come back from a copy that's half written, but a new one does" {
@@ -374,5 +384,13 @@ test "an old edit doesn't come back from a copy that's half written, but a new o
     write(line("0") + edits.char_list().map(digit => edit_line(Int(digit) - Int('0'))).join("\n"))
     for found in feed.poll() { heard.hear(found) }
     expect heard.edit_number == latest
+  }
+}
+
+test "a copy is given whole, even if a poll found the file empty first" {
+  var feed = Feed { path: "feed", identity: none, batch_size: line("a").size }
+  for (file, polls) in [(line("a"), "a"), ("", ""), (line("a") + line("b"), ",a b")] {
+    write(file)
+    for ids in polls.split(',') { expect feed.new_ids() == ids }
   }
 }
