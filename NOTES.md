@@ -1,9 +1,5 @@
 # Notes
 
-## Open questions
-- **Should `n` and ↓ work while the terminal is stalled?** Here every key does, as it would once a hung connection delivered it. So I can still pass over posts by hand that haven't been drawn.
-- **Should the quote of a skipped first post get reading time of its own?** Here it's timed as a shown one's is, which is only when the reply's parent was skipped too.
-
 ## Rules that must always hold
 1. I never see a reply before its parent, or a clear notice that the parent is missing.
 2. An edit or a deletion never moves my reading position, and an unfinished page gets the time of its longest text.
@@ -30,12 +26,12 @@
 - A star, pick or last skip that I put on "(lone replies)" stays there, even if every reply leaves. One that I put on a reply's own branch, before its opening post arrived or in an older saved place, goes wherever that reply goes.
 - If a missing post turns out to be an opening post, it keeps its star and its skip, and the replies that were in its branch don't.
 - A reply is shown with a quote of its parent, unless that's the post just above it, and a deep reply with a quote of its branch's first post too. If that's missing, it's the first reply on the way down from it.
-- A skipped post is quoted as a parent or a first post too, marked "(skipped)", and still counts as skipped. If its own parent is unseen, a notice comes above it.
+- A skipped post is quoted as a parent or a first post too, marked "(skipped)", and still counts as skipped. If its own parent is unseen, a notice comes above it. A first post's quote, skipped or shown, gets reading time only when the reply's parent was skipped.
 - Where the screen lacks room, the parent's quote and notice come first. A first post's quote is left out if its notice doesn't fit.
 - A page stays for the time that its words take, at six columns to a word, plus four words' time. A gap between words is one column, however wide it is, and a line break is none. The speed starts at 220 words a minute, and goes from 40 to 1,000.
 - Apart from its post's return, only an edit adds to a page's time: one to its post, or to a skipped parent that's quoted above it. Text that's replaced or deleted before it can be drawn adds none.
 - The clock counts in tenths of a second, and stops while the viewer is suspended or held up.
-- While the terminal takes no output, the clock stops and the file isn't read. My place is still saved.
+- While the terminal takes no output, the clock stops and the file isn't read. My place is still saved, and every key works, so I can pass over posts that haven't been drawn.
 - A post that doesn't fit is read a page at a time. After a resize or on another day, it starts again from its top.
 - If an edit adds pages to the newest post after its time has run out, the clock doesn't turn to them. `j` does, and the next post comes when it would have.
 - ↑ from a post's top goes to the top of the one before, however many pages that has.
