@@ -3,14 +3,8 @@ import extra/term_ui as ui
 import extra/tui { Frame, Run, Style }
 import ./branch_pane
 import ./conversation_pane
-import ./reader { Page, Reader }
-
-const min_columns = 44
-const min_rows = 14
-
-// Below this, there's no list of branches, and the counts and the help take two rows each.
-const wide_columns = 80
-const max_list_columns = 44
+import ./layout { Layout, min_columns, min_rows }
+import ./reader { Reader }
 
 const quiet = Style { dim: true }
 
@@ -28,19 +22,6 @@ const help: List<(Text, Text)> = [
 
 // How many keys are on the first row of the help, when it takes two.
 const keys_on_first_row = 4
-
-// Where things go. This depends only on the screen's size, so nothing that arrives can shift them.
-data Layout { is_wide: Bool, pane_top: Size, pane_rows: Size, pane_columns: Size }
-
-fn Layout.of(columns: Size, rows: Size) -> Layout? {
-  if columns < min_columns or rows < min_rows { return none }
-  is_wide = columns >= wide_columns
-  (above, below) = if is_wide { (3, 3) } else { (4, 4) }
-  pane_columns = if is_wide { columns - min(columns / 3, max_list_columns) } else { columns }
-  Layout { is_wide, pane_top: above, pane_rows: rows - above - below, pane_columns }
-}
-
-fn Layout.page(self) -> Page { conversation_pane.page_for(@pane_columns, @pane_rows) }
 
 // This runs again after every key or timer, so the state changes only inside a handler. A resize is
 // the exception, since repeating one does nothing.
@@ -97,8 +78,8 @@ fn draw(edit frame: Frame, layout: Layout, reader: Reader, title: Str, warning: 
     none => whats_below(reader, goes_on)
   }
 
-  draw_rule(edit frame, layout.pane_top + layout.pane_rows, Run { text: label })
-  branch_pane.draw_target(edit frame, reader, layout.pane_top + layout.pane_rows + 1)
+  draw_rule(edit frame, layout.hint_row(), Run { text: label })
+  branch_pane.draw_target(edit frame, reader, layout.hint_row() + 1)
 
   if layout.is_wide {
     left = layout.pane_columns + 3

@@ -1,5 +1,6 @@
 // A Session runs the view with no terminal.
 import ./event { Event, NewPost }
+import ./reader { Page }
 import ./samples { events }
 import ./thread { Status }
 
@@ -88,7 +89,7 @@ test "paging through wrapped text shows each character once, at any width" {
   layout = layout_for(size)
   loop {
     page = screen.press("j")
-    for row in page.lines()[..layout.pane_top + layout.pane_rows].last_items(layout.page().rows) {
+    for row in page.lines()[..layout.hint_row()].last_items(layout.page().rows) {
       seen.add(row.trim_prefix("┃").replace(" ", ""))
     }
 
@@ -393,10 +394,7 @@ fn Screen.on_a1(size: (Int, Int) = (100, 30)) -> Screen {
 }
 
 // Returns the row of the ruled line that's above the branch's name.
-pub fn hint_row(size: (Int, Int)) -> Size {
-  layout = layout_for(size)
-  layout.pane_top + layout.pane_rows
-}
+pub fn hint_row(size: (Int, Int)) -> Size { layout_for(size).hint_row() }
 
 pub fn hint_of(screen: Str, size: (Int, Int) = (100, 30)) -> Text {
   screen.lines()[hint_row(size)].replace("─", "").trim()
@@ -514,8 +512,7 @@ pub fn page_at(size: (Int, Int)) -> Page? { Layout.of(size.0, size.1).map(layout
 // Returns the rows that show the conversation, without the list of branches beside them.
 pub fn pane_of(screen: Str, size: (Int, Int)) -> List<Text> {
   layout = layout_for(size)
-  screen.lines()[layout.pane_top..layout.pane_top + layout.pane_rows]
-    .map(line => copy line.cut_text("  ").0)
+  screen.lines()[layout.pane_top..layout.hint_row()].map(line => copy line.cut_text("  ").0)
 }
 
 // Returns the rows of the post that's being read, from the reading line down.
