@@ -1,11 +1,7 @@
 import unicode
 import ./branches { Branches }
 import ./event { NewPost }
-import ./samples { add_to, index_of, thread_of }
-
-fn show(edit thread: Thread, ids: Str) {
-  for id in ids.words() { thread.show(index_of(thread, id), 1m) }
-}
+import ./samples { add_to, read_so_far, show, thread_of }
 
 fn last_card(thread: Thread) -> Card {
   Card.of(thread, Branches.of(thread).firsts, thread.history.size - 1, 44)
@@ -16,9 +12,7 @@ fn lines(rows: [Row]) -> List<Text> {
 }
 
 fn context_after(script: Str, shown: Str) -> List<Text> {
-  var thread = thread_of(script)
-  show(edit thread, shown)
-  lines(last_card(thread).context)
+  lines(last_card(read_so_far(script, shown)).context)
 }
 
 test "a reply quotes its parent, unless that's just above it" {
@@ -38,15 +32,13 @@ test "a notice says why a parent is missing" {
 }
 
 test "a late parent isn't quoted until it has had its own turn" {
-  var thread = thread_of("a>m")
-  show(edit thread, "a")
+  var thread = read_so_far("a>m", "a")
   add_to(edit thread, "m")
   expect lines(last_card(thread).context) == ["[Parent missing: it's waiting its turn]"]
 }
 
 test "a skipped parent is brought along, and counts as something to read" {
-  var thread = thread_of("r a>r b>a c>b")
-  show(edit thread, "r")
+  var thread = read_so_far("r a>r b>a c>b", "r")
   expect thread.skip(1) and thread.skip(2)
   show(edit thread, "c")
   card = last_card(thread)
@@ -92,8 +84,7 @@ test "a long post is wrapped whole, and a quote of it is cut short" {
 }
 
 test "an edit is marked, and a deletion leaves only a notice" {
-  var thread = thread_of("r ~r")
-  show(edit thread, "r")
+  var thread = read_so_far("r ~r", "r")
   expect lines(last_card(thread).body) == ["@r (edited)", "New text of r"]
   add_to(edit thread, "-r")
   expect lines(last_card(thread).body) == ["[This post was deleted]"]

@@ -1,13 +1,6 @@
 import ./branches { Branches }
 import ./event { NewPost }
-import ./samples { add_to, index_of, thread_of }
-
-// The posts in `shown` have been shown.
-fn read_so_far(script: Str, shown: Str) -> Thread {
-  var thread = thread_of(script)
-  for id in shown.words() { thread.show(index_of(thread, id), 0s) }
-  thread
-}
+import ./samples { add_to, index_of, read_so_far, thread_of }
 
 // Returns the id of the post that's previewed in the branch of `member`, or "" if there's none.
 fn previewed(thread: Thread, member: Str, now: Duration = 0s) -> Text {

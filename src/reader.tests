@@ -1,5 +1,5 @@
 import ./event { NewPost }
-import ./samples { Change, Id, events, name_of }
+import ./samples { Change, Id, come_back, events, name_of }
 import ./thread { Counts }
 
 fn reader_of(script: Str) -> Reader {
@@ -16,6 +16,13 @@ fn Reader.reading(self) -> Text {
 }
 
 fn Reader.name_of(self, branch: Branch?) -> Text? { name_of(@thread, try branch) }
+
+// There's no screen here to size the page, so it's given the size that it had.
+fn Reader.next_day(self, file: [Event]) -> Reader {
+  var reader = come_back(self, file)
+  reader.resize(@page)
+  reader
+}
 
 // With its heading, this post has a row more than it has lines.
 fn long_post(id: Str, lines: Size) -> Event {
@@ -434,14 +441,6 @@ test "whatever happens, posts are counted once and follow their parent or a noti
     expect counts.waiting + counts.skipped == said.parents.size - counts.deleted - counts.shown
     expect reader.branches.backlogs.sum(backlog => backlog.waiting) == counts.waiting
   }
-}
-
-// Returns a reader who has come back to the same place, in a file that now has these events.
-fn Reader.next_day(self, file: [Event]) -> Reader {
-  var reader = Reader.resumed(@place()) else panic("its own place was refused")
-  reader.receive(file)
-  reader.resize(@page)
-  reader
 }
 
 test "coming back another day doesn't change what's read next" {

@@ -1,6 +1,7 @@
 // Conversations for the other tests, written in a shorthand.
 import ./branches { Branch }
 import ./event { Event, NewPost }
+import ./reader { Reader }
 import ./thread { Thread }
 
 // "a" opens a conversation, "b>a" is a reply to it, "~b" edits that and "-b" deletes it.
@@ -24,6 +25,26 @@ pub fn thread_of(script: Str) -> Thread {
 }
 
 pub fn index_of(thread: Thread, id: Str) -> Size { thread.find(id) else panic("no post {id}") }
+
+// Shows these posts in turn, late enough that none is still waiting for a missing parent.
+pub fn show(edit thread: Thread, ids: Str) {
+  for id in ids.words() { thread.show(index_of(thread, id), 1m) }
+}
+
+// Returns a thread in which the posts in `shown` have been shown.
+pub fn read_so_far(script: Str, shown: Str) -> Thread {
+  var thread = thread_of(script)
+  show(edit thread, shown)
+  thread
+}
+
+// Returns a reader who has come back another day to this one's place, and finds these events in the
+// file. It has no page until it's given a size.
+pub fn come_back(reader: Reader, file: [Event]) -> Reader {
+  var resumed = Reader.resumed(reader.place()) else panic("its own place was refused")
+  resumed.receive(file)
+  resumed
+}
 
 // Returns the id of a branch's head, or "lone".
 pub fn name_of(thread: Thread, branch: Branch) -> Text {

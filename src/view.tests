@@ -1,7 +1,7 @@
 // A Session runs the view with no terminal.
 import ./event { Event, NewPost }
 import ./reader { Page }
-import ./samples { events }
+import ./samples { come_back, events }
 import ./thread { Status }
 
 const up = "\x1b[A"
@@ -173,8 +173,8 @@ fn Screen.in_flood() -> Screen {
 }
 
 fn Screen.start_again(edit self, script: Str) {
-  @reader = Reader.resumed(@reader.place()) else panic("its own place was refused")
-  _ = @receive(events(script))
+  @reader = come_back(@reader, events(script))
+  _ = @press("")
 }
 
 test "the replies to a lost post share one row and one turn, and each has its notice" {

@@ -2,8 +2,7 @@
 import ./branches { Branch }
 import ./event { Event, NewPost }
 import ./model { Model, deleted_rows }
-import ./reader { Reader }
-import ./samples { name_of }
+import ./samples { come_back, name_of }
 import ./view { Screen, hint_of, hint_row, page_at, page_of, pane_of }
 
 // There are few ids, so that steps often name the same post.
@@ -120,8 +119,7 @@ fn Pair.apply(edit self, step: Step) {
       @model.resize(page_at(@size))
     }
     :next_day => {
-      @screen.reader = Reader.resumed(@screen.reader.place()) else panic("its place was refused")
-      @screen.reader.receive(@file)
+      @screen.reader = come_back(@screen.reader, @file)
       @model.next_day()
     }
   }
