@@ -6,7 +6,14 @@ import server/scenarios {
   start_command, wait, write_file,
 }
 
-const home = ["HOME=/home/reader"]
+with scenarios
+
+// Plays a scene on a new machine, where each command that's started runs `program`.
+fn on_machine_running(program: concurrent fn() -> u8, scene: fn()) {
+  scenarios.run(program, autostart: false, settings: ["HOME=/home/reader"], scene)
+}
+
+fn on_machine(scene: fn()) { on_machine_running(main, scene) }
 
 fn post(id: Str, parent: Str? = none) -> Text {
   link = if parent is some(parent_id) { ",\"parent\":\"{parent_id}\"" } else { "" }
@@ -28,8 +35,8 @@ fn quit(app: HostProcess) {
   expect app.wait_for_exit(1s) == 0
 }
 
-test "replies are shown one at a time as the file grows" with scenarios {
-  scenarios.run(main, autostart: false, settings: home, () => {
+test "replies are shown one at a time as the file grows" {
+  on_machine(() => {
     write_file("feed", "")
     app = start_command("feed", has_terminal: true)
     expect shows(app, "Waiting for the first post")
@@ -42,8 +49,8 @@ test "replies are shown one at a time as the file grows" with scenarios {
   })
 }
 
-test "a reply whose parent never comes is shown under a notice" with scenarios {
-  scenarios.run(main, autostart: false, settings: home, () => {
+test "a reply whose parent never comes is shown under a notice" {
+  on_machine(() => {
     write_file("feed", post("a", "lost"))
     app = start_command("feed", has_terminal: true)
     wait(4s)
@@ -53,8 +60,8 @@ test "a reply whose parent never comes is shown under a notice" with scenarios {
   })
 }
 
-test "trouble with the file is a warning, and the reading goes on" with scenarios {
-  scenarios.run(main, autostart: false, settings: home, () => {
+test "trouble with the file is a warning, and the reading goes on" {
+  on_machine(() => {
     write_file("feed", post("r") + "oops\n" + post("a", "r"))
     app = start_command("feed", has_terminal: true)
     expect shows(app, "ignored 1 bad line; line 2")
@@ -67,8 +74,8 @@ test "trouble with the file is a warning, and the reading goes on" with scenario
   })
 }
 
-test "it says so if there's no file or no terminal" with scenarios {
-  scenarios.run(main, autostart: false, settings: home, () => {
+test "it says so if there's no file or no terminal" {
+  on_machine(() => {
     no_file = run_command("feed", has_terminal: true)
     expect no_file.exit_code == 1 and "{no_file.stdout}{no_file.stderr}".contains("can't read")
     write_file("feed", post("r"))
@@ -100,8 +107,8 @@ fn refusal() -> Text {
   result.stdout + result.stderr
 }
 
-test "the reading carries on another day, however it ended" with scenarios {
-  scenarios.run(main, autostart: false, settings: home, () => {
+test "the reading carries on another day, however it ended" {
+  on_machine(() => {
     for ending in ["quit", "Ctrl-C", "hangup", "power cut"] {
       first = read_two_posts()
       match ending {
@@ -128,8 +135,8 @@ test "the reading carries on another day, however it ended" with scenarios {
   })
 }
 
-test "an edit that was waiting is there another day, and the place has no text" with scenarios {
-  scenarios.run(main, autostart: false, settings: home, () => {
+test "an edit that was waiting is there another day, and the place has no text" {
+  on_machine(() => {
     steps = List.filled_by(60, at => "step {at + 1}")
     long_post = `{"id":1,"author":"ann","text":"` + steps.join(`\n`) + `"}` + "\n"
     write_file("feed", long_post)
@@ -149,8 +156,8 @@ test "an edit that was waiting is there another day, and the place has no text" 
   })
 }
 
-test "the last skip can be undone another day" with scenarios {
-  scenarios.run(main, autostart: false, settings: home, () => {
+test "the last skip can be undone another day" {
+  on_machine(() => {
     write_file("feed", three_posts + post("c", "a"))
     first = start_command("feed", has_terminal: true)
     expect shows(first, "┃ Text of r")
@@ -166,8 +173,8 @@ test "the last skip can be undone another day" with scenarios {
   })
 }
 
-test "an older place opens, and its star and last skip go with their replies" with scenarios {
-  scenarios.run(main, autostart: false, settings: home, () => {
+test "an older place opens, and its star and last skip go with their replies" {
+  on_machine(() => {
     quit(read_two_posts())
     path = place_path()
     write_file(
@@ -192,8 +199,8 @@ test "an older place opens, and its star and last skip go with their replies" wi
   })
 }
 
-test "posts that share a line are still there another day" with scenarios {
-  scenarios.run(main, autostart: false, settings: home, () => {
+test "posts that share a line are still there another day" {
+  on_machine(() => {
     write_file("feed", post("0").trim())
     first = start_command("feed", has_terminal: true)
     expect shows(first, "┃ Text of 0")
@@ -211,16 +218,16 @@ test "posts that share a line are still there another day" with scenarios {
   })
 }
 
-test "a second viewer of the same file is refused" with scenarios {
-  scenarios.run(main, autostart: false, settings: home, () => {
+test "a second viewer of the same file is refused" {
+  on_machine(() => {
     first = read_two_posts()
     expect refusal().contains("already open")
     quit(first)
   })
 }
 
-test "a place isn't applied to another conversation, and is kept for its own" with scenarios {
-  scenarios.run(main, autostart: false, settings: home, () => {
+test "a place isn't applied to another conversation, and is kept for its own" {
+  on_machine(() => {
     quit(read_two_posts())
     write_file("feed", post("other") + post("a", "other"))
     expect refusal().contains("another conversation")
@@ -231,8 +238,8 @@ test "a place isn't applied to another conversation, and is kept for its own" wi
   })
 }
 
-test "a place outlasts a change to a field that's ignored" with scenarios {
-  scenarios.run(main, autostart: false, settings: home, () => {
+test "a place outlasts a change to a field that's ignored" {
+  on_machine(() => {
     quit(read_two_posts())
     write_file("feed", three_posts.replace("}", `,"likes":3}`))
     app = start_command("feed", has_terminal: true)
@@ -241,8 +248,8 @@ test "a place outlasts a change to a field that's ignored" with scenarios {
   })
 }
 
-test "a number with a fraction of zeros is the same id, wherever it's used" with scenarios {
-  scenarios.run(main, autostart: false, settings: home, () => {
+test "a number with a fraction of zeros is the same id, wherever it's used" {
+  on_machine(() => {
     file = """
       \{"id":1,"parent":null,"author":"ann","text":"Open"}
       \{"id":2,"parent":1.0,"author":"bo","text":"Reply"}
@@ -264,8 +271,8 @@ test "a number with a fraction of zeros is the same id, wherever it's used" with
   })
 }
 
-test "other numbers and strings stay different ids, to the last digit" with scenarios {
-  scenarios.run(main, autostart: false, settings: home, () => {
+test "other numbers and strings stay different ids, to the last digit" {
+  on_machine(() => {
     ids = ["1", "10", "1.5", `"1.0"`, "1000000000000000001.0", "1000000000000000002.0", "10.0"]
     lines = List.filled_by(ids.size, at => "\{\"id\":{ids[at]},\"text\":\"Post {at + 1}\"}\n")
     write_file("feed", lines[..6].join(""))
@@ -280,8 +287,8 @@ test "other numbers and strings stay different ids, to the last digit" with scen
   })
 }
 
-test "a damaged place is left alone" with scenarios {
-  scenarios.run(main, autostart: false, settings: home, () => {
+test "a damaged place is left alone" {
+  on_machine(() => {
     quit(read_two_posts())
     path = place_path()
     contradictory = (read_file(path) else "").replace(`"a"`, `"r"`)
@@ -292,8 +299,8 @@ test "a damaged place is left alone" with scenarios {
   })
 }
 
-test "a place that can't be read isn't saved over" with scenarios {
-  scenarios.run(main, autostart: false, settings: home, () => {
+test "a place that can't be read isn't saved over" {
+  on_machine(() => {
     quit(read_two_posts())
     path = place_path()
     main_host().edit_disk(disk => disk.denied.push(path))
@@ -305,8 +312,8 @@ test "a place that can't be read isn't saved over" with scenarios {
   })
 }
 
-test "a post that's deleted far down the file is never drawn on coming back" with scenarios {
-  scenarios.run(main, autostart: false, settings: home, () => {
+test "a post that's deleted far down the file is never drawn on coming back" {
+  on_machine(() => {
     quit(read_two_posts())
 
     // This is more than one poll reads.
@@ -318,8 +325,8 @@ test "a post that's deleted far down the file is never drawn on coming back" wit
   })
 }
 
-test "an old edit doesn't come back while a large file is read again" with scenarios {
-  scenarios.run(main, autostart: false, settings: home, () => {
+test "an old edit doesn't come back while a large file is read again" {
+  on_machine(() => {
     // More than one poll reads is between the two edits.
     edits = `{"type":"edit","id":"r","text":"Wrong."}`
       + "\n"
@@ -336,18 +343,25 @@ test "an old edit doesn't come back while a large file is read again" with scena
   })
 }
 
+// How often a test that times the pages looks at the terminal, and so how late it may see one.
+const look_interval = 50ms
+
+// How much less than its time a page may seem to get. It can lose a tick that had begun, and it may
+// be seen late.
+const allowance = tick_interval + look_interval
+
 // This looks more often than `shows` does.
 fn time_until(app: HostProcess, text: Str) -> Duration {
   for steps in 0..400 {
-    if app.terminal_output().contains(text) { return 50ms * steps }
-    wait(50ms)
+    if app.terminal_output().contains(text) { return look_interval * steps }
+    wait(look_interval)
   }
 
   panic("it didn't show {text}")
 }
 
-test "a post that returns to the file while I'm on it is read from its top" with scenarios {
-  scenarios.run(main, autostart: false, settings: home, () => {
+test "a post that returns to the file while I'm on it is read from its top" {
+  on_machine(() => {
     lines = List.filled_by(20, at => "line {at + 1} of the long post has these words")
     file = post("0")
       + post("a", "0").replace("Text of a", lines.join(`\n`))
@@ -365,9 +379,9 @@ test "a post that returns to the file while I'm on it is read from its top" with
     write_file("feed", file)
     expect time_until(second, "line 1 ") <= poll_interval
 
-    // The three pages take 39 seconds. Each can lose a tick that had begun, or be seen late.
+    // The three pages take 39 seconds.
     for (next, time) in [("line 8 ", 13600ms), ("line 16 ", 15600ms), ("Text of b", 10200ms)] {
-      expect time - tick_interval - 50ms <= time_until(second, next) <= time + 50ms
+      expect time - allowance <= time_until(second, next) <= time + look_interval
     }
 
     quit(second)
@@ -381,22 +395,20 @@ fn check_second_post_gets_its_time(columns: Size, sync_time: Duration) {
   expect shows(app, "┃ x")
   main_host().set_disk_fault(:slow(sync_time))
   _ = time_until(app, "Text of a")
-
-  // It can lose a tick that had begun, and it may be seen late.
-  expect time_until(app, "Text of b") >= 1600ms - tick_interval - 50ms
+  expect time_until(app, "Text of b") >= 1600ms - allowance
   main_host().set_disk_fault(:ok)
   quit(app)
 }
 
-test "a slow save doesn't use up the time of the post that comes with it" with scenarios {
-  scenarios.run(main, autostart: false, settings: home, () => {
+test "a slow save doesn't use up the time of the post that comes with it" {
+  on_machine(() => {
     // This page turns just as the first save is due.
     check_second_post_gets_its_time(36, 1s)
   })
 }
 
-test "a post gets its time wherever a hold-up falls, and however long that is" with scenarios {
-  scenarios.run(main, autostart: false, settings: home, () => {
+test "a post gets its time wherever a hold-up falls, and however long that is" {
+  on_machine(() => {
     // Two columns take less than a tick, so the page turns at each tick around the first save.
     for columns in 32..=40 by 2 {
       for sync_time in [70ms, 200ms, 2s] { check_second_post_gets_its_time(columns, sync_time) }
@@ -404,8 +416,8 @@ test "a post gets its time wherever a hold-up falls, and however long that is" w
   })
 }
 
-test "a place that can't be saved is a warning, and then an error" with scenarios {
-  scenarios.run(main, autostart: false, settings: home, () => {
+test "a place that can't be saved is a warning, and then an error" {
+  on_machine(() => {
     app = read_two_posts()
     main_host().edit_disk(disk => disk.free_bytes = 0)
     expect shows(app, "can't save your place", 4s)
@@ -449,19 +461,19 @@ fn stall_on_reply_2() -> HostProcess {
   app
 }
 
-test "no post goes by while the terminal is stalled" with scenarios {
-  scenarios.run(main_with_stalls, autostart: false, settings: home, () => {
+test "no post goes by while the terminal is stalled" {
+  on_machine_running(main_with_stalls, () => {
     app = stall_on_reply_2()
     remove_file(stall_file)
-    expect time_until(app, "@3") <= 50ms
+    expect time_until(app, "@3") <= look_interval
     expect screen(app).contains("┃ @3\n") and screen(app).contains("496 waiting · 4 shown")
     expect 1900ms <= time_until(app, "@4") <= 2200ms
     quit(app)
   })
 }
 
-test "if a stalled terminal is closed, my place is where it stalled" with scenarios {
-  scenarios.run(main_with_stalls, autostart: false, settings: home, () => {
+test "if a stalled terminal is closed, my place is where it stalled" {
+  on_machine_running(main_with_stalls, () => {
     first = stall_on_reply_2()
     first.signal(:hup)
     expect first.wait_for_exit(time_to_stop) is not none
@@ -472,13 +484,13 @@ test "if a stalled terminal is closed, my place is where it stalled" with scenar
   })
 }
 
-type Twentieths = Int where 0 <= it <= 80
-type Spell = flowing(Twentieths) | stalled(Twentieths) | arrival
+// A spell lasts for this many looks at the terminal.
+type Looks = Int where 0 <= it <= 80
+type Spell = flowing(Looks) | stalled(Looks) | arrival
 type Spells = List<Spell> where it.size <= 8
 
-test "every page is drawn and then gets its time, whenever the terminal stalls" (spells: Spells)
-    with scenarios {
-  scenarios.run(main_with_stalls, autostart: false, settings: home, () => {
+test "every page is drawn and then gets its time, whenever the terminal stalls" (spells: Spells) {
+  on_machine_running(main_with_stalls, () => {
     // At 1,000 words a minute, each of these pages needs at least 0.6 s.
     pages = List.filled_by(60, at => "page {at}.")
     text = pages.map(page => page + " word".repeat(6)).join(`\n`.repeat(8))
@@ -500,12 +512,10 @@ test "every page is drawn and then gets its time, whenever the terminal stalls" 
       }
 
       for _ in 0..steps {
-        wait(50ms)
-        for edit age in ages { age += 50ms }
+        wait(look_interval)
+        for edit age in ages { age += look_interval }
         if not app.terminal_output().contains(pages[ages.size + 1]) { continue }
-
-        // It can lose a tick that had begun, and it may be seen late.
-        expect (ages.last() else 1h) >= 600ms - tick_interval - 50ms
+        expect (ages.last() else 1h) >= 600ms - allowance
         ages.push(0s)
       }
     }
@@ -515,9 +525,8 @@ test "every page is drawn and then gets its time, whenever the terminal stalls" 
   })
 }
 
-test "the reading goes on if the terminal is only slow, however many replies arrive"
-    with scenarios {
-  scenarios.run(main_with_stalls, autostart: false, settings: home, () => {
+test "the reading goes on if the terminal is only slow, however many replies arrive" {
+  on_machine_running(main_with_stalls, () => {
     var file = post("0")
     write_file("feed", file)
     app = start_command("feed", has_terminal: true)
