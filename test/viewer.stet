@@ -8,6 +8,11 @@ pub const feed: Path = "feed.jsonl"
 
 const time_limit = 60s
 
+// Returns a line for the feed.
+pub fn reply(id: Int, parent: Int) -> Text {
+  "\{\"id\":{id},\"parent\":{parent},\"text\":\"Reply {id}\"}\n"
+}
+
 // `screen` is a terminal emulator, which the program's output is played on.
 pub type Viewer { child: exec.Child, screen: tui.Pane }
 
@@ -55,6 +60,22 @@ pub fn Viewer.time_key(edit self, key: Str, outcome: Str) -> Duration {
   @press(key)
   @wait_for(outcome)
   Clock.monotonic() - start
+}
+
+// Times two keys in turn, each until the screen has the text that's given with it. The best of
+// three rounds counts, since the machine may be busy with other work.
+pub fn Viewer.time_round_trip(
+  edit self,
+  there: (Str, Str),
+  back: (Str, Str),
+) -> (Duration, Duration) {
+  var to_go = 1h, to_return = 1h
+  for _ in 0..3 {
+    to_go = min(to_go, @time_key(there.0, there.1))
+    to_return = min(to_return, @time_key(back.0, back.1))
+  }
+
+  (to_go, to_return)
 }
 
 pub fn Viewer.quit(take self) {
