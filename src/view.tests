@@ -685,118 +685,3 @@ test "an edit to another post appears at once, even while one is waiting" {
   expect text.contains("┃ step 60\n\n│ bo (edited)\n│ Many thanks")
     and text.contains("edit waiting")
 }
-
-type PostNumber = Int where 0 <= it <= 2
-type LineCount = Int where 1 <= it <= 30
-type Extra = Int where 0 <= it <= 50
-
-type Action =
-  | rewrite(PostNumber, LineCount)
-  | delete(PostNumber)
-  | forward
-  | back
-  | next_post
-  | wait
-  // How much larger the screen is than the smallest that allows reading.
-  | resize(columns: Extra, rows: Extra)
-
-const deleted_rows: List<Text> = ["[This post was deleted]"]
-
-// No two posts, and no two versions of one, have a line in common.
-fn lines_of(post: Size, version: Size, count: Size) -> List<Text> {
-  List.filled_by(count, line => "p{post}v{version}:{line}")
-}
-
-// A reader's place among posts that have all been shown, by the rules in README.md.
-data Model {
-  // Each post's heading and lines, as the file now has them.
-  latest: List<List<Text>>,
-  // The same for the post that's being read, as the reader should see it.
-  reading: List<Text>,
-  page: Page,
-  post: Size = 0,
-  row: Size = 0,
-  // Whether the time has run out on the last page of the last post.
-  has_finished: Bool = false,
-}
-
-fn Model.apply(edit self, action: Action, version: Size) {
-  before = (@post, @row, @page)
-  match action {
-    :rewrite(post, count) => if @latest[post] != deleted_rows {
-      @latest[post] = ["by-p{post} (edited)"] + lines_of(post, version, count)
-    }
-    :delete(post) => @latest[post] = deleted_rows
-    :wait if @has_finished => {}
-    :forward | :wait if @row + @page.rows < @reading.size => @row += @page.rows
-    :forward | :wait | :next_post => if @post + 1 < @latest.size {
-      @post += 1
-      @row = 0
-    }
-    :back => {
-      if @reading == deleted_rows { @row = 0 }
-      if @row > 0 { @row -= @page.rows } else if @post > 0 { @post -= 1 }
-    }
-    :resize(columns, rows) => {
-      page = layout_for((min_columns + columns, min_rows + rows)).page()
-      if replace(edit @page, page) != page { @row = 0 }
-    }
-  }
-
-  @has_finished = (@post, @row, @page) == before and (@has_finished or action is :wait)
-  if @row == 0 or @latest[@post] == deleted_rows { @reading = @latest[@post] }
-}
-
-fn Screen.apply(edit self, action: Action, version: Size) -> Text {
-  match action {
-    :rewrite(post, count) =>
-      @receive([:edited("{post}", lines_of(post, version, count).join("\n"))])
-    :delete(post) => @receive([:deleted("{post}")])
-    :forward => @press("j")
-    :back => @press("k")
-    :next_post => @press("n")
-    :wait => {
-      if @reader.is_paused { @reader.toggle_pause() }
-      @reader.tick(1h)
-      @press("")
-    }
-    :resize(columns, rows) => {
-      @session.resize((min_columns + columns, min_rows + rows))
-      @press("")
-    }
-  }
-}
-
-test "whatever is edited or deleted, each page has the lines that it should" (
-  actions: List<Action>,
-) {
-  var size = (min_columns, min_rows)
-  var screen = Screen.of("", size), latest = List<List<Text>>()
-  for post in 0..3 {
-    (author, lines) = ("by-p{post}", lines_of(post, 0, 9))
-    parent: Text? = if post == 0 { none } else { "0" }
-    _ = screen.receive([:post(NewPost { id: "{post}", parent, author, text: lines.join("\n") })])
-    latest.push([author] + lines)
-  }
-
-  // Start on the middle post's third page, so that even a short run can make an edit wait.
-  _ = screen.press("nnnkjj")
-  page = layout_for(size).page()
-  var model = Model { reading: latest[1], latest, page, post: 1, row: 2 * page.rows }
-  for at, action in actions {
-    version = at + 1
-    if action is :resize(columns, rows) { size = (min_columns + columns, min_rows + rows) }
-    text = screen.apply(action, version)
-    model.apply(action, version)
-
-    rest = if model.reading == deleted_rows { deleted_rows[..] } else { model.reading[model.row..] }
-    expect page_of(text, size) == rest.first_items(model.page.rows)
-
-    // A waiting edit is announced, and isn't given away by a quote or a branch's name.
-    is_edit_waiting = model.reading != model.latest[model.post]
-    expect text.contains("edit waiting") == is_edit_waiting
-    expect not (is_edit_waiting and text.contains(model.latest[model.post][1]))
-
-    for post, rows in model.latest { expect rows != deleted_rows or not text.contains("p{post}") }
-  }
-}

@@ -7,7 +7,7 @@ import ./view { Screen, hint_of, hint_row, page_at, page_of, pane_of }
 
 // There are few ids, so that steps often name the same post.
 type Id = a | b | c | d | e | f | g | h | i | j | k | l | m
-type LineCount = Int where 1 <= it <= 25
+type LineCount = Int where 1 <= it <= 30
 
 type Line = post(Id, parent: Id?, LineCount) | rewrite(Id, LineCount) | delete(Id)
 
@@ -47,7 +47,7 @@ table Key  | typed: Str {
 
 // The least of each is too small for reading.
 type Columns = Int where 43 <= it <= 150
-type Rows = Int where 13 <= it <= 60
+type Rows = Int where 13 <= it <= 64
 
 type Step =
   | arrive(List<Line>)
@@ -61,6 +61,10 @@ type Step =
 
 // The program and the model, side by side.
 type Pair { screen: Screen, model: Model, size: (Int, Int), file: List<Event> = [] }
+
+fn Pair.new(size: (Int, Int)) -> Pair {
+  Pair { screen: Screen.of("", size), model: Model { page: page_at(size) }, size }
+}
 
 fn Pair.receive(edit self, events: [Event]) {
   @screen.reader.receive(events)
@@ -255,12 +259,16 @@ fn Pair.check(edit self) {
   }
 }
 
-fn play(size: (Int, Int), steps: [Step]) {
-  var pair = Pair { screen: Screen.of("", size), model: Model { page: page_at(size) }, size }
+fn Pair.play(edit self, steps: [Step]) {
   for step in steps {
-    pair.apply(step)
-    pair.check()
+    @apply(step)
+    @check()
   }
+}
+
+fn play(size: (Int, Int), steps: [Step]) {
+  var pair = Pair.new(size)
+  pair.play(steps)
 }
 
 // A deep branch of long posts, two lone replies, a reply to a missing post and a loop.
@@ -341,4 +349,44 @@ test "every branch has the right preview, whatever has become of its parents" {
   around_the_list = List.filled(5, Step.press(:right))
   late = each(Step.wait(true), :arrive([:post(:l, :e, 1)]), :arrive([:delete(:b)]), :next_day)
   play((44, 14), steps_to(each(Start.all)) + around_the_list + [late] + around_the_list)
+}
+
+// The steps that matter to paging. With so few, and three posts, most edits land on the one that's
+// being read.
+type PagingStep =
+  | rewrite(PagedPost, LineCount)
+  | delete(PagedPost)
+  | forward
+  | back
+  | next_post
+  | wait
+  // How much larger the screen is than the smallest that allows reading.
+  | resize(columns: Extra, rows: Extra)
+
+type PagedPost = Id where it is :a | :b | :c
+type Extra = Int where 0 <= it <= 50
+
+fn PagingStep.steps(self, is_paused: Bool) -> List<Step> {
+  match self {
+    :rewrite(id, count) => [:arrive([:rewrite(id, count)])]
+    :delete(id) => [:arrive([:delete(id)])]
+    :forward => [:forward]
+    :back => [:press(:back)]
+    :next_post => [:next_post]
+    :wait if is_paused => [:press(:pause), :wait(true)]
+    :wait => [:wait(true)]
+    :resize(columns, rows) => [:resize(44 + columns, 14 + rows)]
+  }
+}
+
+test "whatever is edited or deleted, each page has the lines that it should" (
+  steps: List<PagingStep>,
+) {
+  var pair = Pair.new((44, 14))
+  pair.play([:arrive([:post(:a, none, 9), :post(:b, :a, 9), :post(:c, :a, 9)])])
+
+  // Start on the middle post's third page, so that even a short run can make an edit wait.
+  pair.play([:next_post, :next_post, :next_post, :press(:back), :forward, :forward])
+  expect pair.model.entry == 1 and pair.model.row == 4
+  for step in steps { pair.play(step.steps(pair.model.is_paused)) }
 }
