@@ -1,49 +1,19 @@
-// A Session runs the view with no terminal.
 import ./event { Event, NewPost }
-import ./reader { Page }
-import ./samples { come_back, events }
+import ./samples { events }
+import ./screen { Screen, down, end, escape, large, left, right, single_spaced, smallest, up }
 import ./thread { Status }
 
-const up = "\x1b[A"
-const down = "\x1b[B"
-const right = "\x1b[C"
-const left = "\x1b[D"
-
-pub data Screen { reader: Reader, session: ui.Session }
-
-pub fn Screen.of(script: Str, size: (Int, Int) = (80, 24)) -> Screen {
-  var screen = Screen { reader: Reader.new(), session: ui.Session.new(size) }
-  screen.reader.receive(events(script))
-  _ = screen.press("")
-  screen
-}
-
-// Returns the text on the screen after these keys are typed.
-pub fn Screen.press(edit self, keys: Str) -> Text {
-  @session.send_keys(keys, uses_alt: false)
-  frame = @session.render((edit provider) => with ui.View = edit provider {
-    show(edit @reader, "feed", "")
-  })
-
-  frame.text()
-}
-
-fn row_of(screen: Str, text: Str) -> Int? { screen.lines().find_where(line => line.contains(text)) }
-
 test "the screen shows the counts, the post and the keys, at its smallest too" {
-  var screen = Screen.of("r a>r b>r c>r -c", each((80, 24), (44, 14)))
-  text = screen.press(down + down)
-  expect text.contains("1 waiting · 2 shown") and text.contains("0 skipped · 1 deleted")
-  expect text.contains("┃ Text of a") and text.contains("q quit")
-  expect not text.contains("Text of b")
+  var screen = Screen.of("r a>r b>r c>r -c", each((80, 24), smallest))
+  snapshot = screen.press(down + down)
+  expect snapshot.contains("1 waiting · 2 shown") and snapshot.contains("0 skipped · 1 deleted")
+  expect snapshot.contains("┃ Text of a") and snapshot.contains("q quit")
+  expect not snapshot.contains("Text of b")
 }
 
 test "the help names every key, at every width" {
   var screen = Screen.of("r", (each(44..=100), each(14, 30)))
-  expect screen.press("")
-    .words()
-    .list()
-    .join(" ")
+  expect single_spaced(screen.look().text)
     .ends_with("space pause ↑↓ scroll ←→ branch f favor s skip c catch up u undo +- speed q quit")
 }
 
@@ -51,32 +21,33 @@ test "the keys pause, scroll and change the speed" {
   var screen = Screen.of("r a>r b>r")
   expect screen.press(" ").contains("PAUSED") and screen.press(" ").contains("reading")
   expect screen.press("jjj").contains("caught up")
-  text = screen.press(up + "k")
-  expect text.contains("┃ Text of r") and text.contains("2 more shown") and text.contains("PAUSED")
-  expect screen.press(each("\x1b[F", "G")).contains("┃ Text of b")
+  snapshot = screen.press(up + "k")
+  expect snapshot.contains("┃ Text of r")
+    and snapshot.contains("2 more shown")
+    and snapshot.contains("PAUSED")
+  expect screen.press(each(end, "G")).contains("┃ Text of b")
   expect screen.press("++-").contains("240 words/min")
 }
 
 test "edits and deletions leave the post that's being read on its row" {
   var screen = Screen.of("r a>r b>a c>b d>c")
-  row = row_of(screen.press("jjjjjkk"), "┃ @b")
+  row = screen.press("jjjjjkk").row_of("┃ @b")
   id = each("r", "a", "b", "c")
-  screen.reader.receive([:edited(id, "Much\nlonger\n".repeat(30))])
-  expect row is not none and row_of(screen.press(""), "┃ @b") == row
+  edited = screen.receive([:edited(id, "Much\nlonger\n".repeat(30))])
+  expect row is not none and edited.row_of("┃ @b") == row
 
-  screen.reader.receive([:deleted(id)])
-  text = screen.press("")
-  expect row_of(text, if id == "b" { "┃ [This post was deleted]" } else { "┃ @b" }) == row
-  expect not text.contains("longer")
+  snapshot = screen.receive([:deleted(id)])
+  expect snapshot.row_of(if id == "b" { "┃ [This post was deleted]" } else { "┃ @b" }) == row
+  expect not snapshot.contains("longer")
 }
 
 test "every line of a long post comes into view" {
-  var screen = Screen.of("", (44, 14))
+  var screen = Screen.of("", smallest)
   text = List.filled_by(20, line => "<{line}>").join("\n")
-  screen.reader.receive([:post(NewPost { id: "r", parent: none, author: "al", text })])
-  var seen = screen.press("j")
+  _ = screen.receive([:post(NewPost { id: "r", parent: none, author: "al", text })])
+  var seen = screen.press("j").text
   expect seen.contains("this post goes on")
-  for _ in 0..10 { seen.add(screen.press("j")) }
+  for _ in 0..10 { seen.add(screen.press("j").text) }
   expect text.lines().all(line => seen.contains(line))
 }
 
@@ -86,7 +57,7 @@ test "paging through wrapped text shows each character once, at any width" {
   text = List.filled_by(300, number => "{number}").join(filler)
   var screen = Screen.of("", size), seen = ""
   _ = screen.receive([:post(NewPost { id: "r", parent: none, author: "al", text })])
-  layout = layout_for(size)
+  layout = screen.look().layout()
   loop {
     page = screen.press("j")
     for row in page.lines()[..layout.hint_row()].last_items(layout.page().rows) {
@@ -96,20 +67,20 @@ test "paging through wrapped text shows each character once, at any width" {
     if not page.contains("this post goes on") { break }
   }
 
-  last_page = screen.press("")
+  last_page = screen.look()
   expect screen.press("j") == last_page
   expect seen == "al" + text.words().list().join("").replace("\x07", "?")
 }
 
 test "n leaves a long post without paging through it" {
   var screen = Screen.of("r a>r")
-  screen.reader.receive([:edited("r", "On and on\n".repeat(500))])
+  _ = screen.receive([:edited("r", "On and on\n".repeat(500))])
   expect screen.press("j").contains("n for the next") and screen.press("n").contains("┃ Text of a")
 }
 
 test "a post can't send commands to the terminal" {
   var screen = Screen.of("")
-  screen.reader.receive([:post(NewPost { id: "r", parent: none, author: "\x07", text: "\x1b[2J" })])
+  _ = screen.receive([:post(NewPost { id: "r", parent: none, author: "\x07", text: "\x1b[2J" })])
   expect screen.press("j").contains("┃ ?\n┃ ?[2J")
 }
 
@@ -120,44 +91,32 @@ test "nothing is shown on a screen that's too small to read it" {
 
 test "any text can be drawn on a screen of any size" (columns: u8, rows: u8, text: Text) {
   var screen = Screen.of("a>r b>r", (Int(columns), Int(rows)))
-  screen.reader.receive([:post(NewPost { id: "r", parent: none, author: text, text })])
+  _ = screen.receive([:post(NewPost { id: "r", parent: none, author: text, text })])
   _ = screen.press("jjjk{right}fsucu")
-}
-
-// Returns the row that holds this text, with single spaces between its words.
-fn line_with(screen: Str, text: Str) -> Text {
-  screen.lines()[row_of(screen, text) else panic("no {text} in {screen}")].words().list().join(" ")
 }
 
 test "the list shows each branch's backlog, and quotes no post that's still waiting" {
   var screen = Screen.of("r a>r a1>a a2>a b>r b1>b -b1")
-  text = screen.press("jj")
-  expect line_with(text, "● @a") == "● @a: Text of a 2" and line_with(text, "● @b") == "● @b 1"
+  snapshot = screen.press("jj")
+  expect snapshot.line_with("● @a") == "● @a: Text of a 2"
+    and snapshot.line_with("● @b") == "● @b 1"
 }
 
 test "a picked branch can be favored, skipped and brought back, on a narrow screen too" {
-  var screen = Screen.of("r a>r a1>a a2>a b>r", each((80, 24), (44, 14)))
+  var screen = Screen.of("r a>r a1>a a2>a b>r", each((80, 24), smallest))
   expect screen.press("j{right}f{right}").contains("★ @a")
   expect screen.press("s").contains("1 waiting · 1 shown")
-  expect line_with(screen.press(left), "0 waiting,") == "★ @a 0 waiting, 3 skipped"
+  expect screen.press(left).line_with("0 waiting,") == "★ @a 0 waiting, 3 skipped"
   expect screen.press("u").contains("4 waiting · 1 shown")
-  _ = screen.press("{right}\x1b")
+  _ = screen.press(right + escape)
   expect screen.reader.picked_branch() is none
 }
 
 test "a long list scrolls to the picked branch" {
   var screen = Screen.of("r " + List.filled_by(40, n => "p{n}>r q{n}>p{n}").join(" "))
   expect screen.press("j").contains("and 24 more")
-  text = screen.press(left)
-  expect text.contains("● @p38") and not text.contains("● @p0 ")
-}
-
-// Returns the rows of the list of branches, with single spaces between their words.
-fn Screen.list(edit self) -> List<Text> {
-  @press("").lines().filter_map(line => {
-    start = try (line.find_bytes("  ●") else line.find_bytes("  ★"))
-    line[start..].words().list().join(" ")
-  })
+  snapshot = screen.press(left)
+  expect snapshot.contains("● @p38") and not snapshot.contains("● @p0 ")
 }
 
 // A branch of five replies, and fifty replies to a post that never arrived.
@@ -166,56 +125,48 @@ const flood =
 
 // The reader has paused on the opening post, until the wait for the lost one is over.
 fn Screen.in_flood() -> Screen {
-  var screen = Screen.of(flood, (100, 30))
-  _ = screen.press("n ")
+  var screen = Screen.paused_on(events(flood), large)
   screen.reader.tick(6s)
   screen
 }
 
-fn Screen.start_again(edit self, script: Str) {
-  @reader = come_back(@reader, events(script))
-  _ = @press("")
-}
-
 test "the replies to a lost post share one row and one turn, and each has its notice" {
   var screen = Screen.in_flood()
-  expect screen.list() == ["● (missing) 50", "● @a1 5"]
+  expect screen.look().list() == ["● (missing) 50", "● @a1 5"]
   for id in "a1 m1 a2 m2 a3 m3 a4 m4 a5 m5 m6".words() {
-    pane = pane_of(screen.press("n"), (100, 30)).join("\n")
     notice = if id.starts_with("m") { "[Parent missing: it hasn't arrived]" } else { "" }
-    expect pane.contains("{notice}\n┃ @{id}\n")
+    expect screen.press("n").pane_contains("{notice}\n┃ @{id}\n")
   }
 }
 
 test "the replies to a lost post are skipped together, and brought back another day" {
   var screen = Screen.in_flood()
   expect screen.press("nns").contains("\n4 waiting · 3 shown · 49 skipped · 0 deleted")
-  screen.start_again(flood)
+  screen.start_again()
   expect screen.press("u").contains("\n53 waiting · 3 shown · 0 skipped · 0 deleted")
 }
 
 test "the replies to a lost post are favored together, another day and after it arrives" {
   var screen = Screen.in_flood()
   _ = screen.press("nnf")
-  screen.start_again(flood)
+  screen.start_again()
   screen.reader.tick(6s)
-  expect screen.list() == ["★ (missing) 49", "● @a1: Text of a1 4"]
-  for id in "m2 a2 m3 m4 a3".words() { expect page_of(screen.press("n"), (100, 30))[0] == "@{id}" }
+  expect screen.look().list() == ["★ (missing) 49", "● @a1: Text of a1 4"]
+  for id in "m2 a2 m3 m4 a3".words() { expect screen.press("n").page()[0] == "@{id}" }
   _ = screen.receive(events("lost>a1"))
-  expect screen.list() == ["★ @a1: Text of a1 49"]
+  expect screen.look().list() == ["★ @a1: Text of a1 49"]
 }
 
 test "the replies to a lost post are a branch each until there's an opening post" {
-  var screen = Screen.of("m1>lost m2>lost m3>lost x1>gone x2>gone", (100, 30))
+  var screen = Screen.of("m1>lost m2>lost m3>lost x1>gone x2>gone", large)
   _ = screen.press(" ")
-  expect screen.list() == ["● @m1 1", "● @m2 1", "● @m3 1", "● @x1 1", "● @x2 1"]
+  expect screen.look().list() == ["● @m1 1", "● @m2 1", "● @m3 1", "● @x1 1", "● @x2 1"]
   _ = screen.receive(events("0"))
-  expect screen.list() == ["● (missing) 3", "● (missing) 2", "● @0 1"]
+  expect screen.look().list() == ["● (missing) 3", "● (missing) 2", "● @0 1"]
 }
 
 test "a deep reply below a lost post has a quote of the first reply above it" {
-  var screen = Screen.of("0 m1>lost m2>lost x>m2 y>x z>x")
-  _ = screen.press("n ")
+  var screen = Screen.paused_on(events("0 m1>lost m2>lost x>m2 y>x z>x"))
   screen.reader.tick(6s)
   expect screen.press("nnnnn").contains("⋮ @m2: Text of m2\n┆ ↱ @x: Text of x\n┃ @z")
 }
@@ -224,88 +175,70 @@ test "a deep reply below a lost post has a quote of the first reply above it" {
 const big_event =
   "0 " + List.filled_by(50, at => "r{at + 1}>0").join(" ") + " a1>0 a2>a1 a3>a1 a4>a1 b1>0 b2>b1"
 
-// The reader has paused on the opening post.
-fn Screen.paused_on(script: Str) -> Screen {
-  var screen = Screen.of(script, (100, 30))
-  _ = screen.press("n ")
-  screen
-}
-
-// Presses `n` this many times, and returns the ids of the posts that it gave.
-fn Screen.read(edit self, count: Size) -> Text {
-  var ids = List<Text>()
-  for _ in 0..count {
-    ids.push(page_of(@press("n"), (100, 30))[0].trim_prefix("@"))
-  }
-
-  ids.join(" ")
-}
-
 test "the lone replies share one row and one turn" {
-  var screen = Screen.paused_on(big_event)
-  expect screen.list() == ["● (lone replies) 50", "● @a1 4", "● @b1 2"]
+  var screen = Screen.paused_on(events(big_event), large)
+  expect screen.look().list() == ["● (lone replies) 50", "● @a1 4", "● @b1 2"]
   expect screen.read(11) == "r1 a1 b1 r2 a2 b2 r3 a3 r4 a4 r5"
 }
 
 test "the lone replies are skipped together, and one that leaves stays skipped" {
-  var screen = Screen.paused_on(big_event)
+  var screen = Screen.paused_on(events(big_event), large)
   expect screen.press("ns").contains("\n6 waiting · 2 shown · 49 skipped · 0 deleted")
   _ = screen.receive(events("x>r7"))
-  screen.start_again("{big_event} x>r7")
+  screen.start_again()
   expect screen.press("u").contains("\n55 waiting · 2 shown · 1 skipped · 0 deleted")
-  expect screen.list() == ["● (lone replies) 48", "● @a1 4", "● @b1 2", "● @r7 1"]
+  expect screen.look().list() == ["● (lone replies) 48", "● @a1 4", "● @b1 2", "● @r7 1"]
 }
 
 test "the lone replies keep their star when the one that I was reading leaves" {
-  var screen = Screen.paused_on(big_event)
+  var screen = Screen.paused_on(events(big_event), large)
   _ = screen.press("nf")
   _ = screen.receive(events("x>r1"))
-  screen.start_again("{big_event} x>r1")
-  expect screen.list() == ["★ (lone replies) 49", "● @a1 4", "● @b1 2", "● @r1: Text of r1 1"]
+  screen.start_again()
+  expect screen.look().list()
+    == ["★ (lone replies) 49", "● @a1 4", "● @b1 2", "● @r1: Text of r1 1"]
   expect screen.read(9) == "r2 r3 a1 r4 r5 b1 r6 r7 x"
 }
 
 test "replies become lone when their opening post arrives, unless they ever had an answer" {
   replies = "r1>0 r2>0 r3>0 a1>0 a2>a1"
-  var screen = Screen.of(replies, (100, 30))
+  var screen = Screen.of(replies, large)
   _ = screen.press(" ")
-  expect screen.list().size == 4
+  expect screen.look().list().size == 4
   _ = screen.receive(events("0"))
-  expect screen.list() == ["● (lone replies) 3", "● @a1 2", "● @0 1"]
+  expect screen.look().list() == ["● (lone replies) 3", "● @a1 2", "● @0 1"]
   _ = screen.receive(events("-a2"))
-  if each(false, true) { screen.start_again("{replies} 0 -a2") }
-  expect screen.list().sorted() == ["● (lone replies) 3", "● @0 1", "● @a1 1"]
+  if each(false, true) { screen.start_again() }
+  expect screen.look().list().sorted() == ["● (lone replies) 3", "● @0 1", "● @a1 1"]
 }
 
 test "a star, a pick and a last skip stay on the lone replies when every one has left" {
-  var screen = Screen.paused_on("0 r1>0")
+  var screen = Screen.paused_on(events("0 r1>0"), large)
   _ = screen.press("{right}f{right}s{right}")
-  expect line_with(screen.receive(events("x>r1")), "(lone") == "★ (lone replies) 0 waiting"
-  screen.start_again("0 r1>0 x>r1 r2>0")
+  expect screen.receive(events("x>r1")).line_with("(lone") == "★ (lone replies) 0 waiting"
+  screen.start_again(meanwhile: "r2>0")
   expect screen.press("u").contains("\n2 waiting · 1 shown · 1 skipped")
-  expect screen.list() == ["★ (lone replies) 1", "● @r1 1"]
+  expect screen.look().list() == ["★ (lone replies) 1", "● @r1 1"]
 }
 
 test "a star, a pick and a last skip on a reply's own branch go wherever that reply goes" {
-  var screen = Screen.of("r1>0 r2>0", (100, 30))
+  var screen = Screen.of("r1>0 r2>0", large)
   _ = screen.press(" {right}f{right}s{left}")
-  text = screen.receive(events("0"))
-  expect line_with(text, "waiting,") == "★ (lone replies) 1 waiting, 1 skipped"
-  expect line_with(screen.receive(events("x>r1")), "waiting,") == "★ @r1 1 waiting, 1 skipped"
-  screen.start_again("r1>0 r2>0 0 x>r1")
+  snapshot = screen.receive(events("0"))
+  expect snapshot.line_with("waiting,") == "★ (lone replies) 1 waiting, 1 skipped"
+  expect screen.receive(events("x>r1")).line_with("waiting,") == "★ @r1 1 waiting, 1 skipped"
+  screen.start_again()
   _ = screen.press("u")
-  expect screen.list() == ["★ @r1 2", "● (lone replies) 1", "● @0 1"]
+  expect screen.look().list() == ["★ @r1 2", "● (lone replies) 1", "● @0 1"]
 }
 
 test "catching up keeps the last three of each branch, and quotes a skipped parent" {
-  var screen = Screen.paused_on(big_event)
-  text = screen.press("c")
-  expect text.contains("PAUSED") and page_of(text, (100, 30)) == ["@0", "Text of 0"]
-  expect text.contains("\n8 waiting · 1 shown · 48 skipped · 0 deleted")
+  var screen = Screen.paused_on(events(big_event), large)
+  snapshot = screen.press("c")
+  expect snapshot.contains("PAUSED") and snapshot.page() == ["@0", "Text of 0"]
+  expect snapshot.contains("\n8 waiting · 1 shown · 48 skipped · 0 deleted")
   expect screen.read(2) == "r48 a2"
-  expect pane_of(screen.press(""), (100, 30))
-    .join("\n")
-    .contains("(skipped) @a1: Text of a1\n┃ @a2")
+  expect screen.look().pane_contains("(skipped) @a1: Text of a1\n┃ @a2")
   expect screen.read(6) == "b1 r49 a3 b2 r50 a4"
 }
 
@@ -314,12 +247,12 @@ fn Screen.ids_that_are(self, status: Status) -> Text {
 }
 
 test "undoing a catch-up another day brings back just its own posts, wherever they are by then" {
-  var screen = Screen.paused_on(big_event)
+  var screen = Screen.paused_on(events(big_event), large)
   expect screen.press("{left}scc").contains("\n6 waiting · 1 shown · 50 skipped · 0 deleted")
   _ = screen.receive(events("-r5 x>r7"))
-  screen.start_again("{big_event} -r5 x>r7")
+  screen.start_again()
   expect screen.press("u").contains("\n54 waiting · 1 shown · 2 skipped · 1 deleted")
-  expect screen.ids_that_are(:skipped) == "b1 b2" and screen.list().has("● @r7 2")
+  expect screen.ids_that_are(:skipped) == "b1 b2" and screen.look().list().has("● @r7 2")
 }
 
 test "catching up keeps the favorite's posts, and twenty others" {
@@ -329,24 +262,22 @@ test "catching up keeps the favorite's posts, and twenty others" {
     for number in 2..=5 { script.add(" {letter}{number}>{letter}1") }
   }
 
-  var screen = Screen.paused_on(script)
+  var screen = Screen.paused_on(events(script), large)
   expect screen.press("nfc").contains("\n24 waiting · 2 shown · 25 skipped · 0 deleted")
   expect screen.ids_that_are(:waiting)
     == "a2 a3 a4 a5 d4 d5 e3 e4 e5 f3 f4 f5 g3 g4 g5 h3 h4 h5 i3 i4 i5 j3 j4 j5"
 }
 
 test "catching up and undoing it leave my page and a waiting edit alone" {
-  size = (44, 14)
-  var screen = Screen.of("", size)
   opening = NewPost { id: "0", parent: none, author: "@0", text: steps(1, 20).join("\n") }
-  _ = screen.receive([Event.post(opening)] + events(big_event)[1..])
-  expect page_of(screen.press("n j"), size) == steps(2, 3)
+  var screen = Screen.paused_on([Event.post(opening)] + events(big_event)[1..], smallest)
+  expect screen.press("j").page() == steps(2, 3)
   _ = screen.receive(events("~0"))
   for (key, waiting, skipped) in [("c", 8, 48), ("u", 56, 0)] {
-    text = screen.press(key)
-    expect page_of(text, size) == steps(2, 3) and text.contains("edit waiting")
-    expect text.contains("c catch up")
-    expect text.contains("\n{waiting} waiting · 1 shown\n{skipped} skipped · 0 deleted")
+    snapshot = screen.press(key)
+    expect snapshot.page() == steps(2, 3) and snapshot.contains("edit waiting")
+    expect snapshot.contains("c catch up")
+    expect snapshot.contains("\n{waiting} waiting · 1 shown\n{skipped} skipped · 0 deleted")
   }
 }
 
@@ -359,45 +290,37 @@ fn terse_events(script: Str) -> List<Event> {
 
 // The reader has paused on the opening post and caught up, which skipped a, b and c.
 fn Screen.past_the_bridge() -> Screen {
-  var screen = Screen.of("")
   first = NewPost { id: "a", parent: "0", author: "@a", text: "Is the bridge closed?" }
-  _ = screen.receive([Event.post(first)] + terse_events("0 b>a c>b d>c e>d f>e x>0 y>0 z>0"))
-  _ = screen.press("n c")
+  var screen =
+    Screen.paused_on([Event.post(first)] + terse_events("0 b>a c>b d>c e>d f>e x>0 y>0 z>0"))
+  _ = screen.press("c")
   screen
 }
 
 test "a deep reply has a quote of its branch's first post, though that was skipped" {
   var screen = Screen.past_the_bridge()
   about = "\n\n┆ ⋮ (skipped) @a: Is the bridge closed?\n"
-  expect pane_of(screen.press("n"), (80, 24))
-    .join("\n")
-    .contains("{about}┆ [Earlier posts are missing from view]\n┆ ↱ (skipped) @c: Tc.\n┃ @d")
-  text = screen.press("nn")
-  expect pane_of(text, (80, 24)).join("\n").contains("{about}┆ ↱ @d: Td.\n┃ @e")
-  expect text.contains("\n3 waiting · 4 shown · 3 skipped · 0 deleted")
+  expect screen.press("n")
+    .pane_contains("{about}┆ [Earlier posts are missing from view]\n┆ ↱ (skipped) @c: Tc.\n┃ @d")
+  snapshot = screen.press("nn")
+  expect snapshot.pane_contains("{about}┆ ↱ @d: Td.\n┃ @e")
+  expect snapshot.contains("\n3 waiting · 4 shown · 3 skipped · 0 deleted")
   deleted = screen.receive(events("-a"))
   expect not deleted.contains("@a") and not deleted.contains("bridge")
 }
 
 test "a preview tells a parent that was skipped from one that's missing" {
   var screen = Screen.past_the_bridge()
-  expect hint_of(screen.press(right + right), (80, 24)) == "preview [Parent skipped] @d: Td."
-  expect hint_of(screen.receive(events("-c")), (80, 24)) == "preview [Parent missing] @d: Td."
+  expect screen.press(right + right).hint() == "preview [Parent skipped] @d: Td."
+  expect screen.receive(events("-c")).hint() == "preview [Parent missing] @d: Td."
 }
 
 // The reader has paused on a1, with four lone replies and three replies to a1 waiting.
-fn Screen.on_a1(size: (Int, Int) = (100, 30)) -> Screen {
-  var screen = Screen.of("", size)
-  _ = screen.receive(terse_events("0 r1>0 r2>0 r3>0 r4>0 r5>0 a1>0 a2>a1 a3>a1 a4>a1"))
-  expect page_of(screen.press("n nn"), size) == ["@a1", "Ta1."]
+fn Screen.on_a1(size: (Int, Int) = large) -> Screen {
+  var screen =
+    Screen.paused_on(terse_events("0 r1>0 r2>0 r3>0 r4>0 r5>0 a1>0 a2>a1 a3>a1 a4>a1"), size)
+  expect screen.press("nn").page() == ["@a1", "Ta1."]
   screen
-}
-
-// Returns the row of the ruled line that's above the branch's name.
-pub fn hint_row(size: (Int, Int)) -> Size { layout_for(size).hint_row() }
-
-pub fn hint_of(screen: Str, size: (Int, Int) = (100, 30)) -> Text {
-  screen.lines()[hint_row(size)].replace("─", "").trim()
 }
 
 test "a pick previews its branch, and changes no count and no turn" {
@@ -406,10 +329,11 @@ test "a pick previews its branch, and changes no count and no turn" {
     ("", ""),
     (right, "preview @r5: Tr5."),
     (right, "preview @a4: Ta4."),
-    ("\x1b", ""),
+    (escape, ""),
   ] {
-    text = screen.press(key)
-    expect hint_of(text) == hint and text.contains("\n7 waiting · 3 shown · 0 skipped · 0 deleted")
+    snapshot = screen.press(key)
+    expect snapshot.hint() == hint
+      and snapshot.contains("\n7 waiting · 3 shown · 0 skipped · 0 deleted")
   }
 
   expect screen.read(7) == "r2 a2 r3 a3 r4 a4 r5"
@@ -418,28 +342,28 @@ test "a pick previews its branch, and changes no count and no turn" {
 test "the preview keeps up with arrivals, edits and deletions, paused or not" {
   var screen = Screen.on_a1()
   _ = screen.press(left + each("", " "))
-  expect hint_of(screen.receive(terse_events("a5>a1"))) == "preview @a5: Ta5."
-  expect hint_of(screen.receive([:edited("a5", "Clouds!")])) == "preview @a5: Clouds!"
-  expect hint_of(screen.receive(events("~a2"))) == "preview @a5: Clouds!"
-  text = screen.receive(events("-a5"))
-  expect hint_of(text) == "preview @a4: Ta4."
-  expect text.contains("\n7 waiting · 3 shown · 0 skipped · 1 deleted")
+  expect screen.receive(terse_events("a5>a1")).hint() == "preview @a5: Ta5."
+  expect screen.receive([:edited("a5", "Clouds!")]).hint() == "preview @a5: Clouds!"
+  expect screen.receive(events("~a2")).hint() == "preview @a5: Clouds!"
+  snapshot = screen.receive(events("-a5"))
+  expect snapshot.hint() == "preview @a4: Ta4."
+  expect snapshot.contains("\n7 waiting · 3 shown · 0 skipped · 1 deleted")
 }
 
 test "a post is previewed until it's released" {
   var screen = Screen.on_a1()
   _ = screen.press(left)
-  expect screen.read(5) == "r2 a2 r3 a3 r4" and hint_of(screen.press("")) == "preview @a4: Ta4."
-  expect screen.read(1) == "a4" and hint_of(screen.press("")) == ""
-  expect hint_of(screen.press("k")) == "↓ 1 more shown · End for the newest"
+  expect screen.read(5) == "r2 a2 r3 a3 r4" and screen.look().hint() == "preview @a4: Ta4."
+  expect screen.read(1) == "a4" and screen.look().hint() == ""
+  expect screen.press("k").hint() == "↓ 1 more shown · End for the newest"
 }
 
 test "a skipped branch has no preview until it's brought back" {
   var screen = Screen.on_a1()
-  expect hint_of(screen.press("{left}s")) == ""
-  text = screen.press(left)
-  expect hint_of(text) == "" and text.contains("0 waiting, 3 skipped")
-  expect hint_of(screen.press("u{left}")) == "preview @a4: Ta4."
+  expect screen.press("{left}s").hint() == ""
+  snapshot = screen.press(left)
+  expect snapshot.hint() == "" and snapshot.contains("0 waiting, 3 skipped")
+  expect screen.press("u{left}").hint() == "preview @a4: Ta4."
 }
 
 test "a preview takes the hint's place, and moves nothing else, at any size" {
@@ -451,20 +375,23 @@ test "a preview takes the hint's place, and moves nothing else, at any size" {
   ])
 
   before = screen.press("j")
-  expect hint_of(before, size).contains("this post goes on")
+  expect before.hint().contains("this post goes on")
   after = screen.press(left)
-  hint = hint_of(after, size)
+  hint = after.hint()
   expect hint.starts_with("preview @a4: one two more") and hint.ends_with("…")
-  for row, line in before.lines() { expect row == hint_row(size) or after.lines()[row] == line }
-  expect screen.press("\x1b") == before
+  for row, line in before.lines() {
+    expect row == before.layout().hint_row() or after.lines()[row] == line
+  }
+
+  expect screen.press(escape) == before
 }
 
 test "a preview gives away no reply ahead of its parent, or of a notice" {
-  size = each((44, 14), (100, 30))
+  size = each(smallest, large)
   var screen = Screen.on_a1(size)
   _ = screen.press(left)
-  expect hint_of(screen.receive(terse_events("a5>a4")), size) == "preview @a4: Ta4."
-  expect hint_of(screen.receive(events("-a4")), size) == "preview [Parent missing] @a5: Ta5."
+  expect screen.receive(terse_events("a5>a4")).hint() == "preview @a4: Ta4."
+  expect screen.receive(events("-a4")).hint() == "preview [Parent missing] @a5: Ta5."
 }
 
 test "the pages turn just when they would have with no preview" {
@@ -473,9 +400,9 @@ test "the pages turn just when they would have with no preview" {
   for _ in 0..7 {
     screen.reader.tick(500ms)
     untouched.reader.tick(500ms)
-    expect hint_of(screen.press(right)).starts_with("preview")
+    expect screen.press(right).hint().starts_with("preview")
     expect screen.wait_for_turn() == untouched.wait_for_turn()
-    expect page_of(screen.press(""), (100, 30)) == page_of(untouched.press(""), (100, 30))
+    expect screen.look().page() == untouched.look().page()
   }
 }
 
@@ -490,7 +417,7 @@ const updated = Event.edited("1", "UPDATE\n".repeat(5) + steps(1, 60).join("\n")
 // The reader has paused on this page of a post of sixty steps, and a reply to it is waiting.
 fn Screen.at_page(number: Size, size: (Int, Int) = (80, 24)) -> Screen {
   var screen = Screen.of("", size)
-  screen.reader.receive([
+  _ = screen.receive([
     :post(NewPost { id: "1", parent: none, author: "ann", text: steps(1, 60).join("\n") }),
     :post(NewPost { id: "2", parent: "1", author: "bo", text: "Thanks" }),
   ])
@@ -499,60 +426,37 @@ fn Screen.at_page(number: Size, size: (Int, Int) = (80, 24)) -> Screen {
   screen
 }
 
-// Returns the text on the screen after these events have arrived.
-pub fn Screen.receive(edit self, arrived: [Event]) -> Text {
-  @reader.receive(arrived)
-  @press("")
-}
-
-fn layout_for(size: (Int, Int)) -> Layout { Layout.of(size.0, size.1) else panic("it's too small") }
-
-pub fn page_at(size: (Int, Int)) -> Page? { Layout.of(size.0, size.1).map(layout => layout.page()) }
-
-// Returns the rows that show the conversation, without the list of branches beside them.
-pub fn pane_of(screen: Str, size: (Int, Int)) -> List<Text> {
-  layout = layout_for(size)
-  screen.lines()[layout.pane_top..layout.hint_row()].map(line => copy line.cut_text("  ").0)
-}
-
-// Returns the rows of the post that's being read, from the reading line down.
-pub fn page_of(screen: Str, size: (Int, Int) = (80, 24)) -> List<Text> {
-  pane_of(screen, size)
-    .last_items(layout_for(size).page().rows)
-    .filter_map(line => copy (try line.strip_prefix("┃ ")))
-}
-
 test "an edit that cuts lines above the page passes over none of the rest" {
   var screen = Screen.at_page(3)
-  expect page_of(screen.press("")) == steps(16, 23)
+  expect screen.look().page() == steps(16, 23)
   edited = screen.receive([cut_short])
-  expect page_of(edited) == steps(16, 23) and edited.contains("edit waiting")
+  expect edited.page() == steps(16, 23) and edited.contains("edit waiting")
   for first in 24..=56 by 8 {
-    expect page_of(screen.press("j")) == steps(first, min(first + 7, 60))
+    expect screen.press("j").page() == steps(first, min(first + 7, 60))
   }
 
   next = screen.press("j")
-  expect page_of(next) == ["bo", "Thanks"] and not next.contains("edit waiting")
+  expect next.page() == ["bo", "Thanks"] and not next.contains("edit waiting")
 }
 
 test "a waiting edit appears on going back to the first page" {
   var screen = Screen.at_page(3)
-  expect page_of(screen.receive([updated])) == steps(16, 23)
+  expect screen.receive([updated]).page() == steps(16, 23)
   second = screen.press("k")
-  expect page_of(second) == steps(8, 15) and second.contains("edit waiting")
+  expect second.page() == steps(8, 15) and second.contains("edit waiting")
   first = screen.press("k")
-  expect page_of(first).join(" ") == "ann (edited) {"UPDATE ".repeat(5)}step 1 step 2"
+  expect first.page().join(" ") == "ann (edited) {"UPDATE ".repeat(5)}step 1 step 2"
   expect not first.contains("edit waiting")
 }
 
 test "the latest waiting edit appears on going to another post" {
   var screen = Screen.at_page(3)
   for text in ["Wrong.", "Retracted."] {
-    expect page_of(screen.receive([:edited("1", text)])) == steps(16, 23)
+    expect screen.receive([:edited("1", text)]).page() == steps(16, 23)
   }
 
   next = screen.press("n")
-  expect page_of(next) == ["bo", "Thanks"] and next.contains("│ ann (edited)\n│ Retracted.\n\n┃ bo")
+  expect next.page() == ["bo", "Thanks"] and next.contains("│ ann (edited)\n│ Retracted.\n\n┃ bo")
   expect next.contains("0 waiting · 2 shown") and not next.contains("edit waiting")
 }
 
@@ -560,30 +464,19 @@ test "a deletion doesn't wait, and takes a waiting edit with it" {
   var screen = Screen.at_page(3)
   _ = screen.receive([cut_short])
   deleted = screen.receive([:deleted("1")])
-  expect page_of(deleted) == ["[This post was deleted]"]
+  expect deleted.page() == ["[This post was deleted]"]
   expect not ["step", "ann", "edit waiting"].any(gone => deleted.contains(gone))
   expect deleted.contains("1 waiting · 0 shown · 0 skipped · 1 deleted")
   expect screen.receive([updated]) == deleted
-  expect page_of(screen.press("j")) == ["bo", "Thanks"]
+  expect screen.press("j").page() == ["bo", "Thanks"]
 }
 
 test "going back leaves a deleted post at once, however far into it I was" {
   var screen = Screen.of("r a>r")
   _ = screen.receive([:edited("a", steps(1, 60).join("\n"))])
-  expect page_of(screen.press("jjjjj")) == steps(24, 31)
+  expect screen.press("jjjjj").page() == steps(24, 31)
   _ = screen.receive([:deleted("a")])
-  expect page_of(screen.press("k")) == ["@r", "Text of r"]
-}
-
-// Lets time pass until the page turns, and returns how long that took.
-fn Screen.wait_for_turn(edit self) -> Duration {
-  position = @reader.position
-  for ticks in 1..=1000 {
-    @reader.tick(100ms)
-    if @reader.position != position { return 100ms * ticks }
-  }
-
-  panic("the page didn't turn")
+  expect screen.press("k").page() == ["@r", "Text of r"]
 }
 
 test "the pages turn just when they would have with no edit" {
@@ -594,29 +487,29 @@ test "the pages turn just when they would have with no edit" {
   _ = screen.receive([:edited("1", "Retracted.")])
   for first in 24..=56 by 8 {
     expect screen.wait_for_turn() == untouched.wait_for_turn()
-    expect page_of(screen.press("")) == steps(first, min(first + 7, 60))
+    expect screen.look().page() == steps(first, min(first + 7, 60))
   }
 
   _ = screen.receive([:deleted("1")])
   expect screen.wait_for_turn() == untouched.wait_for_turn()
-  expect page_of(screen.press("")) == ["bo", "Thanks"]
+  expect screen.look().page() == ["bo", "Thanks"]
 }
 
 const five_lines = Event.edited("1", List.filled(5, "words" + " words".repeat(9)).join("\n"))
 
 // Returns how long a post that says "Wow" stays, if each event comes this long after it appears.
 fn time_on_wow(changes: [(Duration, Event)]) -> Duration {
-  var screen = Screen.of("0", (100, 30)), spent = 0s
+  var screen = Screen.of("0", large), spent = 0s
   _ = screen.receive([:post(NewPost { id: "1", parent: "0", author: "@1", text: "Wow" })])
   _ = screen.receive(events("2>0"))
-  expect page_of(screen.press("nn"), (100, 30)) == ["@1", "Wow"]
+  expect screen.press("nn").page() == ["@1", "Wow"]
   for (time, event) in changes {
     screen.reader.tick(time - replace(edit spent, time))
     _ = screen.receive([event])
   }
 
   spent += screen.wait_for_turn()
-  expect page_of(screen.press(""), (100, 30)) == ["@2", "Text of 2"]
+  expect screen.look().page() == ["@2", "Text of 2"]
   spent
 }
 
@@ -638,17 +531,17 @@ test "a page that grows, shrinks, grows again and is deleted has the time of its
 test "a waiting edit appears when a resize starts the post again" {
   var screen = Screen.at_page(3)
   _ = screen.receive([cut_short])
-  screen.session.resize((100, 30))
-  text = screen.press("")
-  expect text.contains("┃ ann (edited)\n┃ step 16\n") and not text.contains("edit waiting")
+  snapshot = screen.resize(large)
+  expect snapshot.contains("┃ ann (edited)\n┃ step 16\n") and not snapshot.contains("edit waiting")
   expect screen.reader.position?.row == 0
 }
 
 test "an edit appears at once on the first page" {
   var screen = Screen.at_page(1)
-  expect page_of(screen.press(""))[0] == "ann"
-  text = screen.receive([updated])
-  expect page_of(text)[..2] == ["ann (edited)", "UPDATE"] and not text.contains("edit waiting")
+  expect screen.look().page()[0] == "ann"
+  snapshot = screen.receive([updated])
+  expect snapshot.page()[..2] == ["ann (edited)", "UPDATE"]
+    and not snapshot.contains("edit waiting")
 }
 
 test "a waiting edit changes only the top row, at any size" {
@@ -666,9 +559,9 @@ test "a waiting edit changes only the top row, at any size" {
 test "an edit goes on waiting through keys and resizes that leave the page as it is" {
   var screen = Screen.at_page(3)
   _ = screen.receive([cut_short, :deleted("2")])
-  screen.session.resize((80, 25))
-  text = screen.press("nG")
-  expect page_of(text, (80, 25)) == steps(16, 23) and text.contains("edit waiting")
+  _ = screen.resize((80, 25))
+  snapshot = screen.press("nG")
+  expect snapshot.page() == steps(16, 23) and snapshot.contains("edit waiting")
 }
 
 test "edits that are read again from a rewritten file aren't announced" {
@@ -681,7 +574,7 @@ test "edits that are read again from a rewritten file aren't announced" {
 test "an edit to another post appears at once, even while one is waiting" {
   var screen = Screen.at_page(1)
   _ = screen.press("nk" + "j".repeat(7))
-  text = screen.receive([cut_short, :edited("2", "Many thanks")])
-  expect text.contains("┃ step 60\n\n│ bo (edited)\n│ Many thanks")
-    and text.contains("edit waiting")
+  snapshot = screen.receive([cut_short, :edited("2", "Many thanks")])
+  expect snapshot.contains("┃ step 60\n\n│ bo (edited)\n│ Many thanks")
+    and snapshot.contains("edit waiting")
 }

@@ -1,9 +1,11 @@
 // Plays drawn feeds, keys, waits, resizes and new days, and holds every screen to the model.
 import ./branches { Branch }
 import ./event { Event, NewPost }
+import ./layout { Layout }
 import ./model { Model, deleted_rows }
-import ./samples { come_back, name_of }
-import ./view { Screen, hint_of, hint_row, page_at, page_of, pane_of }
+import ./reader { Page }
+import ./samples { name_of }
+import ./screen { Screen, Snapshot, end, escape, left, right, smallest }
 
 // There are few ids, so that steps often name the same post.
 type Id = a | b | c | d | e | f | g | h | i | j | k | l | m
@@ -33,10 +35,10 @@ fn Line.event(self, version: Size) -> Event {
 table Key  | typed: Str {
   pause    | " "
   back     | "k"
-  newest   | "\x1b[F"
-  right    | "\x1b[C"
-  left     | "\x1b[D"
-  unpick   | "\x1b"
+  newest   | end
+  right    | right
+  left     | left
+  unpick   | escape
   favor    | "f"
   skip     | "s"
   catch_up | "c"
@@ -59,17 +61,18 @@ type Step =
   | resize(Columns, Rows)
   | next_day
 
+fn page_at(size: (Int, Int)) -> Page? { Layout.of(size.0, size.1).map(layout => layout.page()) }
+
 // The program and the model, side by side.
-type Pair { screen: Screen, model: Model, size: (Int, Int), file: List<Event> = [] }
+type Pair { screen: Screen, model: Model }
 
 fn Pair.new(size: (Int, Int)) -> Pair {
-  Pair { screen: Screen.of("", size), model: Model { page: page_at(size) }, size }
+  Pair { screen: Screen.of("", size), model: Model { page: page_at(size) } }
 }
 
 fn Pair.receive(edit self, events: [Event]) {
-  @screen.reader.receive(events)
+  _ = @screen.receive(events)
   for event in events { @model.receive(event) }
-  @file.extend(events)
 }
 
 fn Pair.name_of(self, branch: Branch?) -> Text? { name_of(@screen.reader.thread, try branch) }
@@ -99,10 +102,11 @@ fn Pair.press(edit self, key: Key) {
 }
 
 fn Pair.apply(edit self, step: Step) {
+  version = @screen.file.size
   match step {
-    :arrive(lines) => @receive(List.filled_by(lines.size, at => lines[at].event(@file.size + at)))
+    :arrive(lines) => @receive(List.filled_by(lines.size, at => lines[at].event(version + at)))
     :rewrite_current(count) => if @model.history.get(@model.entry) is some(id) {
-      @receive([:edited(id, text_of(id, @file.size, count))])
+      @receive([:edited(id, text_of(id, version, count))])
     }
     :press(key) => @press(key)
     :forward => {
@@ -118,26 +122,25 @@ fn Pair.apply(edit self, step: Step) {
       @model.wait(is_long, @newest_id())
     }
     :resize(columns, rows) => {
-      @size = (columns, rows)
-      @screen.session.resize(@size)
-      @model.resize(page_at(@size))
+      _ = @screen.resize((columns, rows))
+      @model.resize(page_at((columns, rows)))
     }
     :next_day => {
-      @screen.reader = come_back(@screen.reader, @file)
+      @screen.start_again()
       @model.next_day()
     }
   }
 }
 
-fn check_counts(model: Model, screen: Str) {
+fn check_counts(model: Model, screen: Snapshot) {
   expect screen.contains("\n{model.count(:waiting)} waiting · {model.count(:shown)} shown")
   rest = "{model.count(:skipped)} skipped · {model.count(:deleted)} deleted\n"
   expect screen.contains("shown · {rest}") or screen.contains("shown\n{rest}")
 }
 
-fn check_page(model: Model, screen: Str, size: (Int, Int)) {
+fn check_page(model: Model, screen: Snapshot) {
   rest = if model.reading == deleted_rows { deleted_rows[..] } else { model.reading[model.row..] }
-  expect model.page is some(page) and page_of(screen, size) == rest.first_items(page.rows)
+  expect model.page is some(page) and screen.page() == rest.first_items(page.rows)
   expect screen.contains("PAUSED") == model.is_paused
 
   id = model.history.get(model.entry) else return
@@ -146,7 +149,7 @@ fn check_page(model: Model, screen: Str, size: (Int, Int)) {
   expect not (is_edit_waiting and screen.contains(model.latest[id][1]))
 }
 
-fn check_preview(model: Model, screen: Str, size: (Int, Int)) {
+fn check_preview(model: Model, screen: Snapshot) {
   id = model.previewed() else {
     expect not screen.contains("preview")
     return
@@ -156,14 +159,14 @@ fn check_preview(model: Model, screen: Str, size: (Int, Int)) {
   reason = if is_skipped { "skipped" } else { "missing" }
   notice = if notice_for(model, id) is none { "" } else { "[Parent {reason}] " }
   whole = "preview {notice}@{id}: {model.latest[id][1..].join(" ")}"
-  room = size.0 - 4
-  expect hint_of(screen, size) == if whole.size <= room { whole } else { "{whole[..room - 1]}…" }
+  room = screen.columns - 4
+  expect screen.hint() == if whole.size <= room { whole } else { "{whole[..room - 1]}…" }
 }
 
-fn check_nothing_is_given_away(model: Model, screen: Str, size: (Int, Int)) {
+fn check_nothing_is_given_away(model: Model, screen: Snapshot) {
   // A preview's row has to be just what `check_preview` says.
   var rows = screen.lines()
-  if model.previewed() is not none { _ = rows.remove(hint_row(size)) }
+  if model.previewed() is not none { _ = rows.remove(screen.layout().hint_row()) }
   rest = rows.join("\n")
   for id, _ in model.latest {
     if model.is_deleted(id) { expect not screen.contains("@{id}") }
@@ -241,18 +244,18 @@ fn Pair.check_branches(self) {
 }
 
 fn Pair.check(edit self) {
-  screen = @screen.press("")
+  screen = @screen.look()
   if @model.page is none {
-    expect screen.trim() == "Needs 44×14 to read"
+    expect screen.text.trim() == "Needs 44×14 to read"
     return
   }
 
   @check_branches()
   check_counts(@model, screen)
-  check_page(@model, screen, @size)
-  check_preview(@model, screen, @size)
-  check_nothing_is_given_away(@model, screen, @size)
-  pane = pane_of(screen, @size)
+  check_page(@model, screen)
+  check_preview(@model, screen)
+  check_nothing_is_given_away(@model, screen)
+  pane = screen.pane()
   for at, row in pane {
     heading = row.strip_prefix("┃ @") else row.strip_prefix("│ @") else continue
     check_parent(@model, heading.cut(' ').0, pane[..at])
@@ -348,7 +351,7 @@ test "a skipped first post is quoted wherever there's room, and never without it
 test "every branch has the right preview, whatever has become of its parents" {
   around_the_list = List.filled(5, Step.press(:right))
   late = each(Step.wait(true), :arrive([:post(:l, :e, 1)]), :arrive([:delete(:b)]), :next_day)
-  play((44, 14), steps_to(each(Start.all)) + around_the_list + [late] + around_the_list)
+  play(smallest, steps_to(each(Start.all)) + around_the_list + [late] + around_the_list)
 }
 
 // The steps that matter to paging. With so few, and three posts, most edits land on the one that's
@@ -382,7 +385,7 @@ fn PagingStep.steps(self, is_paused: Bool) -> List<Step> {
 test "whatever is edited or deleted, each page has the lines that it should" (
   steps: List<PagingStep>,
 ) {
-  var pair = Pair.new((44, 14))
+  var pair = Pair.new(smallest)
   pair.play([:arrive([:post(:a, none, 9), :post(:b, :a, 9), :post(:c, :a, 9)])])
 
   // Start on the middle post's third page, so that even a short run can make an edit wait.
