@@ -14,6 +14,22 @@ fn event_for(word: Str) -> Event {
   :post(NewPost { id, parent, author: "@{id}", text: "Text of {id}" })
 }
 
+// The same, but post r5 has the text "Tr5.", and so on.
+pub fn terse_events(script: Str) -> List<Event> {
+  events(script).map(event => {
+    if event is :post(new) { Event.post(NewPost { ..new, text: "T{new.id}." }) } else { event }
+  })
+}
+
+// Fifty lone replies, a branch of four posts and a branch of two.
+pub const big_event =
+  "0 " + List.filled_by(50, at => "r{at + 1}>0").join(" ") + " a1>0 a2>a1 a3>a1 a4>a1 b1>0 b2>b1"
+
+// The lines "step 1", "step 2" and so on, between these two.
+pub fn steps(first: Size, last: Size) -> List<Text> {
+  List.filled_by(last - first + 1, offset => "step {first + offset}")
+}
+
 pub fn add_to(edit thread: Thread, script: Str, now: Duration = 0s) {
   for event in events(script) { thread.receive(event, now) }
 }
