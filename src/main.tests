@@ -84,6 +84,15 @@ test "it says so if there's no file or no terminal" {
   })
 }
 
+fn pause_on_opening(file: Str) -> HostProcess {
+  write_file("feed", file)
+  app = start_command("feed", has_terminal: true)
+  expect shows(app, "┃ @0")
+  app.type_text(" ")
+  expect shows(app, "PAUSED")
+  app
+}
+
 const three_posts = post("r") + post("a", "r") + post("b", "r")
 
 // Opens the feed, and pauses at the second of its three posts.
@@ -152,6 +161,34 @@ test "an edit that was waiting is there another day, and the place has no text" 
     second = start_command("feed", has_terminal: true)
     expect shows(second, "┃ ann (edited)\n┃ step 16\n")
     expect not screen(second).contains("edit waiting")
+    quit(second)
+  })
+}
+
+test "the speed is kept for another day" {
+  on_machine(() => {
+    first = pause_on_opening(post("0") + post("a", "0"))
+    first.type_text("==-")
+    quit(first)
+
+    second = start_command("feed", has_terminal: true)
+    expect shows(second, "240 words/min\n1 waiting")
+    quit(second)
+  })
+}
+
+test "an edit that a copy drops stays until another day" {
+  on_machine(() => {
+    shorter = post("0") + `{"type":"edit","id":"0","text":"First."}` + "\n"
+    first = pause_on_opening(shorter + `{"type":"edit","id":"0","text":"Second."}` + "\n")
+    write_file("copy", shorter)
+    io.rename("copy", "feed")
+    wait(2s)
+    expect screen(first).contains("┃ Second.") and not first.terminal_output().contains("First.")
+    quit(first)
+
+    second = start_command("feed", has_terminal: true)
+    expect shows(second, "┃ First.")
     quit(second)
   })
 }
@@ -481,6 +518,23 @@ test "if a stalled terminal is closed, my place is where it stalled" {
     second = start_command("feed", has_terminal: true)
     expect shows(second, "┃ @3\n") and screen(second).contains("496 waiting · 4 shown")
     quit(second)
+  })
+}
+
+test "the keys still work while the terminal is stalled" {
+  on_machine_running(main_with_stalls, () => {
+    app = pause_on_opening(post("0") + List.filled_by(9, at => reply(at + 1)).join(""))
+    write_file(stall_file, "")
+    for _ in 0..3 {
+      app.type_text("n")
+      wait(1s)
+    }
+
+    expect screen(app).contains("┃ @0\n")
+    remove_file(stall_file)
+    expect shows(app, "┃ @3\n")
+    expect screen(app).contains("6 waiting · 4 shown · 0 skipped · 0 deleted")
+    quit(app)
   })
 }
 

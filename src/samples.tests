@@ -21,6 +21,10 @@ pub fn terse_events(script: Str) -> List<Event> {
   })
 }
 
+pub fn reply_saying(id: Str, parent: Str, text: Str) -> Event {
+  :post(NewPost { id, parent, author: "@{id}", text })
+}
+
 // Fifty lone replies, a branch of four posts and a branch of two.
 pub const big_event =
   "0 " + List.filled_by(50, at => "r{at + 1}>0").join(" ") + " a1>0 a2>a1 a3>a1 a4>a1 b1>0 b2>b1"

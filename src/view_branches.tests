@@ -1,5 +1,6 @@
 // The list of branches and their turns, with lost posts and lone replies, as they're drawn.
-import ./samples { big_event, events }
+import extra/tui
+import ./samples { big_event, events, terse_events }
 import ./screen { Screen, escape, large, left, right, smallest }
 
 test "the list shows each branch's backlog, and quotes no post that's still waiting" {
@@ -133,4 +134,27 @@ test "a star, a pick and a last skip on a reply's own branch go wherever that re
   screen.start_again()
   _ = screen.press("u")
   expect screen.look().list() == ["★ @r1 2", "● (lone replies) 1", "● @0 1"]
+}
+
+test "a branch keeps its row when its first post is deleted, until it has no backlog" {
+  var screen = Screen.paused_on(terse_events("0 a>0 b>a c>a"))
+  expect screen.press("n").list() == ["● @a: Ta. 2"]
+  expect screen.receive(events("-a")).list() == ["● (deleted) 2"]
+  expect screen.press("s").list() == ["● (deleted) skipped"]
+  expect screen.press("unn").contains("No backlog")
+}
+
+// Returns the colors of the marks in the list of branches, from the top down.
+fn Screen.mark_colors(edit self) -> List<tui.Color> {
+  layout = @look().layout()
+  @draw()
+    .runs()[..layout.hint_row()]
+    .filter_map(row => row.first_where(run => run.text.contains("●"))?.style.color)
+}
+
+test "each branch has a color that it keeps another day, and the lone replies have none" {
+  var screen = Screen.paused_on(terse_events("0 a>0 b>0 c>a d>b x>0"))
+  if each(false, true) { screen.start_again() }
+  expect screen.look().list() == ["● @a 2", "● @b 2", "● (lone replies) 1"]
+  expect screen.mark_colors() == [:green, :magenta, :usual]
 }

@@ -1,6 +1,6 @@
 // Catching up, undoing that, and the context of the replies that it leaves, as they're drawn.
 import ./event { Event, NewPost }
-import ./samples { big_event, events, steps, terse_events }
+import ./samples { big_event, events, reply_saying, steps, terse_events }
 import ./screen { Screen, large, left, right, smallest }
 import ./thread { Status }
 
@@ -25,6 +25,14 @@ test "undoing a catch-up another day brings back just its own posts, wherever th
   screen.start_again()
   expect screen.press("u").contains("\n54 waiting · 1 shown · 2 skipped · 1 deleted")
   expect screen.ids_that_are(:skipped) == "b1 b2" and screen.look().list().has("● @r7 2")
+}
+
+test "undoing a skip brings back what a catch-up had skipped in that branch too" {
+  replies = List.filled_by(100, at => "{at + 1}>0").join(" ")
+  var screen = Screen.paused_on(terse_events("0 {replies}"))
+  expect screen.press("nc").contains("\n3 waiting · 2 shown · 96 skipped · 0 deleted")
+  expect screen.press("s").contains("\n0 waiting · 2 shown · 99 skipped · 0 deleted")
+  expect screen.press("u").contains("\n99 waiting · 2 shown · 0 skipped · 0 deleted")
 }
 
 test "catching up keeps the favorite's posts, and twenty others" {
@@ -55,9 +63,9 @@ test "catching up and undoing it leave my page and a waiting edit alone" {
 
 // The reader has paused on the opening post and caught up, which skipped a, b and c.
 fn Screen.past_the_bridge() -> Screen {
-  first = NewPost { id: "a", parent: "0", author: "@a", text: "Is the bridge closed?" }
-  var screen =
-    Screen.paused_on([Event.post(first)] + terse_events("0 b>a c>b d>c e>d f>e x>0 y>0 z>0"))
+  first = reply_saying("a", "0", "Is the bridge closed?")
+  rest = terse_events("b>a c>b d>c e>d f>e x>0 y>0 z>0")
+  var screen = Screen.paused_on(terse_events("0") + [first] + rest)
   _ = screen.press("c")
   screen
 }
@@ -78,4 +86,13 @@ test "a preview tells a parent that was skipped from one that's missing" {
   var screen = Screen.past_the_bridge()
   expect screen.press(right + right).hint() == "preview [Parent skipped] @d: Td."
   expect screen.receive(events("-c")).hint() == "preview [Parent missing] @d: Td."
+}
+
+test "quotes get reading time only above a reply whose parent was skipped" {
+  var screen = Screen.past_the_bridge()
+  _ = screen.press(" ")
+  _ = screen.wait_for_turn()
+  for (heading, time) in [("@d", 5600ms), ("@x", 1400ms), ("@e", 1400ms)] {
+    expect screen.look().page()[0] == heading and screen.wait_for_turn() == time
+  }
 }

@@ -1,6 +1,6 @@
 // What edits and deletions do to the page that's on the screen.
 import ./event { Event, NewPost }
-import ./samples { events, steps }
+import ./samples { events, reply_saying, steps }
 import ./screen { Screen, large, right }
 
 const cut_short = Event.edited("1", steps(16, 60).join("\n"))
@@ -92,7 +92,7 @@ const five_lines = Event.edited("1", List.filled(5, "words" + " words".repeat(9)
 // Returns how long a post that says "Wow" stays, if each event comes this long after it appears.
 fn time_on_wow(changes: [(Duration, Event)]) -> Duration {
   var screen = Screen.of("0", large), spent = 0s
-  _ = screen.receive([:post(NewPost { id: "1", parent: "0", author: "@1", text: "Wow" })])
+  _ = screen.receive([reply_saying("1", "0", "Wow")])
   _ = screen.receive(events("2>0"))
   expect screen.press("nn").page() == ["@1", "Wow"]
   for (time, event) in changes {

@@ -1,5 +1,5 @@
 // The preview of a picked branch, as it's drawn.
-import ./samples { events, steps, terse_events }
+import ./samples { events, reply_saying, steps, terse_events }
 import ./screen { Screen, escape, large, left, right, smallest }
 
 // The reader has paused on a1, with four lone replies and three replies to a1 waiting.
@@ -91,4 +91,12 @@ test "the pages turn just when they would have with no preview" {
     expect screen.wait_for_turn() == untouched.wait_for_turn()
     expect screen.look().page() == untouched.look().page()
   }
+}
+
+test "a preview makes one space of any gap, but a quote keeps no-break spaces" {
+  first = reply_saying("a", "0", "one\u{a0}\u{a0}two   three")
+  var screen = Screen.paused_on(terse_events("0") + [first] + terse_events("x>0 b>a"))
+  expect screen.press(right).hint() == "preview @a: one two three"
+  expect screen.read(3) == "a x b"
+  expect screen.look().pane_contains("↱ @a: one\u{a0}\u{a0}two three\n┃ @b")
 }
