@@ -1,6 +1,7 @@
 // Lays out one post as rows of text, under the context that it needs.
 import unicode
 import extra/tui { Run, Style }
+import ./context { Context }
 import ./thread { Post, Thread }
 
 pub type Row = List<Run>
@@ -28,27 +29,31 @@ pub data Card {
 pub fn Card.of(thread: Thread, firsts: [Size], entry: Size, columns: Size) -> Card {
   at = thread.history[entry]
   post = thread.posts[at]
-  var context = List<Row>(), first_post_rows = 0, has_unread_context = false
-  match post.parent {
-    :nothing => {}
-    :circular => context.push(missing_parent("the replies form a loop"))
-    :post(parent) => if not is_just_above(thread, entry, parent) {
-      first = firsts[at]
-      if first != at and first != parent { context = first_post_context(thread, first, columns) }
-      first_post_rows = context.size
-      context.append(parent_context(thread, parent, columns))
-      has_unread_context = thread.posts[parent].status() is :skipped
+  context = Context.of(thread, post)
+  var above = List<Row>(), first_post_rows = 0
+  if not is_just_above(thread, entry, context) {
+    first = firsts[at]
+    if first != at and post.parent != :post(first) {
+      above = first_post_quote(thread, first, columns)
     }
+
+    first_post_rows = above.size
+    above.append(parent_quote_or_notice(thread, context, columns))
   }
 
-  Card { context, first_post_rows, body: body_of(post, columns), has_unread_context }
+  Card {
+    context: above,
+    first_post_rows,
+    body: body_of(post, columns),
+    has_unread_context: context.unread_parent() is not none,
+  }
 }
 
-fn is_just_above(thread: Thread, entry: Size, parent: Size) -> Bool {
-  entry > 0 and thread.history[entry - 1] == parent and thread.posts[parent].status() is :shown
+fn is_just_above(thread: Thread, entry: Size, context: Context) -> Bool {
+  context is :shown(parent) and thread.history.get(entry - 1) == parent
 }
 
-fn first_post_context(thread: Thread, at: Size, columns: Size) -> List<Row> {
+fn first_post_quote(thread: Thread, at: Size, columns: Size) -> List<Row> {
   first = thread.posts[at]
   match first.status() {
     :shown => quote(first, "⋮", columns, 1)
@@ -57,16 +62,16 @@ fn first_post_context(thread: Thread, at: Size, columns: Size) -> List<Row> {
   }
 }
 
-fn parent_context(thread: Thread, at: Size, columns: Size) -> List<Row> {
-  parent = thread.posts[at]
-  if parent.is_deleted { return [missing_parent("it was deleted")] }
-  match parent.status() {
-    :absent | :deleted => [missing_parent("it hasn't arrived")]
-    // It arrived after its reply was shown, or was skipped then and has been brought back.
-    :waiting => [missing_parent("it's waiting its turn")]
-    // An opening post is quoted above every direct reply, so that quote is the shortest.
-    :shown => quote(parent, "↱", columns, if parent.parent is :nothing { 1 } else { reminder_rows })
-    :skipped => skipped_quote(thread, parent, "↱", columns, unread_quote_rows)
+fn parent_quote_or_notice(thread: Thread, context: Context, columns: Size) -> List<Row> {
+  match context {
+    :no_parent => []
+    :missing(absence) => [notice("Parent missing: {absence.reason}")]
+    :skipped(at) => skipped_quote(thread, thread.posts[at], "↱", columns, unread_quote_rows)
+    :shown(at) => {
+      // An opening post is quoted above every direct reply, so that quote is the shortest.
+      parent = thread.posts[at]
+      quote(parent, "↱", columns, if parent.parent is :nothing { 1 } else { reminder_rows })
+    }
   }
 }
 
@@ -78,7 +83,7 @@ fn skipped_quote(
   max_rows: Size,
 ) -> List<Row> {
   var rows = quote(post, "{mark} (skipped)", columns, max_rows)
-  if thread.has_unseen_parent(post) {
+  if Context.of(thread, post).has_unseen_parent() {
     rows.insert(0, notice("Earlier posts are missing from view"))
   }
 
@@ -86,8 +91,6 @@ fn skipped_quote(
 }
 
 fn notice(text: Str) -> Row { [Run { text: "[{text}]", style: notice_style }] }
-
-fn missing_parent(reason: Str) -> Row { notice("Parent missing: {reason}") }
 
 // Returns the start of a text on one line, with single spaces between its words.
 pub fn one_line(text: Str, max_columns: Size) -> Text {

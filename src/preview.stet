@@ -2,9 +2,10 @@
 import unicode
 import extra/tui
 import ./branches { Branch }
-import ./thread { Post, Thread }
+import ./context { Context }
+import ./thread { Thread }
 
-// Why the reader can't see the parent of a reply.
+// What a preview says of an unseen parent. It has no room for a quote or a reason.
 pub type Notice = missing | skipped
 
 pub data Preview { post: Size, notice: Notice? }
@@ -15,12 +16,13 @@ pub fn Preview.of(thread: Thread, by_post: [Branch], branch: Branch, now: Durati
   require by_post.size == thread.posts.size
 
   post = try latest_ready(thread, by_post, branch, now)
-  Preview { post, notice: notice_for(thread, thread.posts[post]) }
+  Preview { post, notice: notice_for(Context.of(thread, thread.posts[post])) }
 }
 
-fn notice_for(thread: Thread, post: Post) -> Notice? {
-  if post.parent is :post(parent) and thread.posts[parent].status() is :skipped { return :skipped }
-  if thread.has_unseen_parent(post) { :missing } else { none }
+table notice_for(context: Context) -> Notice? {
+  :no_parent or :shown(_) => none
+  :skipped(_)             => :skipped
+  :missing(_)             => :missing
 }
 
 fn latest_ready(thread: Thread, by_post: [Branch], branch: Branch, now: Duration) -> Size? {

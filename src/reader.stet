@@ -3,6 +3,7 @@
 import ./branches { Branch, Branches }
 import ./card { Card }
 import ./catch_up
+import ./context { Context }
 import ./event { Event }
 import ./pace { Speed }
 import ./place { Place, SavedBranch, SavedSkip }
@@ -248,15 +249,13 @@ pub fn Reader.receive(edit self, events: [Event]) {
   }
 }
 
-// Measures the page as it stands, if it's an unfinished first page that these events edit. A quote
-// is among its words only if the post that's quoted was skipped.
+// Measures the page as it stands, if it's an unfinished first page that these events edit.
 fn Reader.length_if_edited(self, events: [Event]) -> Size? {
   (some(page), some(position)) = (@page, @position) else return none
   if position.row > 0 or @has_finished_post or @time_on_page >= @page_time() { return none }
 
   post = @post_at(position)
-  is_quote_edited = post.parent is :post(parent)
-    and @thread.posts[parent].status() is :skipped
+  is_quote_edited = Context.of(@thread, post).unread_parent() is some(parent)
     and is_edited_by(@thread.posts[parent], events)
   if not is_quote_edited and not is_edited_by(post, events) { return none }
   @card(position.entry, page.columns).length(position.row, page.rows)

@@ -291,14 +291,6 @@ fn Thread.delete(edit self, id: Str) {
   @counts.transfer(before, post.status())
 }
 
-pub fn Thread.has_unseen_parent(self, post: Post) -> Bool {
-  match post.parent {
-    :nothing => false
-    :post(parent) => @posts[parent].status() is not :shown
-    :circular => true
-  }
-}
-
 // Returns whether it's all right to show this post now. A parent that was skipped or deleted will
 // never have a turn, so there's nothing to wait for.
 pub fn Thread.is_ready(self, at: Size, now: Duration) -> Bool {
