@@ -1,11 +1,10 @@
 // Draws the list of branches, and how much each has waiting.
 import extra/tui { Frame, Style }
 import ./branches { Backlog, Branch }
-import ./card { one_line }
 import ./conversation_pane { branch_color }
+import ./excerpt { squeeze_ascii_gaps }
 import ./reader { Reader }
-
-const quiet = Style { dim: true }
+import ./styles { quiet }
 
 // A branch is named for its first post. That's quoted only once it has been shown, or the list
 // would give away a reply ahead of its parent.
@@ -13,8 +12,8 @@ fn name(reader: Reader, branch: Branch, columns: Size) -> Text {
   :headed_by(head) = branch else return tui.truncate("(lone replies)", columns)
   post = reader.thread.posts[head]
   text = match post.status() {
-    :shown => "{one_line(post.author, columns)}: {one_line(post.text, columns)}"
-    :waiting | :skipped => one_line(post.author, columns)
+    :shown => "{squeeze_ascii_gaps(post.author, columns)}: {squeeze_ascii_gaps(post.text, columns)}"
+    :waiting | :skipped => squeeze_ascii_gaps(post.author, columns)
     :deleted => "(deleted)"
     :absent => "(missing)"
   }

@@ -2,6 +2,8 @@
 import unicode
 import extra/tui { Run, Style }
 import ./context { Context }
+import ./excerpt { squeeze_ascii_gaps }
+import ./styles { quiet }
 import ./thread { Post, Thread }
 
 pub type Row = List<Run>
@@ -12,7 +14,6 @@ pub const parent_rows = unread_quote_rows + 1
 const unread_quote_rows = 3
 const reminder_rows = 2
 
-const quiet = Style { dim: true }
 const notice_style = Style { color: :yellow }
 
 pub data Card {
@@ -92,21 +93,9 @@ fn skipped_quote(
 
 fn notice(text: Str) -> Row { [Run { text: "[{text}]", style: notice_style }] }
 
-// Returns the start of a text on one line, with single spaces between its words.
-pub fn one_line(text: Str, max_columns: Size) -> Text {
-  var line = ""
-  for word in text.words() {
-    if not line.is_empty() { line.add(" ") }
-    line.add(word)
-    if tui.display_width(line) > max_columns { break }
-  }
-
-  tui.truncate(line, max_columns)
-}
-
 fn quote(post: Post, mark: Str, columns: Size, max_rows: Size) -> List<Row> {
-  room = columns * max_rows
-  text = "{mark} {one_line(post.author, columns / 3)}: {one_line(post.text, room)}"
+  author = squeeze_ascii_gaps(post.author, columns / 3)
+  text = "{mark} {author}: {squeeze_ascii_gaps(post.text, columns * max_rows)}"
   var rows = tui.wrap([Run { text, style: quiet }], columns)
   if rows.size > max_rows {
     rest = rows.split_off(max_rows - 1).flat_map(row => row.map(run => run.text)).join("")
@@ -120,7 +109,8 @@ fn body_of(post: Post, columns: Size) -> List<Row> {
   if post.is_deleted { return [notice("This post was deleted")] }
   if post.status() is :absent { return [notice("This post is no longer in the file")] }
 
-  var heading: Row = [Run { text: one_line(post.author, columns / 2), style: Style { bold: true } }]
+  author = squeeze_ascii_gaps(post.author, columns / 2)
+  var heading: Row = [Run { text: author, style: Style { bold: true } }]
   if post.is_edited { heading.push(Run { text: " (edited)", style: quiet }) }
   var rows = tui.wrap([Run { text: post.text.trim_end() }], columns)
   rows.insert(0, heading)

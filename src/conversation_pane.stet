@@ -5,6 +5,7 @@ import extra/tui { Color, Frame, Style }
 import ./branches { Branch }
 import ./card { Card, Row }
 import ./reader { Page, Reader }
+import ./styles { quiet }
 
 // The bar beside each post, and a space.
 const margin = 2
@@ -32,7 +33,7 @@ pub fn branch_color(reader: Reader, branch: Branch) -> Color {
 pub fn draw(edit frame: Frame, reader: Reader) -> Bool {
   line = reading_line(frame.rows)
   position = reader.position else {
-    frame.put(margin, line, "Waiting for the first post…", Style { dim: true })
+    frame.put(margin, line, "Waiting for the first post…", quiet)
     return false
   }
 

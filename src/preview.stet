@@ -1,8 +1,8 @@
 // Chooses the post that gives a glimpse of a branch, and puts it on one line.
-import unicode
 import extra/tui
 import ./branches { Branch }
 import ./context { Context }
+import ./excerpt { squeeze_all_gaps }
 import ./thread { Thread }
 
 // What a preview says of an unseen parent. It has no room for a quote or a reason.
@@ -68,28 +68,7 @@ pub fn Preview.line(self, thread: Thread, columns: Size) -> Text {
   post = thread.posts[@post]
   label = if @notice is some(why) { "preview [Parent {why.name}]" } else { "preview" }
   room = columns - tui.display_width("{label} : ")
-  text = start_of(post.text, room)
-  author = start_of(post.author, max(room.ceil_div(2), room - tui.display_width(text)))
+  text = squeeze_all_gaps(post.text, room)
+  author = squeeze_all_gaps(post.author, max(room.ceil_div(2), room - tui.display_width(text)))
   tui.truncate("{label} {author}: {text}", columns)
 }
-
-// Unlike `card.one_line`, this makes a single space of Unicode's gaps too. It runs for each frame,
-// so it reads no further than it needs to, even in one long word.
-fn start_of(text: Str, max_columns: Size) -> Text {
-  var line = "", width = 0, rest = text
-  while width <= max_columns {
-    (blank, after) = unicode.split_prefix_where(rest, is_blank)
-    if after.is_empty() { break }
-
-    gap = if width > 0 and blank.chars.any(letter => letter.is_space()) { " " } else { "" }
-    grapheme = unicode.first_graphemes(after, 1)
-    (ink, _) = unicode.split_prefix_where(grapheme, letter => not letter.is_space())
-    line.add("{gap}{ink}")
-    width += gap.size + tui.display_width(ink)
-    rest = after[ink.size..]
-  }
-
-  tui.truncate(line, max_columns)
-}
-
-fn is_blank(letter: Char) -> Bool { letter.is_space() or unicode.is_default_ignorable(letter) }

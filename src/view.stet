@@ -5,8 +5,7 @@ import ./branch_pane
 import ./conversation_pane
 import ./layout { Layout, min_columns, min_rows }
 import ./reader { Reader }
-
-const quiet = Style { dim: true }
+import ./styles { quiet }
 
 const help: List<(Text, Text)> = [
   ("space", "pause"),
