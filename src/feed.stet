@@ -1,17 +1,13 @@
 // Follows a file that another program is adding lines to, or replacing with new copies.
-import codec
 import io
-import json
-import sha256
 import xxh
 import ./event { Event }
+import ./feed_edits { EditLog }
+import ./feed_identity
 import ./feed_line { Line }
 
 // The most new bytes that one poll parses, so that a burst doesn't hold up the keyboard.
 const batch_bytes = 4 << 20
-
-// The file doesn't begin as it did, so its ids may mean other posts.
-pub data OtherConversation {}
 
 pub data BadLines { count: Size, last_number: Size, last_reason: Text }
 
@@ -35,17 +31,11 @@ data Progress {
   unfinished_line: Line = Line.new(),
   finished_lines: Size = 0,
   event_count: Size = 0,
-  // The latest edit of each post that has had one, as a hash.
-  last_edits: Map<Text, u64> = Map(),
   bad_lines: BadLines? = none,
   // When the file is read again, its events are held until the end. A part of them could show
   // words that a later one replaces or deletes.
   is_again: Bool = false,
   held_events: List<Event> = [],
-}
-
-fn Progress.again(reads_ahead: Bool = false) -> Progress {
-  Progress { reads_ahead, is_again: true }
 }
 
 pub type Feed {
@@ -55,8 +45,7 @@ pub type Feed {
   // Whether the last poll left more to read.
   pub readonly is_behind: Bool = false,
   progress: Progress = Progress {},
-  // The hashes of the edits that a later one has followed, in any reading.
-  replaced_edits: Set<u64> = Set(),
+  edits: EditLog = EditLog.new(),
   // Tests make this small.
   batch_size: Size = batch_bytes,
 }
@@ -75,13 +64,18 @@ pub fn Feed.poll(edit self) -> List<Event> {
   @is_behind = @progress.unread > 0 or not @progress.batches.is_empty()
   var events = replace(edit @progress.held_events, [])
   @take_bytes(added, edit events) catch e {
-    @progress = Progress.again()
+    @start_again(reads_ahead: false)
     fail e
   }
 
   if not (@is_behind and @progress.is_again) { return events }
   @progress.held_events = events
   []
+}
+
+fn Feed.start_again(edit self, reads_ahead: Bool) {
+  @progress = Progress { reads_ahead, is_again: true }
+  @edits.start_again()
 }
 
 fn Feed.read_more(edit self) {
@@ -93,7 +87,7 @@ fn Feed.read_more(edit self) {
 
   // If this copy came before the last was read to its end, the next may well do the same.
   if not @progress.is_continued_by(file) {
-    @progress = Progress.again(reads_ahead: @progress.reads_ahead or @progress.unread > 0)
+    @start_again(reads_ahead: @progress.reads_ahead or @progress.unread > 0)
   }
 
   @progress.unread = max(stat.size - @progress.offset, 0)
@@ -147,23 +141,12 @@ fn Feed.take_bytes(edit self, added: [u8], edit events: List<Event>) {
 fn Feed.add_to_line(edit self, added: [u8], edit events: List<Event>) {
   var unfinished = replace(edit @progress.unfinished_line, Line.new())
   unfinished.add(added, (take found, source) => {
-    @check_identity(found, source)
+    if @progress.event_count == 0 { @identity = feed_identity.confirm(@identity, found, source) }
     @progress.event_count += 1
-    if @note_edit(found) { events.push(found) }
+    if @edits.record(found, @progress.event_count) is :current { events.push(found) }
   })
 
   @progress.unfinished_line = unfinished
-}
-
-// Returns false for an edit that an earlier reading saw replaced, since a copy that's still being
-// written may end before the later one. An edit is known by its place among the events too, since a
-// new one may go back to an earlier text.
-fn Feed.note_edit(edit self, found: Event) -> Bool {
-  :edited(id, text) = found else return true
-  known_as = xxh.xxh64(text, seed: xxh.xxh64(id, seed: u64(@progress.event_count)))
-  if @progress.last_edits.get(id) is some(earlier) { @replaced_edits.add(earlier) }
-  @progress.last_edits[id] = known_as
-  not @replaced_edits.has(known_as)
 }
 
 fn Feed.finish_line(edit self) {
@@ -175,28 +158,3 @@ fn Feed.finish_line(edit self) {
     last_reason: reason,
   }
 }
-
-fn Feed.check_identity(edit self, parsed: Event, source: [u8]) {
-  if @progress.event_count > 0 { return }
-  identity = identity_of(parsed)
-
-  // A place that an older version saved has a hash of the event's JSON.
-  if @identity is some(known) and known != identity and known != hash(source) {
-    fail OtherConversation {}
-  }
-
-  @identity = identity
-}
-
-// Saved places hold this, so it mustn't change.
-fn identity_of(first: Event) -> Text {
-  fields: List<Text?> = match first {
-    :post(new) => ["post", new.id, new.parent, new.author, new.text]
-    :edited(id, text) => ["edit", id, text]
-    :deleted(id) => ["delete", id]
-  }
-
-  hash(json.encode(fields))
-}
-
-fn hash(bytes: [u8]) -> Text { codec.hex(sha256.sha256(bytes)) }

@@ -1,4 +1,5 @@
 import system { FakeDisk }
+import ./feed_identity { OtherConversation }
 
 with Fs, Disk, FileInfo, FileControl = FakeDisk.new()
 

@@ -9,6 +9,7 @@ import settings
 import terminal
 import extra/term_ui as ui
 import ./feed { Feed }
+import ./feed_identity { OtherConversation }
 import ./place_file { PlaceFile, Saved }
 import ./reader { Reader }
 import ./stall { Frames, Output, WatchedScreen }
@@ -49,8 +50,7 @@ fn App.poll(edit self) {
     fail Failure {
       message: match e {
         io.Error(problem) => "can't read {problem}"
-        feed.OtherConversation(_) =>
-          "the file now holds another conversation; read it with --restart"
+        OtherConversation(_) => "the file now holds another conversation; read it with --restart"
       },
     }
   }
