@@ -4,12 +4,10 @@ import xxh
 import ./event { Event }
 import ./feed_edits { EditLog }
 import ./feed_identity
-import ./feed_line { Line }
+import ./feed_lines { BadLines, Lines }
 
 // The most new bytes that one poll parses, so that a burst doesn't hold up the keyboard.
 const batch_bytes = 4 << 20
-
-pub data BadLines { count: Size, last_number: Size, last_reason: Text }
 
 // A part of the file that has been read, of about a batch's size.
 data Stretch { at: Size, size: Size = 0, hash: xxh.Xxh64 = xxh.Xxh64.new() }
@@ -28,10 +26,8 @@ data Progress {
   // All that was read. These are compared in turn, for a change that doesn't move the overlap.
   stretches: List<Stretch> = [],
   last_compared: Size = 0,
-  unfinished_line: Line = Line.new(),
-  finished_lines: Size = 0,
+  lines: Lines = Lines.new(),
   event_count: Size = 0,
-  bad_lines: BadLines? = none,
   // When the file is read again, its events are held until the end. A part of them could show
   // words that a later one replaces or deletes.
   is_again: Bool = false,
@@ -52,7 +48,7 @@ pub type Feed {
 
 pub fn Feed.new(take path: Path, take identity: Text? = none) -> Feed { Feed { path, identity } }
 
-pub fn Feed.bad_lines(self) -> BadLines? { @progress.bad_lines }
+pub fn Feed.bad_lines(self) -> BadLines? { @progress.lines.bad }
 
 // Returns the events that have been added since the last poll. If the file has been rewritten, it
 // starts again from the top, since a thread ignores a post that it already has. No event is lost by
@@ -128,33 +124,9 @@ fn Progress.read_batch(edit self, file: io.File, batch_size: Size) {
 }
 
 fn Feed.take_bytes(edit self, added: [u8], edit events: List<Event>) {
-  var rest = added
-  while rest.cut('\n') is (end_of_line, some(after)) {
-    @add_to_line(end_of_line, edit events)
-    @finish_line()
-    rest = after
-  }
-
-  @add_to_line(rest, edit events)
-}
-
-fn Feed.add_to_line(edit self, added: [u8], edit events: List<Event>) {
-  var unfinished = replace(edit @progress.unfinished_line, Line.new())
-  unfinished.add(added, (take found, source) => {
+  @progress.lines.add(added, (take found, source) => {
     if @progress.event_count == 0 { @identity = feed_identity.confirm(@identity, found, source) }
     @progress.event_count += 1
     if @edits.record(found, @progress.event_count) is :current { events.push(found) }
   })
-
-  @progress.unfinished_line = unfinished
-}
-
-fn Feed.finish_line(edit self) {
-  @progress.finished_lines += 1
-  reason = replace(edit @progress.unfinished_line, Line.new()).finish() else return
-  @progress.bad_lines = BadLines {
-    count: (@progress.bad_lines?.count else 0) + 1,
-    last_number: @progress.finished_lines,
-    last_reason: reason,
-  }
 }

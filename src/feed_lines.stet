@@ -1,12 +1,40 @@
-// Finds the events in one line of a feed, as its bytes arrive. It makes no difference how the line
-// was split into writes.
+// Splits a feed into lines and finds the events in them, as its bytes arrive. It makes no
+// difference how the bytes were split into writes.
 import ./event { Event }
 
 const byte_order_mark = "\u{feff}"
 
+pub data BadLines { count: Size, last_number: Size, last_reason: Text }
+
+pub type Lines {
+  unfinished: Line = Line {},
+  finished: Size = 0,
+  pub readonly bad: BadLines? = none,
+}
+
+pub fn Lines.new() -> Lines { Lines {} }
+
+// Passes `found` each event that these bytes complete, with its JSON.
+pub fn Lines.add<E>(edit self, bytes: [u8], found: fn(take Event, [u8]) fails E) {
+  var rest = bytes
+  while rest.cut('\n') is (end_of_line, some(after)) {
+    @unfinished.add(end_of_line, found)
+    @finish_line()
+    rest = after
+  }
+
+  @unfinished.add(rest, found)
+}
+
+fn Lines.finish_line(edit self) {
+  @finished += 1
+  reason = replace(edit @unfinished, Line {}).finish() else return
+  @bad = BadLines { count: (@bad?.count else 0) + 1, last_number: @finished, last_reason: reason }
+}
+
 type Inside = structure | string | escape
 
-pub type Line {
+type Line {
   // What has come since the last event.
   rest: List<u8> = [],
   open_brackets: Int = 0,
@@ -16,10 +44,7 @@ pub type Line {
   fault: Text? = none,
 }
 
-pub fn Line.new() -> Line { Line {} }
-
-// Passes `found` each event that these bytes complete, with its JSON.
-pub fn Line.add<E>(edit self, bytes: [u8], found: fn(take Event, [u8]) fails E) {
+fn Line.add<E>(edit self, bytes: [u8], found: fn(take Event, [u8]) fails E) {
   // Usually they're just one whole event, and searching for its end would only cost time.
   if @fault is none and @rest.is_empty() and bytes.starts_with("\{") {
     whole: Event? = event.parse(bytes) catch _ { none }
@@ -41,7 +66,7 @@ pub fn Line.add<E>(edit self, bytes: [u8], found: fn(take Event, [u8]) fails E) 
 }
 
 // Returns what's wrong with the rest of the line, if there's any.
-pub fn Line.finish(take self) -> Text? {
+fn Line.finish(take self) -> Text? {
   if @fault is none and not @without_padding().is_empty() { _ = @parse_rest() }
   @fault
 }
