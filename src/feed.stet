@@ -1,37 +1,37 @@
-// Follows a file that another program is adding lines to, or replacing with new copies.
+// Follows a file that another program is adding lines to, or replacing with new copies. This module
+// reads it in batches, and decides when to start again and when to hand over the events.
 import io
-import xxh
 import ./event { Event }
 import ./feed_edits { EditLog }
 import ./feed_identity
 import ./feed_lines { BadLines, Lines }
+import ./feed_rewrites { Fingerprint }
 
 // The most new bytes that one poll parses, so that a burst doesn't hold up the keyboard.
 const batch_bytes = 4 << 20
 
-// A part of the file that has been read, of about a batch's size.
-data Stretch { at: Size, size: Size = 0, hash: xxh.Xxh64 = xxh.Xxh64.new() }
+type Mode =
+  // The file hasn't been rewritten, and each batch's events are handed over at once.
+  | first
+  // It has been, so events are held until its end. A part of them could show words that a later one
+  // replaces or deletes.
+  | again
+  // The same, but copies come faster than they can be read, so all that the file has is taken in at
+  // once. That takes memory, but then no new copy can interrupt it.
+  | outrun
 
-// How far one reading of the file has got.
-data Progress {
-  offset: Size = 0,
-  // How much more the file had when it was last looked at.
+// One reading of the file, from its top. Each rewrite starts another.
+data Reading {
+  mode: Mode,
+  fingerprint: Fingerprint = Fingerprint.new(),
+  // How many more bytes the file had when it was last looked at.
   unread: Size = 0,
-  // Whether all of that is read at once. That takes memory, but then no new copy can interrupt it.
-  reads_ahead: Bool = false,
   // What has been read, and not yet parsed.
   batches: Deque<List<u8>> = Deque(),
-  // The last batch's worth of what was read. It's compared with the file, to notice a rewrite.
-  overlap: List<u8> = [],
-  // All that was read. These are compared in turn, for a change that doesn't move the overlap.
-  stretches: List<Stretch> = [],
-  last_compared: Size = 0,
   lines: Lines = Lines.new(),
   event_count: Size = 0,
-  // When the file is read again, its events are held until the end. A part of them could show
-  // words that a later one replaces or deletes.
-  is_again: Bool = false,
-  held_events: List<Event> = [],
+  // What has been parsed, and not yet handed over.
+  events: List<Event> = [],
 }
 
 pub type Feed {
@@ -40,7 +40,7 @@ pub type Feed {
   pub readonly identity: Text?,
   // Whether the last poll left more to read.
   pub readonly is_behind: Bool = false,
-  progress: Progress = Progress {},
+  reading: Reading = Reading { mode: :first },
   edits: EditLog = EditLog.new(),
   // Tests make this small.
   batch_size: Size = batch_bytes,
@@ -48,29 +48,27 @@ pub type Feed {
 
 pub fn Feed.new(take path: Path, take identity: Text? = none) -> Feed { Feed { path, identity } }
 
-pub fn Feed.bad_lines(self) -> BadLines? { @progress.lines.bad }
+pub fn Feed.bad_lines(self) -> BadLines? { @reading.lines.bad }
 
 // Returns the events that have been added since the last poll. If the file has been rewritten, it
 // starts again from the top, since a thread ignores a post that it already has. No event is lost by
 // a poll that fails.
 pub fn Feed.poll(edit self) -> List<Event> {
   @is_behind = false
-  if @progress.batches.is_empty() { @read_more() }
-  added = @progress.batches.pop_front() else List<u8>()
-  @is_behind = @progress.unread > 0 or not @progress.batches.is_empty()
-  var events = replace(edit @progress.held_events, [])
-  @take_bytes(added, edit events) catch e {
-    @start_again(reads_ahead: false)
+  if @reading.batches.is_empty() { @read_more() }
+  batch = @reading.batches.pop_front() else List<u8>()
+  @is_behind = @reading.unread > 0 or not @reading.batches.is_empty()
+  @parse(batch) catch e {
+    @start_again(:again)
     fail e
   }
 
-  if not (@is_behind and @progress.is_again) { return events }
-  @progress.held_events = events
-  []
+  if @is_behind and @reading.mode is :again | :outrun { return [] }
+  replace(edit @reading.events, [])
 }
 
-fn Feed.start_again(edit self, reads_ahead: Bool) {
-  @progress = Progress { reads_ahead, is_again: true }
+fn Feed.start_again(edit self, mode: Mode) {
+  @reading = Reading { mode }
   @edits.start_again()
 }
 
@@ -81,52 +79,38 @@ fn Feed.read_more(edit self) {
   if stat.kind is :folder { fail file.error(:is_folder) }
   if stat.kind is not :file { fail file.error(:not_file) }
 
-  // If this copy came before the last was read to its end, the next may well do the same.
-  if not @progress.is_continued_by(file) {
-    @start_again(reads_ahead: @progress.reads_ahead or @progress.unread > 0)
-  }
-
-  @progress.unread = max(stat.size - @progress.offset, 0)
-  while @progress.unread > 0 {
-    @progress.read_batch(file, @batch_size)
-    if not @progress.reads_ahead { break }
+  @start_again_if_rewritten(file)
+  @reading.unread = max(stat.size - @reading.fingerprint.size, 0)
+  while @reading.unread > 0 {
+    @reading.read_batch(file, @batch_size)
+    if @reading.mode is not :outrun { break }
   }
 }
 
-// Returns false if the file is found not to begin with what has been read. Comparing all of it at
-// once would hold up the keyboard.
-fn Progress.is_continued_by(edit self, file: io.File) -> Bool {
-  if file.read_exact(@offset - @overlap.size, @overlap.size) != @overlap { return false }
-  if @unread > 0 or @offset == @overlap.size { return true }
+fn Feed.start_again_if_rewritten(edit self, file: io.File) {
+  // The slow search for a change waits until the reading has reached the file's end.
+  is_unfinished = @reading.unread > 0
+  is_same = @reading.fingerprint.compare_end(file) is :same
+    and (is_unfinished or @reading.fingerprint.compare_next_stretch(file) is :same)
+  if is_same { return }
 
-  @last_compared = (@last_compared - 1).floor_mod(@stretches.size)
-  stretch = @stretches[@last_compared]
-  file.read_exact(stretch.at, stretch.size) is some(bytes)
-    and xxh.xxh64(bytes) == stretch.hash.digest()
+  // If this copy came before the last was read to its end, later ones may well do the same.
+  @start_again(if is_unfinished or @reading.mode is :outrun { :outrun } else { :again })
 }
 
-fn Progress.read_batch(edit self, file: io.File, batch_size: Size) {
+fn Reading.read_batch(edit self, file: io.File, batch_size: Size) {
   wanted = min(@unread, batch_size)
   var batch = List.filled(wanted, u8(0))
-  batch.truncate(file.read_at(@offset, edit batch))
-  if not (@stretches.last() is some(last) and last.size < batch_size) {
-    @stretches.push(Stretch { at: @offset })
-  }
-
-  edit stretch = @stretches[@stretches.size - 1]
-  stretch.size += batch.size
-  stretch.hash.add(batch)
-  @offset += batch.size
+  batch.truncate(file.read_at(@fingerprint.size, edit batch))
   @unread = if batch.size < wanted { 0 } else { @unread - wanted }
-  @overlap.extend(batch)
-  @overlap.remove_range(0, max(@overlap.size - batch_size, 0))
+  @fingerprint.add(batch, batch_size)
   @batches.push_back(batch)
 }
 
-fn Feed.take_bytes(edit self, added: [u8], edit events: List<Event>) {
-  @progress.lines.add(added, (take found, source) => {
-    if @progress.event_count == 0 { @identity = feed_identity.confirm(@identity, found, source) }
-    @progress.event_count += 1
-    if @edits.record(found, @progress.event_count) is :current { events.push(found) }
+fn Feed.parse(edit self, batch: [u8]) {
+  @reading.lines.add(batch, (take found, source) => {
+    if @reading.event_count == 0 { @identity = feed_identity.confirm(@identity, found, source) }
+    @reading.event_count += 1
+    if @edits.record(found, @reading.event_count) is :current { @reading.events.push(found) }
   })
 }
