@@ -73,11 +73,9 @@ pub type Reader {
   claim every pub method except [toggle_pause, back] { @is_paused == old @is_paused }
   claim every pub method except [change_speed] { @speed == old @speed }
   claim every pub method except [toggle_favorite] { @favorite == old @favorite }
-  claim every pub method except [skip_backlog, catch_up, unskip_backlog] {
-    @last_skip == old @last_skip
-  }
+  claim every pub method except [skip_backlog, catch_up, undo_skip] { @last_skip == old @last_skip }
   // Nothing else skips a post, or brings one back.
-  claim every method except [skip_backlog, catch_up, unskip_backlog] {
+  claim every method except [skip_backlog, catch_up, undo_skip] {
     keeps_skips(old @thread.posts, @thread.posts)
   }
   claim every pub method { keeps_text(old self, self) }
@@ -578,7 +576,8 @@ fn Reader.skip_to_undo(self) -> Skip? {
   }
 }
 
-pub fn Reader.unskip_backlog(edit self) {
+// Brings back a branch's skipped posts, or those of a catch-up.
+pub fn Reader.undo_skip(edit self) {
   claim marks_posts(old self, @thread.posts, (old self).skip_to_undo(), :skipped, :unread)
   claim @last_skip == if old @picked is none { none } else { old @last_skip }
 
@@ -607,6 +606,6 @@ pub fn catching_up_loses_nothing(before: Reader) -> ProofOnly<Bool> {
   var caught_up = copy before
   caught_up.catch_up()
   var undone = copy caught_up
-  undone.unskip_backlog()
+  undone.undo_skip()
   proof_only(loses_nothing(before, caught_up.thread.posts, undone.thread.posts))
 }

@@ -293,7 +293,7 @@ test "a skip can be undone after the page has turned" {
   for _ in 0..2 { reader.forward() }
   reader.skip_backlog()
   expect reader.read_on() == "b c b1"
-  reader.unskip_backlog()
+  reader.undo_skip()
   expect reader.read_on() == "a1 a2 a3"
 }
 
@@ -304,7 +304,7 @@ test "once the latest skip is undone, an undo is for the branch that's being rea
   reader.pick(is_forward: true)
   reader.skip_backlog()
   for skipped in [3, 0] {
-    reader.unskip_backlog()
+    reader.undo_skip()
     expect reader.thread.counts.skipped == skipped
   }
 }
@@ -316,7 +316,7 @@ test "a catch-up drops the pick, and is the last skip only if it skipped somethi
   reader.pick(is_forward: true)
   reader.catch_up()
   expect reader.picked_branch() is none and reader.read_on() == "b c b1"
-  reader.unskip_backlog()
+  reader.undo_skip()
   expect reader.read_on() == "a1 a2 a3"
 }
 
@@ -327,9 +327,9 @@ test "with a pick, an undo is for all of that branch's skipped posts, however th
   reader.receive(events("a2>a a3>a a4>a a5>a w>r x>r y>r z>r"))
   reader.catch_up()
   reader.pick(is_forward: false)
-  reader.unskip_backlog()
+  reader.undo_skip()
   expect reader.read_on() == "x a1 y a2 z a3 a4 a5"
-  reader.unskip_backlog()
+  reader.undo_skip()
   expect reader.read_on() == "w"
 }
 
@@ -342,7 +342,7 @@ test "undoing a catch-up uses it up, even if none of its posts is still skipped"
   reader.catch_up()
   var resumed = reader.next_day(events("r a>r a1>a {rest} -w"))
   for skipped in [1, 0] {
-    resumed.unskip_backlog()
+    resumed.undo_skip()
     expect resumed.thread.counts.skipped == skipped
   }
 }
@@ -396,7 +396,7 @@ fn Reader.apply(edit self, step: Step) {
     :favor => @toggle_favorite()
     :skip => @skip_backlog()
     :catch_up => @catch_up()
-    :unskip => @unskip_backlog()
+    :unskip => @undo_skip()
   }
 }
 

@@ -54,7 +54,7 @@ fn handle_key(edit reader: Reader, key: tui.Key) -> Bool {
     :char('f') => reader.toggle_favorite()
     :char('s') => reader.skip_backlog()
     :char('c') => reader.catch_up()
-    :char('u') => reader.unskip_backlog()
+    :char('u') => reader.undo_skip()
     :char('+') | :char('=') => reader.change_speed(1)
     :char('-') => reader.change_speed(-1)
     :char('q') => ui.quit()
