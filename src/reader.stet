@@ -11,16 +11,13 @@ import ./preview { Preview }
 import ./thread { Mark, Post, Status, Thread }
 import ./turns
 
-part reader_rules
+part reader_choices, reader_place, reader_rules, reader_skips
 
 // A place in the thread's history, and the row of that post's body that's at the top of the page.
 pub data Position { entry: Size, row: Size = 0 }
 
 // The room for the post that's being read. A longer post is read a page at a time.
 pub data Page { columns: Size, rows: Size } where columns > 0 and rows > 0
-
-// What can be undone: a skip of a branch, or a catch-up, which skipped just these posts.
-type Skip = branch(Branch) | catch_up(List<Size>)
 
 pub type Reader {
   pub readonly thread: Thread,
@@ -92,93 +89,6 @@ pub type Reader {
 pub fn Reader.new() -> Reader {
   thread = Thread.new()
   Reader { branches: Branches.of(thread), thread }
-}
-
-// Returns none if the place contradicts itself. The feed has to be received again from its start.
-pub fn Reader.resumed(place: Place) -> Reader? {
-  claim if result is some(reader) { reader.is_at(place) }
-  claim if is_consistent(place) { result is not none }
-
-  var thread = try Thread.resumed(place.shown, place.skipped)
-  if place.entry >= max(place.shown.size, 1) { return none }
-  favorite = place.favorite.map(saved => recall_branch(edit thread, saved))
-  last_skip = place.last_skip.map(saved => recall_skip(edit thread, saved))
-  Reader {
-    branches: Branches.of(thread),
-    thread,
-    position: if place.shown.is_empty() { none } else { Position { entry: place.entry } },
-    is_paused: place.is_paused,
-    speed: place.speed,
-    favorite,
-    last_skip,
-  }
-}
-
-fn recall_branch(edit thread: Thread, saved: SavedBranch) -> Branch {
-  claim is_saved_branch(thread.posts, result, saved) and only_mentions(old thread, thread)
-
-  match saved {
-    :lone_replies => :lone_replies
-    :headed_by(id) => :headed_by(thread.mention(id))
-  }
-}
-
-fn recall_skip(edit thread: Thread, saved: SavedSkip) -> Skip {
-  claim is_saved_skip(thread.posts, result, saved) and only_mentions(old thread, thread)
-
-  match saved {
-    :branch(branch) => :branch(recall_branch(edit thread, branch))
-    :catch_up(ids) => {
-      var posts = List<Size>()
-      for done, id in ids {
-        invariant posts.size == done and only_mentions(old thread, thread)
-        invariant every entry, at in posts { thread.posts.get(at)?.id == ids[entry] }
-
-        posts.push(thread.mention(id))
-      }
-
-      :catch_up(posts)
-    }
-  }
-}
-
-fn saved_branch(thread: Thread, branch: Branch) -> SavedBranch {
-  match branch {
-    :lone_replies => :lone_replies
-    :headed_by(head) => :headed_by(thread.posts[head].id)
-  }
-}
-
-fn saved_skip(thread: Thread, skip: Skip) -> SavedSkip {
-  match skip {
-    :branch(branch) => :branch(saved_branch(thread, branch))
-    :catch_up(posts) => :catch_up(posts.map(at => thread.posts[at].id))
-  }
-}
-
-pub fn Reader.place(self) -> Place {
-  claim @is_at(result) and is_consistent(result)
-
-  (shown, skipped) = @thread.marked_ids()
-  Place {
-    shown,
-    skipped,
-    entry: @position?.entry else 0,
-    favorite: @favorite.map(branch => saved_branch(@thread, branch)),
-    last_skip: @last_skip.map(skip => saved_skip(@thread, skip)),
-    speed: @speed,
-    is_paused: @is_paused,
-  }
-}
-
-// A reader's own place is never refused, and whoever resumes from it has the same reading.
-// Receiving the feed again and sizing the page then keep that place, whatever the feed now holds.
-pub proof fn resumes_where_it_stopped(saver: Reader) {
-  claim if saver.place() returns place {
-    if Reader.resumed(place) returns resumed {
-      resumed is some(resumer) and is_same_reading(saver, resumer)
-    }
-  }
 }
 
 pub fn Reader.receive(edit self, events: [Event]) {
@@ -463,149 +373,4 @@ pub fn Reader.toggle_pause(edit self) { @is_paused = not @is_paused }
 // Does nothing at either end of the range of speeds.
 pub fn Reader.change_speed(edit self, steps: i8) {
   if Speed.of(@speed + Int(steps) * pace.speed_step) is some(speed) { @speed = speed }
-}
-
-fn Reader.follow(self, chosen: Branch?) -> Branch? { @branches.follow(try chosen) }
-
-pub fn Reader.favorite_branch(self) -> Branch? { @follow(@favorite) }
-
-pub fn Reader.picked_branch(self) -> Branch? { @follow(@picked) }
-
-pub fn Reader.preview(self) -> Preview? {
-  claim if result is some(glimpse) {
-    is_waiting_in_pick(self, glimpse.post) and follows_parent_or_notice(@thread, glimpse)
-  }
-
-  claim if @picked_branch() is some(branch) {
-    preview.is_latest_ready(@thread, @branches.by_post, branch, @now, result?.post)
-  }
-
-  Preview.of(@thread, @branches.by_post, try @picked_branch(), @now)
-}
-
-// The branch that favoring and skipping apply to: the one that's picked, or else that's being read.
-pub fn Reader.target_branch(self) -> Branch? {
-  @picked_branch()
-    else @position.map(position => @branches.by_post[@thread.history[position.entry]])
-}
-
-// Picks the next or the previous branch in the list of backlogs, which wraps around.
-pub fn Reader.pick(edit self, is_forward: Bool) {
-  claim identical(self, Reader { ..old self, picked: @picked })
-
-  backlogs = @branches.backlogs
-  if backlogs.is_empty() { return }
-  picked = @picked_branch()
-  next = match backlogs.find_where(backlog => picked == backlog.branch) {
-    some(at) => (at + if is_forward { 1 } else { -1 }).floor_mod(backlogs.size)
-    none => if is_forward { 0 } else { backlogs.size - 1 }
-  }
-
-  @picked = backlogs[next].branch
-}
-
-pub fn Reader.unpick(edit self) {
-  claim identical(self, Reader { ..old self, picked: none })
-
-  @picked = none
-}
-
-pub fn Reader.toggle_favorite(edit self) {
-  branch = @target_branch() else return
-  @favorite = if @favorite_branch() == branch { none } else { branch }
-  @picked = none
-}
-
-// Skips what's waiting in the branch now. Replies that arrive later take their turns as usual.
-pub fn Reader.skip_backlog(edit self) {
-  claim marks_posts(old self, @thread.posts, (old self).target_skip(), :waiting, :skipped)
-
-  // If that skipped anything, it's what the next undo is for.
-  claim if @thread.counts != old @thread.counts {
-    @last_skip == (old self).target_skip() and @picked is none
-  }
-
-  branch = @target_branch() else return
-  for at, own in @branches.by_post {
-    if own == branch and @thread.skip(at) { @last_skip = :branch(branch) }
-  }
-
-  @branches = Branches.of(@thread)
-  @picked = none
-}
-
-// Skips the backlog of every branch, but for the few posts that a catch-up keeps.
-pub fn Reader.catch_up(edit self) {
-  claim if catch_up.posts_to_skip(
-    old @thread.posts,
-    old @branches.by_post,
-    (old self).favorite_branch(),
-  ) returns posts {
-    marks_listed(old @thread.posts, @thread.posts, posts, :waiting, :skipped)
-  }
-
-  // If that skipped anything, the next undo is for just what it skipped.
-  claim @picked is none
-  claim if @thread.posts == old @thread.posts {
-    @last_skip == old @last_skip
-  } else {
-    @last_skip is some(:catch_up(posts))
-      and every at, post in old @thread.posts { posts.has(at) == (@thread.posts[at] != post) }
-  }
-
-  posts = catch_up.posts_to_skip(@thread.posts, @branches.by_post, @favorite_branch())
-  for done, at in posts {
-    invariant marks_listed(old @thread.posts, @thread.posts, posts[..done], :waiting, :skipped)
-
-    _ = @thread.skip(at)
-  }
-
-  @branches = Branches.of(@thread)
-  if not posts.is_empty() { @last_skip = :catch_up(posts) }
-  @picked = none
-}
-
-fn Reader.target_skip(self) -> Skip? { :branch(try @target_branch()) }
-
-// The page may have turned since a skip, so unless a branch is picked, it's the latest one.
-fn Reader.skip_to_undo(self) -> Skip? {
-  (none, some(last)) = (@picked, @last_skip) else return @target_skip()
-  match last {
-    :branch(branch) => :branch(@branches.follow(branch))
-    :catch_up(_) => last
-  }
-}
-
-// Brings back a branch's skipped posts, or those of a catch-up.
-pub fn Reader.undo_skip(edit self) {
-  claim marks_posts(old self, @thread.posts, (old self).skip_to_undo(), :skipped, :unread)
-  claim @last_skip == if old @picked is none { none } else { old @last_skip }
-
-  skip = @skip_to_undo() else return
-  if @picked is none { @last_skip = none }
-  match skip {
-    :branch(branch) => for at, own in @branches.by_post {
-      if own == branch { _ = @thread.unskip(at) }
-    }
-    :catch_up(posts) => for done, at in posts {
-      invariant marks_listed(old @thread.posts, @thread.posts, posts[..done], :skipped, :unread)
-
-      _ = @thread.unskip(at)
-    }
-  }
-
-  @branches = Branches.of(@thread)
-  @picked = none
-}
-
-// Catching up changes only waiting posts, and never the favorite's. If it changed any, undoing it
-// at once leaves every post as it was. This is here to be proved, and nothing calls it.
-pub fn catching_up_loses_nothing(before: Reader) -> ProofOnly<Bool> {
-  claim result
-
-  var caught_up = copy before
-  caught_up.catch_up()
-  var undone = copy caught_up
-  undone.undo_skip()
-  proof_only(loses_nothing(before, caught_up.thread.posts, undone.thread.posts))
 }
