@@ -11,7 +11,7 @@ import ./preview { Preview }
 import ./thread { Mark, Post, Status, Thread }
 import ./turns
 
-part reader_choices, reader_place, reader_rules, reader_skips
+part reader_arrivals, reader_choices, reader_clock, reader_place, reader_rules, reader_skips
 
 // A place in the thread's history, and the row of that post's body that's at the top of the page.
 pub data Position { entry: Size, row: Size = 0 }
@@ -91,138 +91,6 @@ pub fn Reader.new() -> Reader {
   Reader { branches: Branches.of(thread), thread }
 }
 
-pub fn Reader.receive(edit self, events: [Event]) {
-  // Nothing that arrives moves the reader, changes which post is there or hurries them on.
-  claim @position == old @position and @thread.history == old @thread.history
-  claim every at, post in old @thread.posts { @thread.posts[at].id == post.id }
-  claim keeps_time(old self, self) or has_returned(old self, self)
-  claim @speed == old @speed and @is_paused == old @is_paused
-  claim keeps_place(old self, self)
-
-  // An unfinished page has the time of its longest text, and no more.
-  claim has_time_for_new_words(old self, self)
-  claim adds_time_only_for_edits(old self, self, events) or has_returned(old self, self)
-
-  // Every edit is applied or is waiting, and the last one wins.
-  claim every at in 0..old @thread.posts.size {
-    if (old self).latest_post(at) is some(post) and post.arrival is not none {
-      @latest_post(at) == after_all(post, events)
-    }
-  }
-
-  // No post is dropped.
-  claim every event in events {
-    if event is :post(new) { @thread.has_received(new.id) }
-  }
-
-  // A deletion never waits.
-  claim every event in events {
-    if event is :deleted(id) { @thread.has_deleted(id) }
-  }
-
-  if events.is_empty() { return }
-  held = @held_post()
-  was_absent = @status_of_post() == :absent
-  length_before = @length_if_edited(events)
-  for index, event in events {
-    invariant keeps_skips(old @thread.posts, @thread.posts)
-    invariant may_wait(@waiting_edit, held, @thread)
-    invariant if held is some(at) { keeps_post(old @thread, @thread, at) }
-    invariant every at, post in old @thread.posts {
-      if post.arrival is not none {
-        @thread.posts[at].arrival is not none
-          and latest(@thread.posts[at], at, held, @waiting_edit)
-            == after_all(latest(post, at, held, old @waiting_edit), events[..index])
-      }
-    }
-
-    invariant every done in events[..index] {
-      if done is :post(new) { @thread.has_received(new.id) }
-    }
-
-    invariant every done in events[..index] {
-      if done is :deleted(id) { @thread.has_deleted(id) }
-    }
-
-    receive_one(edit @thread, edit @waiting_edit, held, event, @now)
-  }
-
-  @branches = Branches.of(@thread)
-  prove keeps_place(old self, self)
-
-  // Only its notice has been timed so far.
-  if was_absent and @status_of_post() == :shown { return @start_clock() }
-  if (length_before, @length_if_edited(events)) is (some(before), some(after)) and after > before {
-    @page_length = max(@page_length, after)
-  }
-}
-
-// Measures the page as it stands, if it's an unfinished first page that these events edit.
-fn Reader.length_if_edited(self, events: [Event]) -> Size? {
-  (some(page), some(position)) = (@page, @position) else return none
-  if position.row > 0 or @has_finished_post or @time_on_page >= @page_time() { return none }
-
-  post = @post_at(position)
-  is_quote_edited = Context.of(@thread, post).unread_parent() is some(parent)
-    and is_edited_by(@thread.posts[parent], events)
-  if not is_quote_edited and not is_edited_by(post, events) { return none }
-  @card(position.entry, page.columns).length(position.row, page.rows)
-}
-
-fn is_edited_by(post: Post, events: [Event]) -> Bool {
-  not post.is_deleted and events.any(event => event is :edited(id, _) and id == post.id)
-}
-
-// Returns the post whose edits have to wait, since the reader is past its first page.
-fn Reader.held_post(self) -> Size? {
-  position = try @position
-  if position.row > 0 { @thread.history[position.entry] } else { none }
-}
-
-// This can't be a method, since the branches are out of date until a whole batch has been received.
-fn receive_one(
-  edit thread: Thread,
-  edit waiting_edit: Text?,
-  held: Size?,
-  event: Event,
-  now: Duration,
-) {
-  proved require may_wait(waiting_edit, held, thread)
-  claim may_wait(waiting_edit, held, thread)
-  claim if held is some(at) { keeps_post(old thread, thread, at) }
-  claim if event is :post(new) { thread.has_received(new.id) }
-  claim if event is :deleted(id) { thread.has_deleted(id) }
-  claim every at, post in old thread.posts {
-    if post.arrival is not none {
-      latest(thread.posts[at], at, held, waiting_edit)
-        == latest(post, at, held, old waiting_edit).after(event)
-    }
-  }
-
-  claim every id: Text {
-    if (old thread).has_received(id) { thread.has_received(id) }
-  }
-
-  claim every id: Text {
-    if (old thread).has_deleted(id) { thread.has_deleted(id) }
-  }
-
-  if held is some(at) {
-    post = thread.posts[at]
-    match event {
-      :edited(id, text) if id == post.id and not post.is_deleted => {
-        // A file that's rewritten repeats its old edits, and those are no news.
-        waiting_edit = if post.is_edited and post.text == text { none } else { text }
-        return
-      }
-      :deleted(id) if id == post.id => waiting_edit = none
-      else => {}
-    }
-  }
-
-  thread.receive(event, now)
-}
-
 fn Reader.post_at(self, position: Position) -> read Post {
   @thread.posts[@thread.history[position.entry]]
 }
@@ -239,43 +107,6 @@ pub fn Reader.resize(edit self, page: Page?) {
   if @position is some(position) { @go_to(Position { entry: position.entry }) }
 }
 
-// Lets time pass. However much that is, it moves on by one page at most.
-pub fn Reader.tick(edit self, elapsed: Duration) {
-  claim if old @is_paused
-      or (old @position is not none and old @time_on_page + elapsed < (old self).page_time()) {
-    @position == old @position and @thread.history == old @thread.history
-  }
-
-  // Otherwise it goes on, but not to pages that an edit has added to a post that was finished.
-  claim if not @is_paused
-      and (old @position is none or old @time_on_page + elapsed >= (old self).page_time()) {
-    if old @has_finished_post {
-      goes_on_a_post(old self, self)
-    } else {
-      goes_on_a_page(old self, self)
-    }
-  }
-
-  // A page is charged just the time that has passed, and none of a pause.
-  claim if @position == old @position {
-    @time_on_page == if @is_paused { old @time_on_page } else { old @time_on_page + elapsed }
-  }
-
-  // The wait for a missing parent runs on, even in a pause.
-  claim @now == old @now + elapsed
-
-  @now += elapsed
-  if @is_paused { return }
-  @time_on_page += elapsed
-  if @position is not none and @time_on_page < @page_time() { return }
-  if @has_finished_post { return @next_post() }
-  before = @position
-  @forward()
-  @has_finished_post = @position == before
-}
-
-fn Reader.page_time(self) -> Duration { pace.reading_time(@page_length, @speed) }
-
 pub fn Reader.card(self, entry: Size, columns: Size) -> Card {
   Card.of(@thread, @branches.firsts, entry, columns)
 }
@@ -287,19 +118,6 @@ fn Reader.go_to(edit self, position: Position) {
   if position.row == 0 or @position?.entry != position.entry { @apply_waiting_edit() }
   @position = position
   @start_clock()
-}
-
-fn Reader.start_clock(edit self) {
-  @time_on_page = 0s
-  @has_finished_post = false
-  if (@page, @position) is (some(page), some(position)) {
-    @page_length = @card(position.entry, page.columns).length(position.row, page.rows)
-  }
-}
-
-fn Reader.apply_waiting_edit(edit self) {
-  (some(position), some(text)) = (@position, @waiting_edit.take()) else return
-  @thread.receive(:edited(@post_at(position).id, text), @now)
 }
 
 // Moves to the rest of this post, or to the next post if there's no more.
@@ -366,11 +184,4 @@ pub fn Reader.go_to_newest(edit self) {
 // Returns how many posts have been shown after the one that's being read.
 pub fn Reader.posts_ahead(self) -> Int {
   if @position is some(position) { @thread.history.size - 1 - position.entry } else { 0 }
-}
-
-pub fn Reader.toggle_pause(edit self) { @is_paused = not @is_paused }
-
-// Does nothing at either end of the range of speeds.
-pub fn Reader.change_speed(edit self, steps: i8) {
-  if Speed.of(@speed + Int(steps) * pace.speed_step) is some(speed) { @speed = speed }
 }
