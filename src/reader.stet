@@ -1,5 +1,8 @@
 // One person's reading of a thread: where they are, and when they move on. The time and the size of
 // the page are passed in, so this module knows nothing about the terminal or the file.
+//
+// This file has the state, the rules that every method keeps, and moving from page to page. Each of
+// the other jobs is in one of the parts below.
 import ./branches { Branch, Branches }
 import ./card { Card }
 import ./catch_up
@@ -94,8 +97,6 @@ pub fn Reader.new() -> Reader {
 fn Reader.post_at(self, position: Position) -> read Post {
   @thread.posts[@thread.history[position.entry]]
 }
-
-fn Reader.status_of_post(self) -> Status? { @post_at(try @position).status() }
 
 // Rows differ at another size, so the post is started again, and none of it is passed over.
 pub fn Reader.resize(edit self, page: Page?) {

@@ -1,69 +1,24 @@
 // Takes in the feed's events, and holds back an edit that would move the words being read.
 part of reader
 
+// The claims on Reader say that nothing that arrives moves the reader or hurries them on.
 pub fn Reader.receive(edit self, events: [Event]) {
-  // Nothing that arrives moves the reader, changes which post is there or hurries them on.
-  claim @position == old @position and @thread.history == old @thread.history
-  claim every at, post in old @thread.posts { @thread.posts[at].id == post.id }
-  claim keeps_time(old self, self) or has_returned(old self, self)
-  claim @speed == old @speed and @is_paused == old @is_paused
-  claim keeps_place(old self, self)
+  claim applies_every_edit(old self, self, events)
+  claim has_posts_and_deletions(@thread, events)
+  claim keeps_place(old self, self) by { fits_the_same_places(old @thread, @thread) }
 
   // An unfinished page has the time of its longest text, and no more.
   claim has_time_for_new_words(old self, self)
   claim adds_time_only_for_edits(old self, self, events) or has_returned(old self, self)
 
-  // Every edit is applied or is waiting, and the last one wins.
-  claim every at in 0..old @thread.posts.size {
-    if (old self).latest_post(at) is some(post) and post.arrival is not none {
-      @latest_post(at) == after_all(post, events)
-    }
-  }
-
-  // No post is dropped.
-  claim every event in events {
-    if event is :post(new) { @thread.has_received(new.id) }
-  }
-
-  // A deletion never waits.
-  claim every event in events {
-    if event is :deleted(id) { @thread.has_deleted(id) }
-  }
-
   if events.is_empty() { return }
-  held = @held_post()
-  was_absent = @status_of_post() == :absent
-  length_before = @length_if_edited(events)
-  for index, event in events {
-    invariant keeps_skips(old @thread.posts, @thread.posts)
-    invariant may_wait(@waiting_edit, held, @thread)
-    invariant if held is some(at) { keeps_post(old @thread, @thread, at) }
-    invariant every at, post in old @thread.posts {
-      if post.arrival is not none {
-        @thread.posts[at].arrival is not none
-          and latest(@thread.posts[at], at, held, @waiting_edit)
-            == after_all(latest(post, at, held, old @waiting_edit), events[..index])
-      }
-    }
-
-    invariant every done in events[..index] {
-      if done is :post(new) { @thread.has_received(new.id) }
-    }
-
-    invariant every done in events[..index] {
-      if done is :deleted(id) { @thread.has_deleted(id) }
-    }
-
-    receive_one(edit @thread, edit @waiting_edit, held, event, @now)
-  }
-
+  page_before = @page_before(events)
+  receive_all(edit @thread, edit @waiting_edit, @held_post(), events, @now)
   @branches = Branches.of(@thread)
-  prove keeps_place(old self, self)
-
-  // Only its notice has been timed so far.
-  if was_absent and @status_of_post() == :shown { return @start_clock() }
-  if (length_before, @length_if_edited(events)) is (some(before), some(after)) and after > before {
-    @page_length = max(@page_length, after)
+  match @retiming(page_before, events) {
+    :keep => {}
+    :restart => @start_clock()
+    :lengthen(length) => @page_length = length
   }
 }
 
@@ -74,6 +29,24 @@ fn Reader.held_post(self) -> Size? {
 }
 
 // This can't be a method, since the branches are out of date until a whole batch has been received.
+fn receive_all(
+  edit thread: Thread,
+  edit waiting_edit: Text?,
+  held: Size?,
+  events: [Event],
+  now: Duration,
+) {
+  proved require may_wait(waiting_edit, held, thread)
+  proved require if held is some(at) { at < thread.posts.size }
+  claim has_taken_in(old thread, old waiting_edit, thread, waiting_edit, held, events)
+
+  for done, event in events {
+    invariant has_taken_in(old thread, old waiting_edit, thread, waiting_edit, held, events[..done])
+
+    receive_one(edit thread, edit waiting_edit, held, event, now)
+  }
+}
+
 fn receive_one(
   edit thread: Thread,
   edit waiting_edit: Text?,

@@ -46,6 +46,32 @@ fn Reader.start_clock(edit self) {
   }
 }
 
+// What some events that have just been received do to the page's time.
+type Retiming =
+  | keep
+  // The post has returned to the file, and only its notice has been timed so far.
+  | restart
+  // An edit has given the page more to read than it has ever had.
+  | lengthen(to: Size)
+
+// What the page was like before those events, as far as its time depends on that.
+data PageBefore { was_absent: Bool, length_if_edited: Size? }
+
+fn Reader.page_before(self, events: [Event]) -> PageBefore {
+  PageBefore {
+    was_absent: @status_of_post() == :absent,
+    length_if_edited: @length_if_edited(events),
+  }
+}
+
+fn Reader.retiming(self, before: PageBefore, events: [Event]) -> Retiming {
+  if before.was_absent and @status_of_post() == :shown { return :restart }
+  (some(was), some(length)) = (before.length_if_edited, @length_if_edited(events)) else return :keep
+  if length > max(was, @page_length) { :lengthen(length) } else { :keep }
+}
+
+fn Reader.status_of_post(self) -> Status? { @post_at(try @position).status() }
+
 // Measures the page as it stands, if it's an unfinished first page that these events edit.
 fn Reader.length_if_edited(self, events: [Event]) -> Size? {
   (some(page), some(position)) = (@page, @position) else return none

@@ -260,6 +260,64 @@ spec fn keeps_edits(before: Reader, after: Reader) -> Bool {
   }
 }
 
+// Every edit is applied or is waiting, and the last one wins.
+spec fn applies_every_edit(before: Reader, after: Reader, events: [Event]) -> Bool {
+  every at in 0..before.thread.posts.size {
+    if before.latest_post(at) is some(post) and post.arrival is not none {
+      after.latest_post(at) == after_all(post, events)
+    }
+  }
+}
+
+// No post is dropped, and no deletion waits.
+spec fn has_posts_and_deletions(thread: Thread, events: [Event]) -> Bool {
+  every event in events {
+    match event {
+      :post(new) => thread.has_received(new.id)
+      :deleted(id) => thread.has_deleted(id)
+      :edited(_, _) => true
+    }
+  }
+}
+
+// Whether a thread and its waiting edit have changed just as these events say.
+spec fn has_taken_in(
+  before: Thread,
+  edit_before: Text?,
+  after: Thread,
+  edit_after: Text?,
+  held: Size?,
+  events: [Event],
+) -> Bool {
+  keeps_marks(before, after)
+    and may_wait(edit_after, held, after)
+    and (if held is some(at) { keeps_post(before, after, at) })
+    and has_posts_and_deletions(after, events)
+    and every at, post in before.posts {
+      if post.arrival is not none {
+        after.posts[at].arrival is not none
+          and latest(after.posts[at], at, held, edit_after)
+            == after_all(latest(post, at, held, edit_before), events)
+      }
+    }
+}
+
+// The same posts have been shown and skipped, and each still has its index.
+spec fn keeps_marks(before: Thread, after: Thread) -> Bool {
+  after.history == before.history
+    and keeps_skips(before.posts, after.posts)
+    and every at, post in before.posts {
+      after.posts[at].id == post.id and after.posts[at].mark == post.mark
+    }
+}
+
+proof fn fits_the_same_places(before: Thread, after: Thread) {
+  require keeps_marks(before, after)
+  claim every place: Place {
+    if before.has_marks(place.shown, place.skipped) { after.has_marks(place.shown, place.skipped) }
+  }
+}
+
 spec fn after_all(post: Post, events: [Event]) -> Post {
   claim result.id == post.id and result.parent == post.parent and result.arrival == post.arrival
   claim if not result.is_deleted {
